@@ -1,0 +1,14 @@
+# Notes
+
+## Open questions about the spec
+- **What is "flatness"?** The spec gives no formula. Here it's √(2 / c), where c is the second derivative of the squared correlation r² against density, since |r| has a corner at its minimum. That makes it a width in kg/m³: move that far from the minimum, and |r| has risen to 0.71. It's measured at the curve's own minimum and not at the nearest trial, so the step can't change the verdict.
+- **What if the curve's minimum is outside the trials?** The spec declines only for flatness, so the trial at that end is picked, with a warning to widen the range. Declining might be safer.
+- **Is the gravity already corrected?** It's taken to be corrected for drift, tide and latitude. No regional trend is removed, so a trend that follows the slope of the ground biases the pick.
+
+## Rules that must always hold
+1. The densities tried are the ones that I asked for: they begin at my start, and never go past my last value.
+2. Every station is plotted, in order of distance, and two at the same distance are rejected.
+3. A picked density is one of my trials, and no other trial correlates less with elevation.
+4. I'm never given a density when the minimum is flatter than my tolerance, or when the survey can't tell densities apart.
+5. Every plotted value falls inside its axis.
+6. A run never overwrites my stations, and a rejected run leaves my last plot alone.
