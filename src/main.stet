@@ -1,0 +1,46 @@
+// The command: it reads the options and the stations, and reports on them.
+import cli
+import csv
+import io
+import system
+import ./survey { Survey }
+
+// Finds the terrain density for a gravity survey by Nettleton's method.
+data Options {
+  stations: cli.File,  // CSV with the columns distance (m), elevation (m) and gravity (mGal)
+}
+
+Options is cli.Cli { stations as "STATIONS" }
+
+// The ways that a run can fail. Each one holds the message for the user.
+type Failure = bad_input(Text)
+
+fn read_survey(file: cli.File) -> Survey {
+  survey.parse(io.read_text(file.path())) catch e {
+    fail Failure.bad_input(match e {
+      io.Error(error) => error.unquoted()
+      csv.ParseError(error) => "{file}: {error}"
+      survey.Problem(problem) => "{file}: {problem.message()}"
+    })
+  }
+}
+
+fn run(options: Options) {
+  line = read_survey(options.stations)
+  Console.print(line.stations.size.with_noun("station", "stations"))
+}
+
+fn report_error(exit_code: u8, message: Str) -> u8 {
+  io.report(exit_code, "nettleton: {system.unquoted_line(message)}")
+}
+
+fn main() -> u8 {
+  options = cli.read<Options>("nettleton") catch e { return cli.report(e) }
+  run(options) catch failure {
+    return match failure {
+      :bad_input(message) => report_error(2, message)
+    }
+  }
+
+  0
+}

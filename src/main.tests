@@ -1,0 +1,42 @@
+// These tests run the real main on a simulated machine.
+import server/scenarios { CommandResult, run_command, write_file }
+
+// A hill of density 2400 kg/m³, with a few hundredths of a milligal of noise.
+const hill = """
+  distance,elevation,gravity
+  0,100,50.02
+  100,120,45.82
+  200,160,37.52
+  300,130,43.79
+  400,105,48.94
+  """
+
+fn with_tool(scene: fn()) {
+  scenarios.run(main, autostart: false, files: [("hill.csv", hill)], scene)
+}
+
+fn rejected(message: Str) -> CommandResult {
+  CommandResult { exit_code: 2, stderr: "nettleton: {message}\n" }
+}
+
+test "the stations are counted" with scenarios {
+  with_tool(() => {
+    expect run_command("hill.csv") == CommandResult { stdout: "5 stations\n" }
+  })
+}
+
+test "a bad file is rejected with the reason" with scenarios {
+  (contents, reason) = each(
+    ("{hill}\n200,1,1", "two stations are at distance 200 m"),
+    ("{hill}\n500,1,x", "line 7: the gravity isn't a number"),
+    ("{hill}\n5e9,1,1", "line 7: the distance is beyond ±10,000,000"),
+    ("{hill}\n500,1", "a row has a different number of cells than the header, on line 7"),
+    ("0,1,2\n3,4,5", "the first line must name a column \"distance\""),
+    ("", "there are no stations"),
+  )
+  with_tool(() => {
+    write_file("bad.csv", contents)
+    expect run_command("bad.csv") == rejected("bad.csv: {reason}")
+    expect run_command("none.csv") == rejected("none.csv: no such file or folder")
+  })
+}

@@ -1,0 +1,59 @@
+const header = "distance,elevation,gravity\n"
+
+test "stations are put in order of distance" {
+  expect parse("{header}50,12,3.5\n-25,10,4\n0,11,3.75\n").stations == [
+    Station { distance: -25, elevation: 10, gravity: 4 },
+    Station { distance: 0, elevation: 11, gravity: 3.75 },
+    Station { distance: 50, elevation: 12, gravity: 3.5 },
+  ]
+}
+
+test "a spreadsheet's export is read by its column names" {
+  text = "\u{feff}Name, Gravity ,ELEVATION,Distance\r\n\"Hill, top\", 979812.345 ,1.2e2,7\r\n\r\n"
+  expect parse(text).stations == [Station { distance: 7, elevation: 120, gravity: 979812.345 }]
+}
+
+test "digits beyond the sixth place are rounded" {
+  expect parse("{header}0.30000000000000004,1.2345678,-1e-30").stations
+    == [Station { distance: 0.3, elevation: 1.234568, gravity: 0 }]
+}
+
+test "the same distance is rejected, however it's written and wherever it is" {
+  (first, second) = each(("100", "1e2"), ("100.0", "100.0000001"))
+  expect parse("{header}{first},1,1\n5,2,2\n{second},3,3") fails Problem.same_distance(100)
+  expect parse("{header}0,1,1\n-0,1,1") fails Problem.same_distance(0)
+}
+
+test "a bad cell is named" {
+  expect parse("{header}0,1,1\n1,{each("", "high", "NaN", "inf")},1") fails Problem.not_a_number(
+    3,
+    :elevation,
+  )
+  expect parse("{header}0,1,{each("10000000.000001", "-1e300")}") fails Problem.out_of_range(
+    2,
+    :gravity,
+  )
+}
+
+expect parse(header) fails Problem.no_stations
+expect parse("distance,height,gravity\n1,2,3") fails Problem.missing_column(:elevation)
+expect parse("{header}1,2") fails csv.ParseError { line: 2, kind: :wrong_cell_count }
+
+test "any stations read back as they were written" (stations: List<Station>) {
+  text = header + stations.map(s => "{s.distance},{s.elevation},{s.gravity}\n").join("")
+  if stations.is_empty() {
+    expect parse(text) fails Problem.no_stations
+  } else if Set.of(stations.map(station => station.distance)).size < stations.size {
+    expect parse(text) fails Problem.same_distance(_)
+  } else {
+    expect parse(text).stations == stations.sorted_by(station => station.distance)
+  }
+}
+
+test "a damaged file is read or rejected, and never panics" (position: u16, new_byte: u8?) {
+  var input = copy "name,{header}\"a\",0,1.5,-2e1\r\nb,10,2,3\n".bytes
+  index = Int(position) % input.size
+  if new_byte is some(byte) { input[index] = byte } else { input.truncate(index) }
+  survey = parse(input.utf8_lossy()) catch _ { return }
+  expect 1 <= survey.stations.size <= 2
+}
