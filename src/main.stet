@@ -4,13 +4,19 @@ import csv
 import io
 import system
 import ./survey { Survey }
+import ./trials
 
 // Finds the terrain density for a gravity survey by Nettleton's method.
 data Options {
-  stations: cli.File,  // CSV with the columns distance (m), elevation (m) and gravity (mGal)
+  stations: cli.File,     // CSV with the columns distance (m), elevation (m) and gravity (mGal)
+  start: trials.Density,  // the first trial density, in kg/m³
+  step: trials.Step,      // the gap between trial densities, in kg/m³
+  count: trials.Count,    // how many densities to try
 }
 
-Options is cli.Cli { stations as "STATIONS" }
+Options is cli.Cli {
+  stations as "STATIONS", start as "--start DENSITY", step as "--step DENSITY"
+}
 
 // The ways that a run can fail. Each one holds the message for the user.
 type Failure = bad_input(Text)
@@ -26,8 +32,13 @@ fn read_survey(file: cli.File) -> Survey {
 }
 
 fn run(options: Options) {
+  densities = trials.densities(options.start, options.step, options.count) catch _ {
+    fail Failure.bad_input("the last trial density is above 10,000,000 kg/m³")
+  }
+
   line = read_survey(options.stations)
   Console.print(line.stations.size.with_noun("station", "stations"))
+  for density in densities { Console.print(trials.label(density)) }
 }
 
 fn report_error(exit_code: u8, message: Str) -> u8 {

@@ -11,6 +11,8 @@ const hill = """
   400,105,48.94
   """
 
+const range = "--start 2200 --step 100 --count 4"
+
 fn with_tool(scene: fn()) {
   scenarios.run(main, autostart: false, files: [("hill.csv", hill)], scene)
 }
@@ -19,9 +21,10 @@ fn rejected(message: Str) -> CommandResult {
   CommandResult { exit_code: 2, stderr: "nettleton: {message}\n" }
 }
 
-test "the stations are counted" with scenarios {
+test "the trial densities are listed" with scenarios {
   with_tool(() => {
-    expect run_command("hill.csv") == CommandResult { stdout: "5 stations\n" }
+    expect run_command("hill.csv {range}")
+      == CommandResult { stdout: "5 stations\n2200\n2300\n2400\n2500\n" }
   })
 }
 
@@ -36,7 +39,24 @@ test "a bad file is rejected with the reason" with scenarios {
   )
   with_tool(() => {
     write_file("bad.csv", contents)
-    expect run_command("bad.csv") == rejected("bad.csv: {reason}")
-    expect run_command("none.csv") == rejected("none.csv: no such file or folder")
+    expect run_command("bad.csv {range}") == rejected("bad.csv: {reason}")
+    expect run_command("none.csv {range}") == rejected("none.csv: no such file or folder")
+  })
+}
+
+test "a bad range is rejected with the reason" with scenarios {
+  (options, reason) = each(
+    ("--start -1 --step 100 --count 3", "--start"),
+    ("--start 2000.0001 --step 100 --count 3", "--start"),
+    ("--start 2000 --step 0 --count 3", "--step"),
+    ("--start 2000 --step -100 --count 3", "--step"),
+    ("--start 2000 --step 100 --count 0", "--count"),
+    ("--start 2000 --step 100", "--count"),
+    ("--start 2000 --step 100 --count 9223372036854775807", "the last trial density is above"),
+  )
+  with_tool(() => {
+    run = run_command("hill.csv {options}")
+    expect run.exit_code == 2 and run.stdout == ""
+    expect run.stderr.lines()[0].contains(reason)
   })
 }
