@@ -3,6 +3,7 @@ import cli
 import csv
 import io
 import system
+import ./correlation { Curve }
 import ./survey { Survey }
 import ./trials
 
@@ -37,8 +38,14 @@ fn run(options: Options) {
   }
 
   line = read_survey(options.stations)
-  Console.print(line.stations.size.with_noun("station", "stations"))
-  for density in densities { Console.print(trials.label(density)) }
+  curve = Curve.new(line)
+  Console.print("density  correlation")
+  for density in densities {
+    correlation = curve.correlation(density).to_fixed(4)
+    Console.print("{trials.label(density).pad_start(7)}  {correlation.pad_start(11)}")
+  }
+
+  if curve.minimum() is some(minimum) { Console.print("flatness: {minimum.flatness} kg/m³") }
 }
 
 fn report_error(exit_code: u8, message: Str) -> u8 {

@@ -11,6 +11,16 @@ const hill = """
   400,105,48.94
   """
 
+const hill_table = """
+  density  correlation
+     2200       0.9937
+     2300       0.9756
+     2400       0.0447
+     2500      -0.9747
+  flatness: 22.71 kg/m³
+
+  """
+
 const range = "--start 2200 --step 100 --count 4"
 
 fn with_tool(scene: fn()) {
@@ -21,10 +31,9 @@ fn rejected(message: Str) -> CommandResult {
   CommandResult { exit_code: 2, stderr: "nettleton: {message}\n" }
 }
 
-test "the trial densities are listed" with scenarios {
+test "each trial's correlation is listed" with scenarios {
   with_tool(() => {
-    expect run_command("hill.csv {range}")
-      == CommandResult { stdout: "5 stations\n2200\n2300\n2400\n2500\n" }
+    expect run_command("hill.csv {range}") == CommandResult { stdout: hill_table }
   })
 }
 

@@ -21,7 +21,7 @@ expect_text() {
 
 printf 'distance,elevation,gravity\n0,100,50\n100,120,46\n' > line.csv
 expect_exit 0 "$PROGRAM" line.csv --start 2200 --step 100 --count 4
-expect_text out '2 stations'
+expect_text out '2400       1.0000'
 
 expect_exit 2 "$PROGRAM" missing --start 2200 --step 100 --count 4
 expect_text err 'no such file or folder'

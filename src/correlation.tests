@@ -1,0 +1,70 @@
+import ./samples { Readings }
+import ./survey { Measurement }
+
+test "too light a slab leaves the hill in the anomaly, and too heavy a one mirrors it" {
+  curve = Curve.new(samples.hill())
+  expect curve.correlation(2000) > 0.99
+  expect curve.correlation(2400).abs() < 0.3
+  expect curve.correlation(2800) < -0.99
+}
+
+test "perfect data is uncorrelated at its own density, and fully correlated at any other" {
+  curve = Curve.new(samples.perfect_hill())
+  expect curve.correlation(2499.999) == 1.0
+  expect curve.correlation(2500) == 0.0
+  expect curve.correlation(2500.001) == -1.0
+}
+
+test "nothing correlates with level ground" {
+  expect Curve.new(samples.survey_of([(5, 1), (5, 2), (5, 4)])).correlation(2670) == 0.0
+}
+
+test "the correlation matches the textbook formula" (readings: Readings, density: Density) {
+  line = samples.small_survey(readings)
+  expected = samples.model_correlation(line, F64(density.units) / 1000.0)
+  expect (Curve.new(line).correlation(density) - expected).abs() <= 1e-9
+}
+
+test "any correlation is from -1 to 1" (
+  first: (Measurement, Measurement),
+  rest: List<(Measurement, Measurement)>,
+  density: Density,
+) {
+  expect Curve.new(samples.survey_of(rest + [first])).correlation(density).abs() <= 1.0
+}
+
+// These figures are from a least-squares fit in Python's statistics module.
+test "the hill's minimum is where a regression puts it" {
+  minimum = Curve.new(samples.hill()).minimum() else panic("it's a hill")
+  expect (minimum.density - 2401.0150585144).abs() < 1e-9
+  expect minimum.flatness == 22.71
+}
+
+expect Curve.new(samples.perfect_hill()).minimum() == Minimum { density: 2500.0, flatness: 0.0 }
+expect Curve.new(samples.survey_of([(5, 1), (5, 2), (5, 4)])).minimum() is none
+
+test "r is 0 at the minimum, and reaches 0.71 one flatness to each side" (readings: Readings) {
+  line = samples.small_survey(readings)
+  minimum = Curve.new(line).minimum() else {
+    expect readings.all(reading => reading.meters == readings[0].meters)
+    return
+  }
+
+  // The flatness is rounded, so the crossing is within a thousandth of where it says.
+  for side in [-1.0, 1.0] {
+    beyond = minimum.density + side * (minimum.flatness + 0.001)
+    expect -side * samples.model_correlation(line, beyond) > 0.5.sqrt()
+    if minimum.flatness > 0.001 {
+      within = minimum.density + side * (minimum.flatness - 0.001)
+      expect 0.0 < -side * samples.model_correlation(line, within) < 0.5.sqrt()
+    }
+  }
+}
+
+test "any minimum is finite" (
+  first: (Measurement, Measurement),
+  rest: List<(Measurement, Measurement)>,
+) {
+  minimum = Curve.new(samples.survey_of(rest + [first])).minimum() else return
+  expect minimum.density.is_finite() and minimum.flatness.is_finite() and minimum.flatness >= 0.0
+}

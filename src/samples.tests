@@ -1,0 +1,64 @@
+// Surveys for the tests, and a textbook model of the sums in plain floats.
+import ./survey { Quantity, Measurement, Station, Survey }
+
+// Places (elevation, gravity) pairs 100 m apart.
+pub fn survey_of(readings: [(Measurement, Measurement)]) -> Survey {
+  var stations = List<Station>()
+  for at, (elevation, gravity) in readings {
+    stations.push(Station { distance: Quantity.units(at * 100_000_000), elevation, gravity })
+  }
+
+  Survey.new(stations) catch _ { panic("a sample has stations") }
+}
+
+// A hill of density 2400 kg/m³, with a few hundredths of a milligal of noise.
+pub fn hill() -> Survey {
+  survey_of([(100, 50.02), (120, 45.82), (160, 37.52), (130, 43.79), (105, 48.94)])
+}
+
+// A hill of exactly 2500 kg/m³, with no noise, and with gravity given in full.
+pub fn perfect_hill() -> Survey {
+  survey_of([(1000, 979_800), (1100, 979_779.6225), (1040, 979_791.849)])
+}
+
+// Readings that are small enough for the model's floats to be accurate.
+pub data Reading { meters: u8, tenths_of_milligal: u8 }
+pub type Readings = List<Reading> where it.size >= 1
+
+pub fn small_survey(readings: Readings) -> Survey {
+  survey_of(
+    readings.map(
+      reading => (
+        Measurement(Quantity.units(Int(reading.meters) * 1_000_000)),
+        Measurement(Quantity.units(Int(reading.tenths_of_milligal) * 100_000)),
+      )
+    )
+  )
+}
+
+pub fn float(quantity: Quantity) -> F64 { F64(quantity.units) / 1e6 }
+
+pub fn model_anomalies(line: Survey, density: F64) -> List<F64> {
+  line.stations.map(station => {
+    height = float(station.elevation)
+    float(station.gravity) + 0.3086 * height - 0.04193 * (density / 1000.0) * height
+  })
+}
+
+fn deviations(values: [F64]) -> List<F64> {
+  mean = values.sum() / F64(values.size)
+  values.map(value => value - mean)
+}
+
+fn dot(a: [F64], b: [F64]) -> F64 {
+  var total = 0.0
+  for at, value in a { total += value * b[at] }
+  total
+}
+
+pub fn model_correlation(line: Survey, density: F64) -> F64 {
+  anomalies = deviations(model_anomalies(line, density))
+  heights = deviations(line.stations.map(station => float(station.elevation)))
+  if dot(heights, heights) == 0.0 { return 0.0 }
+  dot(anomalies, heights) / (dot(anomalies, anomalies) * dot(heights, heights)).sqrt()
+}
