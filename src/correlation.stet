@@ -6,7 +6,7 @@ import big { Integer }
 import extra/dual { Dual }
 import ./bouguer
 import ./survey { Station, Survey }
-import ./trials { Density }
+import ./trials { Densities, Density }
 
 // The anomaly is linear in density, so these three moments of the elevation and the free-air
 // anomaly give the whole curve. Like every moment here, each is multiplied by the square of the
@@ -57,6 +57,23 @@ pub fn Curve.correlation(self, density: Density) -> F64 {
       .divide_to_float(@variance_at(density).mul(@elevation_variance))
     else panic("the square of a covariance is at most the product of the variances")
   F64(covariance.sign()) * squared.sqrt()
+}
+
+// Returns the position of the density with the smallest |r|, or the first of them if several tie.
+//
+// |r| rises with the size of the covariance, so this compares covariances. They're exact, and they
+// still differ where clean data has pushed |r| to 1 on both sides of the minimum.
+pub fn Curve.find_least_correlated(self, densities: Densities) -> Int {
+  var best = 0, least = @covariance_at(densities[0]).abs()
+  for at, density in densities {
+    covariance = @covariance_at(density).abs()
+    if covariance.compare(least) < 0 {
+      best = at
+      least = covariance
+    }
+  }
+
+  best
 }
 
 // Where the correlation is zero, which needn't be at a trial. Both numbers are in kg/m³.

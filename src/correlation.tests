@@ -21,7 +21,7 @@ test "nothing correlates with level ground" {
 
 test "the correlation matches the textbook formula" (readings: Readings, density: Density) {
   line = samples.small_survey(readings)
-  expected = samples.model_correlation(line, F64(density.units) / 1000.0)
+  expected = samples.model_correlation(line, trials.float(density))
   expect (Curve.new(line).correlation(density) - expected).abs() <= 1e-9
 }
 

@@ -3,24 +3,29 @@ import cli
 import csv
 import io
 import system
-import ./correlation { Curve }
+import ./report
 import ./survey { Survey }
 import ./trials
+import ./verdict
 
 // Finds the terrain density for a gravity survey by Nettleton's method.
 data Options {
-  stations: cli.File,     // CSV with the columns distance (m), elevation (m) and gravity (mGal)
+  stations: cli.File,  // CSV with the columns distance (m), elevation (m) and gravity (mGal)
   start: trials.Density,  // the first trial density, in kg/m³
-  step: trials.Step,      // the gap between trial densities, in kg/m³
-  count: trials.Count,    // how many densities to try
+  step: trials.Step,  // the gap between trial densities, in kg/m³
+  count: trials.Count,  // how many densities to try
+  tolerance: trials.Density = 200,  // pick nothing if the minimum is flatter than this, in kg/m³
 }
 
 Options is cli.Cli {
-  stations as "STATIONS", start as "--start DENSITY", step as "--step DENSITY"
+  stations as "STATIONS",
+  start as "--start DENSITY",
+  step as "--step DENSITY",
+  tolerance as "--tolerance DENSITY"
 }
 
 // The ways that a run can fail. Each one holds the message for the user.
-type Failure = bad_input(Text)
+type Failure = bad_input(Text) | write_failed(Text)
 
 fn read_survey(file: cli.File) -> Survey {
   survey.parse(io.read_text(file.path())) catch e {
@@ -32,20 +37,19 @@ fn read_survey(file: cli.File) -> Survey {
   }
 }
 
-fn run(options: Options) {
+// Returns true if a density was picked.
+fn run(options: Options) -> Bool {
   densities = trials.densities(options.start, options.step, options.count) catch _ {
     fail Failure.bad_input("the last trial density is above 10,000,000 kg/m³")
   }
 
   line = read_survey(options.stations)
-  curve = Curve.new(line)
-  Console.print("density  correlation")
-  for density in densities {
-    correlation = curve.correlation(density).to_fixed(4)
-    Console.print("{trials.label(density).pad_start(7)}  {correlation.pad_start(11)}")
+  assessment = verdict.assess(line, densities, options.tolerance)
+  io.write_stdout(report.text(assessment)) catch e {
+    fail Failure.write_failed("the report is incomplete: {e.text()}")
   }
 
-  if curve.minimum() is some(minimum) { Console.print("flatness: {minimum.flatness} kg/m³") }
+  assessment.verdict is :picked(_, _)
 }
 
 fn report_error(exit_code: u8, message: Str) -> u8 {
@@ -54,11 +58,12 @@ fn report_error(exit_code: u8, message: Str) -> u8 {
 
 fn main() -> u8 {
   options = cli.read<Options>("nettleton") catch e { return cli.report(e) }
-  run(options) catch failure {
+  is_picked = run(options) catch failure {
     return match failure {
       :bad_input(message) => report_error(2, message)
+      :write_failed(message) => report_error(3, message)
     }
   }
 
-  0
+  if is_picked { 0 } else { 1 }
 }

@@ -11,16 +11,6 @@ const hill = """
   400,105,48.94
   """
 
-const hill_table = """
-  density  correlation
-     2200       0.9937
-     2300       0.9756
-     2400       0.0447
-     2500      -0.9747
-  flatness: 22.71 kg/m³
-
-  """
-
 const range = "--start 2200 --step 100 --count 4"
 
 fn with_tool(scene: fn()) {
@@ -31,9 +21,58 @@ fn rejected(message: Str) -> CommandResult {
   CommandResult { exit_code: 2, stderr: "nettleton: {message}\n" }
 }
 
-test "each trial's correlation is listed" with scenarios {
+test "the trials are listed, and the best is picked" with scenarios {
+  expected = """
+    density  correlation
+       2200       0.9937
+       2300       0.9756
+       2400       0.0447  <- picked
+       2500      -0.9747
+
+    Picked 2400 kg/m³
+    Its correlation is 0.0447. The flatness, 22.71 kg/m³, is within the tolerance of 200 kg/m³.
+
+    """
   with_tool(() => {
-    expect run_command("hill.csv {range}") == CommandResult { stdout: hill_table }
+    expect run_command("hill.csv {range}") == CommandResult { stdout: expected }
+  })
+}
+
+test "a shallow minimum is declined, with exit code 1" with scenarios {
+  expected = """
+    density  correlation
+       2200       0.9937
+       2300       0.9756
+       2400       0.0447
+       2500      -0.9747
+
+    No density picked: the minimum is too shallow to trust
+    The flatness, 22.71 kg/m³, exceeds the tolerance of 20 kg/m³.
+
+    """
+  with_tool(() => {
+    expect run_command("hill.csv {range} --tolerance 20")
+      == CommandResult { exit_code: 1, stdout: expected }
+  })
+}
+
+test "a survey that says nothing about density is declined" with scenarios {
+  (rows, reason) = each(
+    ("0,5,1", "there are too few stations"),
+    ("0,5,1\n1,6,2", "there are too few stations"),
+    ("0,5,1\n1,5,2\n2,5,4", "the ground is level"),
+  )
+  with_tool(() => {
+    write_file("poor.csv", "distance,elevation,gravity\n{rows}")
+    run = run_command("poor.csv {range}")
+    expect run.exit_code == 1 and run.stdout.contains("No density picked: {reason}\n")
+  })
+}
+
+test "densities given in g/cm³ by mistake get a warning" with scenarios {
+  with_tool(() => {
+    expect run_command("hill.csv --start 2.2 --step 0.1 --count 4").stdout.lines().last()
+      == "Warning: the correlation is least at 2401.015 kg/m³, which is outside the trials."
   })
 }
 
@@ -61,6 +100,7 @@ test "a bad range is rejected with the reason" with scenarios {
     ("--start 2000 --step -100 --count 3", "--step"),
     ("--start 2000 --step 100 --count 0", "--count"),
     ("--start 2000 --step 100", "--count"),
+    ("{range} --tolerance -1", "--tolerance"),
     ("--start 2000 --step 100 --count 9223372036854775807", "the last trial density is above"),
   )
   with_tool(() => {

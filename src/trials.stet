@@ -8,11 +8,12 @@ const max_density: AnyDensity = 10_000_000
 pub type Density = AnyDensity where 0 <= it <= max_density
 pub type Step = AnyDensity where 0 < it <= max_density
 pub type Count = Int where it >= 1
+pub type Densities = List<Density> where it.size >= 1
 
 pub data RangeTooHigh {}
 
 // Returns `count` densities from `start`, each `step` above the one before.
-pub fn densities(start: Density, step: Step, count: Count) -> List<Density> {
+pub fn densities(start: Density, step: Step, count: Count) -> Densities {
   spec last = start.units + (count - 1) * step.units
   claim fails == (last > max_density.units)
   claim if succeeds { result.size == count and result[0] == start }
@@ -27,6 +28,8 @@ pub fn densities(start: Density, step: Step, count: Count) -> List<Density> {
   if count - 1 > (max_density - start).units / step.units { fail RangeTooHigh {} }
   List.filled_by(count, at => Density(start + step * at))
 }
+
+pub fn float(density: Density) -> F64 { F64(density.units) / 1000.0 }
 
 pub fn label(density: Density) -> Text { density.text().without_trailing_zeros() }
 

@@ -19,9 +19,9 @@ expect_text() {
   grep -qF -- "$2" "$1" || { echo "expected '$2' in $1, but got: $(cat "$1")"; exit 1; }
 }
 
-printf 'distance,elevation,gravity\n0,100,50\n100,120,46\n' > line.csv
+printf 'distance,elevation,gravity\n0,100,50\n100,120,46\n200,105,49\n' > line.csv
 expect_exit 0 "$PROGRAM" line.csv --start 2200 --step 100 --count 4
-expect_text out '2400       1.0000'
+expect_text out 'Picked 2500 kg/m³'
 
 expect_exit 2 "$PROGRAM" missing --start 2200 --step 100 --count 4
 expect_text err 'no such file or folder'

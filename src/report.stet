@@ -1,0 +1,42 @@
+// An assessment in words, for the terminal and for the plot's heading.
+import ./trials
+import ./verdict { Assessment }
+
+pub fn headline(assessment: Assessment) -> Text {
+  match assessment.verdict {
+    :picked(trial, _) => "Picked {trials.label(trial.density)} kg/m³"
+    :too_flat(_) => "No density picked: the minimum is too shallow to trust"
+    :too_few_stations => "No density picked: there are too few stations"
+    :level_ground => "No density picked: the ground is level"
+  }
+}
+
+pub fn reason(assessment: Assessment) -> Text {
+  tolerance = "the tolerance of {trials.label(assessment.tolerance)} kg/m³"
+  match assessment.verdict {
+    :picked(trial, minimum) => "Its correlation is {trial.correlation.to_fixed(4)}. The flatness, {minimum.flatness} kg/m³, is within {tolerance}."
+    :too_flat(minimum) => "The flatness, {minimum.flatness} kg/m³, exceeds {tolerance}."
+    :too_few_stations => "It takes at least three to tell how sharp the minimum is."
+    :level_ground => "Every density gives the same profile."
+  }
+}
+
+pub fn warning(assessment: Assessment) -> Text? {
+  density = try assessment.missed_minimum()
+  "Warning: the correlation is least at {density.round_to(3)} kg/m³, which is outside the trials."
+}
+
+// A table of the trials, and then the verdict.
+pub fn text(assessment: Assessment) -> Text {
+  var output = "density  correlation\n"
+  for trial in assessment.trials {
+    density = trials.label(trial.density).pad_start(7)
+    correlation = trial.correlation.to_fixed(4).pad_start(11)
+    mark = if assessment.picked_density() == trial.density { "  <- picked" } else { "" }
+    output.add("{density}  {correlation}{mark}\n")
+  }
+
+  output.add("\n{headline(assessment)}\n{reason(assessment)}\n")
+  if warning(assessment) is some(line) { output.add("{line}\n") }
+  output
+}
