@@ -2,61 +2,92 @@
 //
 // The sums are exact. With floats, gravity near 980,000 mGal would cancel away most of the digits,
 // and clean data would give correlations that are only rounding error.
+part proofs/correlation
+
 import big { Integer }
 import extra/dual { Dual }
 import ./bouguer
+import ./definitions {
+  anomaly, anomaly_squares, anomaly_sum, correlates_no_more, covariance, height, height_squares,
+  height_sum, height_variance, products, variance,
+}
 import ./survey { Station, Survey }
 import ./trials { Densities, Density }
 
 // The anomaly is linear in density, so these three moments of the elevation and the free-air
 // anomaly give the whole curve. Like every moment here, each is multiplied by the square of the
 // number of stations, to keep it whole.
-pub type Curve { elevation_variance: Integer, free_air_variance: Integer, covariance: Integer }
-
-fn elevation(station: Station) -> i128 { station.elevation.units }
-
-fn moment(stations: [Station], x: fn(Station) -> i128, y: fn(Station) -> i128) -> Integer {
-  var sum_x = Integer.from_int(0), sum_y = Integer.from_int(0), sum_xy = Integer.from_int(0)
-  for station in stations {
-    each_x = Integer.from_i128(x(station))
-    each_y = Integer.from_i128(y(station))
-    sum_x = sum_x.add(each_x)
-    sum_y = sum_y.add(each_y)
-    sum_xy = sum_xy.add(each_x.mul(each_y))
-  }
-
-  sum_xy.mul_int(stations.size).sub(sum_x.mul(sum_y))
+pub type Curve {
+  elevation_variance: Integer,
+  free_air_variance: Integer,
+  free_air_covariance: Integer,
+  pub readonly stations: ProofOnly<List<Station>>,
 }
+  claim @stations.size >= 1
+  claim @elevation_variance.value() == height_variance(@stations)
+  claim @free_air_variance.value() == variance(@stations, 0)
+  claim @free_air_covariance.value() == covariance(@stations, 0)
 
 pub fn Curve.new(line: Survey) -> Curve {
+  claim result.stations == line.stations
+
+  // In these sums, h is the elevation and f is the free-air anomaly.
+  zero = Integer.from_int(0)
+  var sum_h = zero, sum_f = zero, sum_hh = zero, sum_ff = zero, sum_fh = zero
+  for at, station in line.stations {
+    invariant sum_h.value() == height_sum(line.stations[..at])
+    invariant sum_f.value() == anomaly_sum(line.stations[..at], 0)
+    invariant sum_hh.value() == height_squares(line.stations[..at])
+    invariant sum_ff.value() == anomaly_squares(line.stations[..at], 0)
+    invariant sum_fh.value() == products(line.stations[..at], 0)
+
+    h = Integer.from_int(station.elevation.units)
+    f = Integer.from_i128(bouguer.free_air(station))
+    sum_h = sum_h.add(h)
+    sum_f = sum_f.add(f)
+    sum_hh = sum_hh.add(h.mul(h))
+    sum_ff = sum_ff.add(f.mul(f))
+    sum_fh = sum_fh.add(f.mul(h))
+  }
+
+  count = line.stations.size
   Curve {
-    elevation_variance: moment(line.stations, elevation, elevation),
-    free_air_variance: moment(line.stations, bouguer.free_air, bouguer.free_air),
-    covariance: moment(line.stations, bouguer.free_air, elevation),
+    elevation_variance: sum_hh.mul_int(count).sub(sum_h.mul(sum_h)),
+    free_air_variance: sum_ff.mul_int(count).sub(sum_f.mul(sum_f)),
+    free_air_covariance: sum_fh.mul_int(count).sub(sum_f.mul(sum_h)),
+    stations: proof_only(line.stations),
   }
 }
 
 // The covariance of the Bouguer anomaly and the elevation.
 fn Curve.covariance_at(self, density: Density) -> Integer {
-  @covariance.sub(@elevation_variance.mul_int(bouguer.slab_gradient(density)))
+  claim result.value() == covariance(@stations, density.units)
+
+  proof moments_shift(@stations, density.units)
+
+  @free_air_covariance.sub(@elevation_variance.mul_int(bouguer.slab_gradient(density)))
 }
 
 // The variance of the Bouguer anomaly.
 fn Curve.variance_at(self, density: Density) -> Integer {
-  explained = @covariance.add(@covariance_at(density)).mul_int(bouguer.slab_gradient(density))
-  @free_air_variance.sub(explained)
+  claim result.value() == variance(@stations, density.units)
+
+  proof moments_shift(@stations, density.units)
+
+  removed =
+    @free_air_covariance.add(@covariance_at(density)).mul_int(bouguer.slab_gradient(density))
+  @free_air_variance.sub(removed)
 }
 
 // Pearson's r. It's 0 if the anomaly or the ground is level, since nothing then follows the
 // terrain.
 pub fn Curve.correlation(self, density: Density) -> F64 {
-  covariance = @covariance_at(density)
-  if covariance.is_zero() { return 0.0 }
+  shared = @covariance_at(density)
+  if shared.is_zero() { return 0.0 }
 
-  squared = covariance.mul(covariance)
-      .divide_to_float(@variance_at(density).mul(@elevation_variance))
+  squared = shared.mul(shared).divide_to_float(@variance_at(density).mul(@elevation_variance))
     else panic("the square of a covariance is at most the product of the variances")
-  F64(covariance.sign()) * squared.sqrt()
+  F64(shared.sign()) * squared.sqrt()
 }
 
 // Returns the position of the density with the smallest |r|, or the first of them if several tie.
@@ -64,13 +95,25 @@ pub fn Curve.correlation(self, density: Density) -> F64 {
 // |r| rises with the size of the covariance, so this compares covariances. They're exact, and they
 // still differ where clean data has pushed |r| to 1 on both sides of the minimum.
 pub fn Curve.find_least_correlated(self, densities: Densities) -> Int {
+  proved require height_variance(@stations) != 0
+  claim 0 <= result < densities.size
+  claim every other in densities { correlates_no_more(@stations, densities[result], other) }
+
   var best = 0, least = @covariance_at(densities[0]).abs()
   for at, density in densities {
-    covariance = @covariance_at(density).abs()
-    if covariance.compare(least) < 0 {
+    invariant 0 <= best < densities.size
+    invariant least.value() == covariance_size(@stations, densities[best])
+    invariant every other in densities[..at] { least.value() <= covariance_size(@stations, other) }
+
+    size = @covariance_at(density).abs()
+    if size.compare(least) < 0 {
       best = at
-      least = covariance
+      least = size
     }
+  }
+
+  prove every other in densities { correlates_no_more(@stations, densities[best], other) } by {
+    smaller_covariance_correlates_no_more(@stations, densities[best], other)
   }
 
   best
@@ -99,12 +142,13 @@ fn squared_correlation<T: Float>(offset: T, scatter: F64) -> T {
 }
 
 fn Curve.flatness(self) -> F64 {
-  unexplained = @free_air_variance.mul(@elevation_variance).sub(@covariance.mul(@covariance))
+  residual =
+    @free_air_variance.mul(@elevation_variance).sub(@free_air_covariance.mul(@free_air_covariance))
 
   // With no scatter, the minimum is a spike, whose curvature is infinite.
-  if unexplained.is_zero() { return 0.0 }
+  if residual.is_zero() { return 0.0 }
 
-  scatter = quotient(unexplained, @elevation_variance.mul(@elevation_variance))
+  scatter = quotient(residual, @elevation_variance.mul(@elevation_variance))
   curvature = dual.derivative(
     offset => dual.derivative(inner => squared_correlation(inner, scatter), offset),
     0.0,
@@ -114,10 +158,12 @@ fn Curve.flatness(self) -> F64 {
 
 // Returns none if the ground is level, since every density then gives the same profile.
 pub fn Curve.minimum(self) -> Minimum? {
+  claim (result is none) == (height_variance(@stations) == 0)
+
   if @elevation_variance.is_zero() { return none }
 
   Minimum {
-    density: quotient(@covariance, @elevation_variance.mul_int(slab_per_density)),
+    density: quotient(@free_air_covariance, @elevation_variance.mul_int(slab_per_density)),
     flatness: @flatness(),
   }
 }

@@ -1,5 +1,6 @@
 // Picks the trial density that correlates least with elevation, or says why none can be trusted.
 import ./correlation { Curve, Minimum }
+import ./definitions { correlates_no_more, height_variance }
 import ./survey { Survey }
 import ./trials { Densities, Density }
 
@@ -13,6 +14,29 @@ pub data Assessment { trials: List<Trial>, tolerance: Density, verdict: Verdict 
 const min_stations = 3
 
 pub fn assess(line: Survey, densities: Densities, tolerance: Density) -> Assessment {
+  claim result.trials.map(trial => trial.density) == densities
+  claim result.tolerance == tolerance
+  claim if result.verdict is :picked(best, _) {
+    densities.has(best.density)
+      and every other in densities { correlates_no_more(line.stations, best.density, other) }
+  }
+
+  // Each verdict is given only for its own reason, so a pick can't be withheld either.
+  claim match result.verdict {
+    :picked(_, minimum) => minimum.flatness <= F64(tolerance.units) / 1000.0
+    :too_flat(minimum) => not (minimum.flatness <= F64(tolerance.units) / 1000.0)
+    :too_few_stations => line.stations.size < 3
+    :level_ground => height_variance(line.stations) == 0
+  }
+
+  // A survey that can't tell densities apart never gets one.
+  claim if result.verdict is :picked(_, _) {
+    line.stations.size >= 3
+      and any station in line.stations { station.elevation != line.stations[0].elevation }
+  }
+
+  proof correlation.level_ground_has_no_variance(line.stations, line.stations[0].elevation.units)
+
   curve = Curve.new(line)
   tried = densities.map(density => Trial { density, correlation: curve.correlation(density) })
   verdict: Verdict = match curve.minimum() {

@@ -1,0 +1,53 @@
+// The textbook definitions that the claims are about. None of this runs, and it shares no constant
+// or helper with the code that it checks.
+import ./survey { Station }
+import ./trials { Density }
+
+pub spec fn height(station: Station) -> Int { station.elevation.units }
+
+// gravity + (0.3086 - 0.00004193 × density) × elevation, in 10^-17 mGal. Gravity and elevation are
+// in millionths, and density in thousandths.
+pub spec fn anomaly(station: Station, density: Int) -> Int {
+  100_000_000_000 * station.gravity.units + (30_860_000_000 - 4193 * density) * height(station)
+}
+
+pub spec fn height_sum(stations: [Station]) -> Int { stations.sum(s => height(s)) }
+
+pub spec fn height_squares(stations: [Station]) -> Int { stations.sum(s => height(s) * height(s)) }
+
+pub spec fn anomaly_sum(stations: [Station], density: Int) -> Int {
+  stations.sum(s => anomaly(s, density))
+}
+
+pub spec fn anomaly_squares(stations: [Station], density: Int) -> Int {
+  stations.sum(s => anomaly(s, density) * anomaly(s, density))
+}
+
+pub spec fn products(stations: [Station], density: Int) -> Int {
+  stations.sum(s => anomaly(s, density) * height(s))
+}
+
+// These three moments are each multiplied by the square of the number of stations.
+pub spec fn height_variance(stations: [Station]) -> Int {
+  stations.size * height_squares(stations) - height_sum(stations) * height_sum(stations)
+}
+
+pub spec fn variance(stations: [Station], density: Int) -> Int {
+  stations.size * anomaly_squares(stations, density)
+    - anomaly_sum(stations, density) * anomaly_sum(stations, density)
+}
+
+pub spec fn covariance(stations: [Station], density: Int) -> Int {
+  stations.size * products(stations, density)
+    - anomaly_sum(stations, density) * height_sum(stations)
+}
+
+// Whether |r| at density `a` is at most |r| at `b`. Since r² is covariance² / (variance × height
+// variance), this cross-multiplies. If b's covariance is 0, its r counts as 0, even with no
+// variance.
+pub spec fn correlates_no_more(stations: [Station], a: Density, b: Density) -> Bool {
+  at_a = covariance(stations, a.units)
+  at_b = covariance(stations, b.units)
+  if at_b == 0 { return at_a == 0 }
+  at_a * at_a * variance(stations, b.units) <= at_b * at_b * variance(stations, a.units)
+}

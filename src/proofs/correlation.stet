@@ -1,0 +1,127 @@
+// Why the trial with the smallest covariance is the one with the smallest |r|.
+//
+// At every density, variance × height variance = covariance² + unexplained, where `unexplained`
+// doesn't depend on the density and is never negative. So r² = covariance² / (covariance² +
+// unexplained), which rises with covariance².
+part of correlation
+
+spec fn unexplained(stations: [Station]) -> Int {
+  variance(stations, 0) * height_variance(stations)
+    - covariance(stations, 0) * covariance(stations, 0)
+}
+
+proof fn sums_shift(stations: [Station], density: Int) {
+  claim anomaly_sum(stations, density)
+    == anomaly_sum(stations, 0) - 4193 * density * height_sum(stations)
+  claim products(stations, density)
+    == products(stations, 0) - 4193 * density * height_squares(stations)
+  claim anomaly_squares(stations, density)
+    == anomaly_squares(stations, 0)
+      - 2 * 4193 * density * products(stations, 0)
+      + 4193 * density * 4193 * density * height_squares(stations)
+
+  if stations.size > 0 { sums_shift(stations[..stations.size - 1], density) }
+}
+
+proof fn moments_shift(stations: [Station], density: Int) {
+  claim covariance(stations, density)
+    == covariance(stations, 0) - 4193 * density * height_variance(stations)
+  claim variance(stations, density)
+    == variance(stations, 0)
+      - 4193 * density * (covariance(stations, 0) + covariance(stations, density))
+
+  sums_shift(stations, density)
+}
+
+// The sum of (a × anomaly + b × height + c)², multiplied out.
+proof fn squares_are_not_negative(stations: [Station], a: Int, b: Int, c: Int) {
+  claim a * a * anomaly_squares(stations, 0)
+      + b * b * height_squares(stations)
+      + c * c * stations.size
+      + 2 * a * b * products(stations, 0)
+      + 2 * a * c * anomaly_sum(stations, 0)
+      + 2 * b * c * height_sum(stations)
+    >= 0
+
+  if stations.last() is some(last) {
+    squares_are_not_negative(stations[..stations.size - 1], a, b, c)
+    term = a * anomaly(last, 0) + b * height(last) + c
+    prove term * term >= 0
+  }
+}
+
+// The variance of a × anomaly + b × height.
+proof fn variance_is_not_negative(stations: [Station], a: Int, b: Int) {
+  require stations.size >= 1
+  claim a * a * variance(stations, 0)
+      + 2 * a * b * covariance(stations, 0)
+      + b * b * height_variance(stations)
+    >= 0
+
+  n = stations.size
+  squares_are_not_negative(
+    stations,
+    n * a,
+    n * b,
+    -a * anomaly_sum(stations, 0) - b * height_sum(stations),
+  )
+  prove n * (
+    a * a * variance(stations, 0) + 2 * a * b * covariance(stations, 0)
+      + b * b * height_variance(stations)
+  ) >= 0
+}
+
+proof fn cauchy_schwarz(stations: [Station]) {
+  require stations.size >= 1, height_variance(stations) != 0
+  claim height_variance(stations) > 0 and unexplained(stations) >= 0
+
+  variance_is_not_negative(stations, 0, 1)
+  variance_is_not_negative(stations, height_variance(stations), -covariance(stations, 0))
+  prove height_variance(stations) * unexplained(stations) >= 0
+}
+
+proof fn variance_splits(stations: [Station], density: Int) {
+  claim variance(stations, density) * height_variance(stations)
+    == covariance(stations, density) * covariance(stations, density) + unexplained(stations)
+
+  moments_shift(stations, density)
+}
+
+proof fn shares_rise(a: Int, b: Int, variance_a: Int, variance_b: Int, scale: Int, rest: Int) {
+  require max(a, -a) <= max(b, -b), scale > 0, rest >= 0
+  require variance_a * scale == a * a + rest, variance_b * scale == b * b + rest
+  claim a * a * variance_b <= b * b * variance_a
+  prove a * a <= b * b
+  prove scale * (b * b * variance_a - a * a * variance_b) == (b * b - a * a) * rest
+}
+
+proof fn smaller_covariance_correlates_no_more(stations: [Station], a: Density, b: Density) {
+  require stations.size >= 1, height_variance(stations) != 0
+  require covariance_size(stations, a) <= covariance_size(stations, b)
+  claim correlates_no_more(stations, a, b)
+
+  cauchy_schwarz(stations)
+  variance_splits(stations, a.units)
+  variance_splits(stations, b.units)
+  shares_rise(
+    covariance(stations, a.units),
+    covariance(stations, b.units),
+    variance(stations, a.units),
+    variance(stations, b.units),
+    height_variance(stations),
+    unexplained(stations),
+  )
+}
+
+spec fn covariance_size(stations: [Station], density: Density) -> Int {
+  max(covariance(stations, density.units), -covariance(stations, density.units))
+}
+
+pub proof fn level_ground_has_no_variance(stations: [Station], level: Int) {
+  claim if every station in stations { height(station) == level } { height_variance(stations) == 0 }
+
+  if every station in stations { height(station) == level } {
+    sum_bounds(stations, s => height(s), level, level)
+    sum_bounds(stations, s => height(s) * height(s), level * level, level * level)
+  }
+}
