@@ -1,8 +1,9 @@
-// The command: it reads the options and the stations, and reports on them.
+// The command: it reads the options and the stations, saves the plot and prints the verdict.
 import cli
 import csv
 import io
 import system
+import ./plot
 import ./report
 import ./survey { Survey }
 import ./trials
@@ -11,6 +12,7 @@ import ./verdict
 // Finds the terrain density for a gravity survey by Nettleton's method.
 data Options {
   stations: cli.File,  // CSV with the columns distance (m), elevation (m) and gravity (mGal)
+  out: cli.File,  // where to save the SVG
   start: trials.Density,  // the first trial density, in kg/m³
   step: trials.Step,  // the gap between trial densities, in kg/m³
   count: trials.Count,  // how many densities to try
@@ -19,6 +21,7 @@ data Options {
 
 Options is cli.Cli {
   stations as "STATIONS",
+  out as "-o --out FILE",
   start as "--start DENSITY",
   step as "--step DENSITY",
   tolerance as "--tolerance DENSITY"
@@ -27,13 +30,25 @@ Options is cli.Cli {
 // The ways that a run can fail. Each one holds the message for the user.
 type Failure = bad_input(Text) | write_failed(Text)
 
-fn read_survey(file: cli.File) -> Survey {
-  survey.parse(io.read_text(file.path())) catch e {
+fn read_survey(options: Options) -> Survey {
+  survey.parse(io.read_text(options.stations.path())) catch e {
     fail Failure.bad_input(match e {
       io.Error(error) => error.unquoted()
-      csv.ParseError(error) => "{file}: {error}"
-      survey.Problem(problem) => "{file}: {problem.message()}"
+      csv.ParseError(error) => "{options.stations}: {error}"
+      survey.Problem(problem) => "{options.stations}: {problem.message()}"
     })
+  }
+}
+
+fn save_plot(options: Options, svg: Str) {
+  {
+    if io.is_same_file(options.stations.path(), options.out.path()) {
+      fail Failure.bad_input("--out is the file of stations")
+    }
+
+    io.save(options.out.path(), svg)
+  } catch io.Error(error) {
+    fail Failure.write_failed("the plot wasn't saved: {error.unquoted()}")
   }
 }
 
@@ -43,8 +58,9 @@ fn run(options: Options) -> Bool {
     fail Failure.bad_input("the last trial density is above 10,000,000 kg/m³")
   }
 
-  line = read_survey(options.stations)
+  line = read_survey(options)
   assessment = verdict.assess(line, densities, options.tolerance)
+  save_plot(options, plot.svg(line, assessment))
   io.write_stdout(report.text(assessment)) catch e {
     fail Failure.write_failed("the report is incomplete: {e.text()}")
   }

@@ -1,5 +1,5 @@
 // These tests run the real main on a simulated machine.
-import server/scenarios { CommandResult, run_command, write_file }
+import server/scenarios { CommandResult, check_all_or_nothing, read_file, run_command, write_file }
 
 // A hill of density 2400 kg/m³, with a few hundredths of a milligal of noise.
 const hill = """
@@ -11,7 +11,7 @@ const hill = """
   400,105,48.94
   """
 
-const range = "--start 2200 --step 100 --count 4"
+const usual = "-o plot.svg --start 2200 --step 100 --count 4"
 
 fn with_tool(scene: fn()) {
   scenarios.run(main, autostart: false, files: [("hill.csv", hill)], scene)
@@ -34,7 +34,7 @@ test "the trials are listed, and the best is picked" with scenarios {
 
     """
   with_tool(() => {
-    expect run_command("hill.csv {range}") == CommandResult { stdout: expected }
+    expect run_command("hill.csv {usual}") == CommandResult { stdout: expected }
   })
 }
 
@@ -51,7 +51,7 @@ test "a shallow minimum is declined, with exit code 1" with scenarios {
 
     """
   with_tool(() => {
-    expect run_command("hill.csv {range} --tolerance 20")
+    expect run_command("hill.csv {usual} --tolerance 20")
       == CommandResult { exit_code: 1, stdout: expected }
   })
 }
@@ -64,14 +64,16 @@ test "a survey that says nothing about density is declined" with scenarios {
   )
   with_tool(() => {
     write_file("poor.csv", "distance,elevation,gravity\n{rows}")
-    run = run_command("poor.csv {range}")
+    run = run_command("poor.csv {usual}")
     expect run.exit_code == 1 and run.stdout.contains("No density picked: {reason}\n")
   })
 }
 
 test "densities given in g/cm³ by mistake get a warning" with scenarios {
   with_tool(() => {
-    expect run_command("hill.csv --start 2.2 --step 0.1 --count 4").stdout.lines().last()
+    expect run_command("hill.csv -o plot.svg --start 2.2 --step 0.1 --count 4").stdout
+        .lines()
+        .last()
       == "Warning: the correlation is least at 2401.015 kg/m³, which is outside the trials."
   })
 }
@@ -87,8 +89,10 @@ test "a bad file is rejected with the reason" with scenarios {
   )
   with_tool(() => {
     write_file("bad.csv", contents)
-    expect run_command("bad.csv {range}") == rejected("bad.csv: {reason}")
-    expect run_command("none.csv {range}") == rejected("none.csv: no such file or folder")
+    write_file("plot.svg", "the last plot")
+    expect run_command("bad.csv {usual}") == rejected("bad.csv: {reason}")
+    expect run_command("none.csv {usual}") == rejected("none.csv: no such file or folder")
+    expect read_file("plot.svg") == "the last plot"
   })
 }
 
@@ -100,12 +104,47 @@ test "a bad range is rejected with the reason" with scenarios {
     ("--start 2000 --step -100 --count 3", "--step"),
     ("--start 2000 --step 100 --count 0", "--count"),
     ("--start 2000 --step 100", "--count"),
-    ("{range} --tolerance -1", "--tolerance"),
+    ("--start 2000 --step 100 --count 3 --tolerance -1", "--tolerance"),
     ("--start 2000 --step 100 --count 9223372036854775807", "the last trial density is above"),
   )
   with_tool(() => {
-    run = run_command("hill.csv {options}")
+    run = run_command("hill.csv -o plot.svg {options}")
     expect run.exit_code == 2 and run.stdout == ""
     expect run.stderr.lines()[0].contains(reason)
+    expect read_file("plot.svg") is none
+  })
+}
+
+test "the plot is saved, whether or not a density is picked" with scenarios {
+  (tolerance, headline) = each((200, "Picked 2400"), (20, "No density picked"))
+  with_tool(() => {
+    _ = run_command("hill.csv {usual} --tolerance {tolerance}")
+    picture = read_file("plot.svg") else panic("there's no plot")
+    expect picture.starts_with("<svg") and picture.contains(headline)
+  })
+}
+
+test "the plot never replaces the stations" with scenarios {
+  with_tool(() => {
+    expect run_command("hill.csv -o ./hill.csv --start 2200 --step 100 --count 4")
+      == rejected("--out is the file of stations")
+    expect read_file("hill.csv") == hill
+  })
+}
+
+test "a plot that can't be saved is reported, with exit code 3" with scenarios {
+  with_tool(() => {
+    expect run_command("hill.csv -o none/plot.svg --start 2200 --step 100 --count 4")
+      == CommandResult {
+        exit_code: 3,
+        stderr: "nettleton: the plot wasn't saved: none/plot.svg: no such file or folder\n",
+      }
+  })
+}
+
+test "whatever fails, the plot is the old one or the new one" with scenarios {
+  with_tool(() => {
+    write_file("plot.svg", "the last plot")
+    check_all_or_nothing("hill.csv {usual}")
   })
 }

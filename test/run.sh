@@ -20,10 +20,11 @@ expect_text() {
 }
 
 printf 'distance,elevation,gravity\n0,100,50\n100,120,46\n200,105,49\n' > line.csv
-expect_exit 0 "$PROGRAM" line.csv --start 2200 --step 100 --count 4
+expect_exit 0 "$PROGRAM" line.csv -o plot.svg --start 2200 --step 100 --count 4
 expect_text out 'Picked 2500 kg/m³'
+expect_text plot.svg 'Picked 2500 kg/m³'
 
-expect_exit 2 "$PROGRAM" missing --start 2200 --step 100 --count 4
+expect_exit 2 "$PROGRAM" missing -o plot.svg --start 2200 --step 100 --count 4
 expect_text err 'no such file or folder'
 
 expect_exit 0 "$PROGRAM" --help

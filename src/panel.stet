@@ -1,0 +1,78 @@
+// A rectangle of the picture with two axes. Data only gets coordinates through here.
+import markup
+import ./axis { Axis, Coordinate, Intervals, Value }
+import ./survey { Quantity }
+
+pub data Frame { left: Coordinate, top: Coordinate, right: Coordinate, bottom: Coordinate }
+pub data Point { x: Value, y: Value }
+
+// y rises up the page.
+pub data Panel { frame: Frame, x: Axis, y: Axis }
+
+pub spec fn Panel.contains(self, point: Point) -> Bool {
+  @x.contains(point.x) and @y.contains(point.y)
+}
+
+pub fn Panel.place(self, point: Point) -> (Coordinate, Coordinate) {
+  proved require @contains(point)
+
+  (@x.place(point.x, @frame.left, @frame.right), @y.place(point.y, @frame.bottom, @frame.top))
+}
+
+// Returns the points as the `points` of a polyline or a polygon.
+pub fn Panel.polyline(self, points: [Point]) -> Text {
+  proved require every point in points { @contains(point) }
+
+  var text = ""
+  for point in points {
+    (x, y) = @place(point)
+    if not text.is_empty() { text.push(' ') }
+    text.add("{x},{y}")
+  }
+
+  text
+}
+
+pub fn Panel.border(self) -> Html {
+  Frame { left, top, right, bottom } = @frame
+  "<rect class='border' x='{left}' y='{top}' width='{right - left}' height='{bottom - top}'/>\n"
+}
+
+fn tick_label(tick: Quantity) -> Text { tick.text().without_trailing_zeros() }
+
+// Grid lines at x's ticks. A panel that shares the axis of the one below it needs no labels.
+pub fn Panel.x_grid(self, intervals: Intervals, has_labels: Bool) -> Html {
+  Frame { left, top, right, bottom } = @frame
+  var parts = List<Html>()
+  for tick in @x.ticks(intervals) {
+    x = @x.place(tick, left, right)
+    parts.push("<line class='grid' x1='{x}' y1='{top}' x2='{x}' y2='{bottom}'/>\n")
+    if has_labels {
+      parts.push("<text class='x-tick' x='{x}' y='{bottom + 18}'>{tick_label(tick)}</text>\n")
+    }
+  }
+
+  Html.join(parts)
+}
+
+pub fn Panel.y_grid(self, intervals: Intervals) -> Html {
+  Frame { left, top, right, bottom } = @frame
+  var parts = List<Html>()
+  for tick in @y.ticks(intervals) {
+    y = @y.place(tick, bottom, top)
+    parts.push("<line class='grid' x1='{left}' y1='{y}' x2='{right}' y2='{y}'/>\n")
+    parts.push("<text class='y-tick' x='{left - 7}' y='{y}' dy='4'>{tick_label(tick)}</text>\n")
+  }
+
+  Html.join(parts)
+}
+
+pub fn Panel.x_title(self, title: Str) -> Html {
+  middle = (@frame.left + @frame.right).div(2, :down)
+  "<text class='axis-title' x='{middle}' y='{@frame.bottom + 42}'>{title}</text>\n"
+}
+
+pub fn Panel.y_title(self, title: Str) -> Html {
+  middle = (@frame.top + @frame.bottom).div(2, :down)
+  "<text class='axis-title' transform='rotate(-90)' x='{-middle}' y='{@frame.left - 66}'>{title}</text>\n"
+}
