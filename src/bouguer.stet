@@ -2,7 +2,9 @@
 //
 // It's worked out in ticks of 10^-17 mGal, which is the smallest unit that the product of the slab
 // constant, a density and an elevation needs, so nothing is rounded.
-import ./survey { Station }
+import ./axis { Value }
+import ./definitions
+import ./survey { Quantity, Station }
 import ./trials { Density }
 
 const ticks_per_gravity_unit = 100_000_000_000
@@ -22,6 +24,27 @@ pub fn free_air(station: Station) -> i128 {
 // The slab's pull for each unit of elevation, in ticks.
 pub fn slab_gradient(density: Density) -> Int { slab_constant * density.units }
 
+fn anomaly(station: Station, density: Density) -> i128 {
+  free_air(station) - i128(slab_gradient(density)) * station.elevation.units
+}
+
+// Returns the anomaly at `station` less the one at `base`, to the nearest millionth of a milligal.
+pub fn relative_anomaly(station: Station, base: Station, density: Density) -> Value {
+  spec exact =
+    definitions.anomaly(station, density.units) - definitions.anomaly(base, density.units)
+  claim -50_000_000_000 <= result.units * 100_000_000_000 - exact <= 50_000_000_000
+
+  ticks = anomaly(station, density) - anomaly(base, density)
+  Quantity.units(Int((ticks + ticks_per_gravity_unit / 2).floor_div(ticks_per_gravity_unit)))
+}
+
 // 1000 m up, the free-air correction is 308.6 mGal, and a slab of 2670 kg/m³ pulls with 111.9531.
 expect free_air(Station { distance: 0, elevation: 1000, gravity: 1 }) == 30_960_000_000_000_000_000
 expect i128(slab_gradient(2670)) * 1_000_000_000 == 11_195_310_000_000_000_000
+
+test "the anomaly is measured from the base" {
+  base = Station { distance: 0, elevation: 200, gravity: 979_800 }
+  summit = Station { distance: 50, elevation: 1200, gravity: 979_601 }
+  expect relative_anomaly(summit, base, 2670) == -2.3531
+  expect relative_anomaly(base, base, 2670) == 0
+}

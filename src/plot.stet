@@ -1,14 +1,17 @@
 // The SVG picture of a survey and its assessment.
 import markup
 import ./axis { Axis, Value }
+import ./bouguer
 import ./colors
 import ./panel { Frame, Panel, Point }
 import ./report
 import ./survey { Survey }
+import ./trials { Density }
 import ./verdict { Assessment }
 
 const style: Html = embed "style.html"
 
+const profiles_frame = Frame { left: 96, top: 126, right: 800, bottom: 492 }
 const topography_frame = Frame { left: 96, top: 506, right: 800, bottom: 660 }
 
 // The percentage of a vertical axis's values that's left clear above and below them.
@@ -33,6 +36,50 @@ fn distance_axis(line: Survey) -> Axis {
   claim every station in line.stations { result.contains(station.distance) }
 
   Axis.covering(line.stations.map(station => Value(station.distance)), 0)
+}
+
+// Every profile is zero at the lowest station, so they fan out over the high ground. Measured from
+// sea level, they'd be so far apart that they all looked straight.
+fn profile(line: Survey, density: Density) -> List<Point> {
+  claim result.size == line.stations.size
+  claim every at, point in result { point.x == line.stations[at].distance }
+
+  base = line.stations.min_by(station => station.elevation) else panic("a survey has a station")
+  line.stations.map(station => Point {
+    x: station.distance,
+    y: bouguer.relative_anomaly(station, base, density),
+  })
+}
+
+fn profiles(line: Survey, assessment: Assessment) -> Html {
+  curves = assessment.trials.map(trial => profile(line, trial.density))
+  panel = Panel {
+    frame: profiles_frame,
+    x: distance_axis(line),
+    y: Axis.covering(curves.flat_map(points => points.map(point => point.y)), margin),
+  }
+
+  // The pick is drawn last, so that nothing hides it.
+  var others = List<Html>(), picked = List<Html>()
+  for at, trial in assessment.trials {
+    points = panel.polyline(curves[at])
+    title: Html = "<title>{trials.label(trial.density)} kg/m³</title>"
+    if assessment.picked_density() == trial.density {
+      picked.push("<polyline class='halo' points='{points}'/>\n")
+      picked.push("<polyline class='picked' points='{points}'>{title}</polyline>\n")
+    } else {
+      color = colors.trial(at, curves.size)
+      others.push(
+        "<polyline class='profile' stroke='{color}' points='{points}'>{title}</polyline>\n"
+      )
+    }
+  }
+
+  """
+    {panel.x_grid(10, has_labels: false)}{panel.y_grid(10)}{panel.border()}
+    {others}{picked}
+    {panel.y_title("Bouguer anomaly, from the lowest station (mGal)")}
+    """
 }
 
 fn ground_gradient() -> Html {
@@ -74,6 +121,7 @@ pub fn svg(line: Survey, assessment: Assessment) -> Text {
     {style}
     <rect width='1120' height='720' fill='white'/>
     {heading(assessment)}
+    {profiles(line, assessment)}
     {topography(line)}
     </svg>
 

@@ -10,6 +10,9 @@ text { font-family: Helvetica, Arial, sans-serif; font-size: 12px; fill: #3c4350
 .grid { stroke: #e8eaee }
 .border { fill: none; stroke: #9aa1ad }
 polyline { fill: none; stroke-linejoin: round; stroke-linecap: round }
+.profile { stroke-width: 1.5 }
+.halo { stroke: white; stroke-width: 8 }
+.picked { stroke: #d81b3c; stroke-width: 3.5 }
 .ground { fill: url(#ground) }
 .surface { stroke: #5a4632; stroke-width: 1.5; marker: url(#station) }
 </style>
