@@ -4,19 +4,29 @@ import ./axis { Axis, Coordinate, Intervals, Value }
 import ./survey { Quantity }
 
 pub data Frame { left: Coordinate, top: Coordinate, right: Coordinate, bottom: Coordinate }
+  where left < right and top < bottom
+
 pub data Point { x: Value, y: Value }
 
-// y rises up the page.
-pub data Panel { frame: Frame, x: Axis, y: Axis }
+pub data Panel { frame: Frame, x: Axis, y: Axis, is_y_downward: Bool = false }
 
 pub spec fn Panel.contains(self, point: Point) -> Bool {
   @x.contains(point.x) and @y.contains(point.y)
 }
 
+fn Panel.place_y(self, value: Quantity) -> Coordinate {
+  proved require @y.contains(value)
+
+  Frame { top, bottom, .. } = @frame
+  if @is_y_downward { @y.place(value, top, bottom) } else { @y.place(value, bottom, top) }
+}
+
 pub fn Panel.place(self, point: Point) -> (Coordinate, Coordinate) {
   proved require @contains(point)
+  claim @frame.left <= result.0 <= @frame.right
+  claim @frame.top <= result.1 <= @frame.bottom
 
-  (@x.place(point.x, @frame.left, @frame.right), @y.place(point.y, @frame.bottom, @frame.top))
+  (@x.place(point.x, @frame.left, @frame.right), @place_y(point.y))
 }
 
 // Returns the points as the `points` of a polyline or a polygon.
@@ -56,10 +66,10 @@ pub fn Panel.x_grid(self, intervals: Intervals, has_labels: Bool) -> Html {
 }
 
 pub fn Panel.y_grid(self, intervals: Intervals) -> Html {
-  Frame { left, top, right, bottom } = @frame
+  Frame { left, right, .. } = @frame
   var parts = List<Html>()
   for tick in @y.ticks(intervals) {
-    y = @y.place(tick, bottom, top)
+    y = @place_y(tick)
     parts.push("<line class='grid' x1='{left}' y1='{y}' x2='{right}' y2='{y}'/>\n")
     parts.push("<text class='y-tick' x='{left - 7}' y='{y}' dy='4'>{tick_label(tick)}</text>\n")
   }

@@ -5,14 +5,15 @@ import ./bouguer
 import ./colors
 import ./panel { Frame, Panel, Point }
 import ./report
-import ./survey { Survey }
+import ./survey { Quantity, Survey }
 import ./trials { Density }
-import ./verdict { Assessment }
+import ./verdict { Assessment, Trial }
 
 const style: Html = embed "style.html"
 
 const profiles_frame = Frame { left: 96, top: 126, right: 800, bottom: 492 }
 const topography_frame = Frame { left: 96, top: 506, right: 800, bottom: 660 }
+const correlations_frame = Frame { left: 906, top: 126, right: 1086, bottom: 660 }
 
 // The percentage of a vertical axis's values that's left clear above and below them.
 const margin = 6
@@ -114,6 +115,44 @@ fn topography(line: Survey) -> Html {
     """
 }
 
+fn correlation_point(trial: Trial) -> Point {
+  size = Quantity.from_float(trial.correlation.abs(), :half_even) else panic("|r| is at most 1")
+  Point { x: size, y: Quantity.units(trial.density.units * 1000) }
+}
+
+// Each trial's |r|, in its profile's color, so this is also the key. Density runs down the page,
+// as the profiles do.
+fn correlations(assessment: Assessment) -> Html {
+  points = assessment.trials.map(correlation_point)
+  panel = Panel {
+    frame: correlations_frame,
+    x: Axis.covering(points.map(point => point.x) + [0, 1], 0),
+    y: Axis.covering(points.map(point => point.y), margin / 2),
+    is_y_downward: true,
+  }
+
+  left = panel.frame.left
+  var others = List<Html>(), picked = List<Html>()
+  for at, trial in assessment.trials {
+    (x, y) = panel.place(points[at])
+    if assessment.picked_density() == trial.density {
+      picked.push("<line class='picked-stem' x1='{left}' y1='{y}' x2='{x}' y2='{y}'/>\n")
+      picked.push("<circle class='picked-dot' cx='{x}' cy='{y}' r='7'/>\n")
+    } else {
+      color = colors.trial(at, points.size)
+      others.push("<line class='stem' stroke='{color}' x1='{left}' y1='{y}' x2='{x}' y2='{y}'/>\n")
+      others.push("<circle class='dot' fill='{color}' cx='{x}' cy='{y}' r='4'/>\n")
+    }
+  }
+
+  """
+    {panel.x_grid(5, has_labels: true)}{panel.y_grid(15)}{panel.border()}
+    <polyline class='curve' points='{panel.polyline(points)}'/>
+    {others}{picked}
+    {panel.x_title("|Correlation with elevation|")}{panel.y_title("Trial density (kg/m³)")}
+    """
+}
+
 pub fn svg(line: Survey, assessment: Assessment) -> Text {
   picture: Html = """
     <svg xmlns='http://www.w3.org/2000/svg' width='1120' height='720' viewBox='0 0 1120 720'>
@@ -123,6 +162,7 @@ pub fn svg(line: Survey, assessment: Assessment) -> Text {
     {heading(assessment)}
     {profiles(line, assessment)}
     {topography(line)}
+    {correlations(assessment)}
     </svg>
 
     """

@@ -58,6 +58,19 @@ test "the profiles are the textbook anomalies, drawn to one scale" {
   }
 }
 
+test "the key shows each trial's |r| in its profile's color, with the lightest at the top" {
+  // r is 0.9756, 0.0447 and -0.9747, and the frame is 180 wide.
+  picture = hill_picture([2300, 2400, 2500], 200)
+  expect shapes(picture, "curve") == [[(1081.61, 141.11), (914.03, 393.0), (1081.44, 644.88)]]
+  expect picture.contains("class='picked-dot' cx='914.03' cy='393.00'")
+  for color in [colors.trial(0, 3), colors.trial(2, 3)] {
+    expect picture.contains("class='profile' stroke='{color}'")
+    expect picture.contains("class='dot' fill='{color}'")
+  }
+
+  expect not hill_picture([2300, 2400, 2500], 20).contains("class='picked-dot'")
+}
+
 fn is_inside(point: (F64, F64), frame: Frame) -> Bool {
   (x, y) = point
   F64(frame.left.units) / 100.0 <= x <= F64(frame.right.units) / 100.0
@@ -74,6 +87,7 @@ fn expect_all_drawn_inside(line: Survey, densities: trials.Densities) {
   }
 
   expect shapes(picture, "surface")[0].all(point => is_inside(point, topography_frame))
+  expect shapes(picture, "curve")[0].all(point => is_inside(point, correlations_frame))
 }
 
 test "any survey is drawn whole, in order and inside the frames" (

@@ -11,8 +11,11 @@ text { font-family: Helvetica, Arial, sans-serif; font-size: 12px; fill: #3c4350
 .border { fill: none; stroke: #9aa1ad }
 polyline { fill: none; stroke-linejoin: round; stroke-linecap: round }
 .profile { stroke-width: 1.5 }
-.halo { stroke: white; stroke-width: 8 }
-.picked { stroke: #d81b3c; stroke-width: 3.5 }
+.halo { stroke: white; stroke-width: 5.5 }
+.picked, .picked-stem { stroke: #d81b3c; stroke-width: 3.5 }
+.stem { stroke-width: 1.5 }
+.curve { stroke: #9aa1ad }
+.picked-dot { fill: #d81b3c; stroke: white; stroke-width: 2 }
 .ground { fill: url(#ground) }
 .surface { stroke: #5a4632; stroke-width: 1.5; marker: url(#station) }
 </style>
