@@ -38,6 +38,15 @@ test "the trials are listed, and the best is picked" with scenarios {
   })
 }
 
+test "the table's columns line up when densities have fractions" with scenarios {
+  with_tool(() => {
+    expect run_command("hill.csv -o plot.svg --start 2200 --step 200.125 --count 2").stdout
+      .starts_with(
+        " density  correlation\n    2200       0.9937\n2400.125       0.0392  <- picked\n"
+      )
+  })
+}
+
 test "a shallow minimum is declined, with exit code 1" with scenarios {
   expected = """
     density  correlation

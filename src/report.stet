@@ -28,9 +28,12 @@ pub fn warning(assessment: Assessment) -> Text? {
 
 // A table of the trials, and then the verdict.
 pub fn text(assessment: Assessment) -> Text {
-  var output = "density  correlation\n"
+  var width = "density".size
+  for trial in assessment.trials { width = max(width, trials.label(trial.density).size) }
+
+  var output = "density".pad_start(width) + "  correlation\n"
   for trial in assessment.trials {
-    density = trials.label(trial.density).pad_start(7)
+    density = trials.label(trial.density).pad_start(width)
     correlation = trial.correlation.to_fixed(4).pad_start(11)
     mark = if assessment.picked_density() == trial.density { "  <- picked" } else { "" }
     output.add("{density}  {correlation}{mark}\n")
