@@ -19,10 +19,20 @@ expect_text() {
   grep -qF -- "$2" "$1" || { echo "expected '$2' in $1, but got: $(cat "$1")"; exit 1; }
 }
 
-printf 'distance,elevation,gravity\n0,100,50\n100,120,46\n200,105,49\n' > line.csv
+printf 'distance,elevation,gravity\n0,100,50\n100,120,46\n200,105,49.02\n' > line.csv
 expect_exit 0 "$PROGRAM" line.csv -o plot.svg --start 2200 --step 100 --count 4
 expect_text out 'Picked 2500 kg/m³'
 expect_text plot.svg 'Picked 2500 kg/m³'
+
+expect_exit 1 "$PROGRAM" line.csv -o plot.svg --start 2200 --step 100 --count 4 --tolerance 0
+expect_text out 'too shallow to trust'
+expect_text plot.svg 'too shallow to trust'
+
+# A link to the stations isn't written through.
+cp line.csv before.csv
+ln -s line.csv link.svg
+expect_exit 2 "$PROGRAM" line.csv -o link.svg --start 2200 --step 100 --count 4
+cmp line.csv before.csv
 
 expect_exit 2 "$PROGRAM" missing -o plot.svg --start 2200 --step 100 --count 4
 expect_text err 'no such file or folder'

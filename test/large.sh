@@ -1,0 +1,27 @@
+#!/bin/sh
+# Runs a very long survey, and a very fine range, through the built program, $PROGRAM.
+set -e
+
+# Writes $1 stations over hills of density 2400 kg/m³, in reverse order.
+survey() {
+  awk -v count="$1" 'BEGIN {
+    print "distance,elevation,gravity"
+    for (i = count; i > 0; i--) {
+      height = 500 + 100 * sin(20 * i / count)
+      printf "%d,%.3f,%.4f\n", i, height, 979800 - 0.207968 * height + 0.02 * sin(i * i)
+    }
+  }'
+}
+
+survey 200000 > long.csv
+"$PROGRAM" long.csv -o long.svg --start 1800 --step 100 --count 13 > out
+grep -qx 'Picked 2400 kg/m³' out
+[ "$(grep -c "class='profile'" long.svg)" = 12 ]
+[ "$(grep "class='surface'" long.svg | tr -cd , | wc -c)" -eq 200000 ]
+
+# After 99,999 steps of 0.01, the last trial is still exact.
+survey 20 > short.csv
+"$PROGRAM" short.csv -o fine.svg --start 2000 --step 0.01 --count 100000 > out
+[ "$(sed -n 100001p out | awk '{ print $1 }')" = 2999.99 ]
+[ "$(grep -c "class='profile'" fine.svg)" = 99999 ]
+[ "$(tail -n 1 fine.svg)" = '</svg>' ]
