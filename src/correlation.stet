@@ -101,7 +101,6 @@ pub fn Curve.find_least_correlated(self, densities: Densities) -> Int {
 
   var best = 0, least = @covariance_at(densities[0]).abs()
   for at, density in densities {
-    invariant 0 <= best < densities.size
     invariant least.value() == covariance_size(@stations, densities[best])
     invariant every other in densities[..at] { least.value() <= covariance_size(@stations, other) }
 

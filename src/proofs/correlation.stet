@@ -77,6 +77,8 @@ proof fn cauchy_schwarz(stations: [Station]) {
 
   variance_is_not_negative(stations, 0, 1)
   variance_is_not_negative(stations, height_variance(stations), -covariance(stations, 0))
+
+  // That second variance, multiplied out.
   prove height_variance(stations) * unexplained(stations) >= 0
 }
 
@@ -102,7 +104,7 @@ proof fn smaller_covariance_correlates_no_more(stations: [Station], a: Density, 
 
   cauchy_schwarz(stations)
   variance_splits(stations, a.units)
-  variance_splits(stations, b.units)
+  variance_splits(stations, b.units)  // Both densities leave the same part unexplained.
   shares_rise(
     covariance(stations, a.units),
     covariance(stations, b.units),
