@@ -2,7 +2,7 @@
 
 ## Open questions about the spec
 - **What is "flatness"?** The spec gives no formula. Here it's √(2 / c), where c is the second derivative of the squared correlation r² against density, since |r| has a corner at its minimum. That makes it a width in kg/m³: move that far from the minimum, and |r| has risen to 0.71. It's measured at the curve's own minimum and not at the nearest trial, so the step can't change the verdict.
-- **What if the curve's minimum is outside the trials?** The spec declines only for flatness, so the trial at that end is picked, with a warning to widen the range. Declining might be safer.
+- **What if the curve's minimum is outside the trials?** The spec declines only for flatness, so the trial at that end is picked, with a warning that says where the minimum is. Declining might be safer.
 - **Is the gravity already corrected?** It's taken to be corrected for drift, tide and latitude. No regional trend is removed, so a trend that follows the slope of the ground biases the pick.
 
 ## Rules that must always hold
@@ -12,3 +12,11 @@
 4. I'm never given a density when the minimum is flatter than my tolerance, or when the survey can't tell densities apart.
 5. Every plotted value falls inside its axis.
 6. A run never overwrites my stations, and a rejected run leaves my last plot alone.
+
+## Other rules
+- If two trials are equally far from the minimum, the lower is picked. If noise-free data gives several trials an |r| of 1, the one nearest the minimum is picked.
+- One or two stations, or level ground, still get a plot, but no pick. A lone station has no profile line to draw. A file with no stations is rejected.
+- A correlation is shown as 0 if the anomaly or the ground is exactly level, where r has no value.
+- Distances, elevations and gravity are rounded to six decimal places as they're read, and must be within ±10,000,000. Two distances that round to the same number are the same.
+- The start, the step and the tolerance may have three decimal places, and can't be negative. The step can't be 0. The flatness is rounded to three places before it's compared with the tolerance, and passes if they're equal.
+- Column names may be in any case, and spaces around a name or a number are ignored.
