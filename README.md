@@ -29,7 +29,7 @@ The examples are made-up surveys. This one has too little relief, and is decline
 - **The exit code** is 0 if a density was picked, 1 if none was, 2 for bad input, and 3 if the plot or the report couldn't be written. The plot is saved for both 0 and 1.
 
 ## What's proved
-- The trials are exactly start, start + step and so on, `count` of them, and none is past the last. A range is refused only if it ends above 10,000,000 kg/m³.
+- The trials are exactly start, start + step and so on, `count` of them, and none is past the last. Given a valid start, step and count, the range is refused only if it ends above 10,000,000 kg/m³.
 - The stations that were read are all kept, and put in order of distance. They're rejected exactly when there are none, or two share a distance.
 - A picked density is one of the trials, and no other trial has a smaller absolute correlation, by the textbook formula in exact arithmetic.
 - No density is picked if the flatness that's reported exceeds the tolerance, if there are fewer than three stations, or if the ground is level. It declines for no other reason. Working out the flatness is only tested.
