@@ -1,19 +1,9 @@
-import ./samples
+import ./reading { Scale, attribute, elements, number, shapes, words }
+import ./samples { Readings }
 import ./survey { Measurement }
 
 fn hill_picture(densities: trials.Densities, tolerance: trials.Density) -> Text {
   svg(samples.hill(), verdict.assess(samples.hill(), densities, tolerance))
-}
-
-// Returns the `points` of each shape whose class is `class`.
-fn shapes(picture: Str, class: Str) -> List<List<(F64, F64)>> {
-  picture.lines().filter(line => line.contains("class='{class}'")).map(line => {
-    (_, some(rest)) = line.cut_text("points='") else panic("a shape has points")
-    rest.cut('\'').0.words().map(pair => {
-      (x, some(y)) = pair.cut(',') else panic("a point has a comma")
-      (x.to_float() else panic("x is a number"), y.to_float() else panic("y is a number"))
-    })
-  })
 }
 
 test "the heading gives the verdict" {
@@ -106,4 +96,119 @@ test "the most extreme survey is drawn inside the frames" {
     survey.Station { distance: far, elevation: each(far, -far), gravity: each(far, -far) },
   ])
   expect_all_drawn_inside(line, [0, 10_000_000])
+}
+
+data Scales { distance: Scale, anomaly: Scale, elevation: Scale, size: Scale, density: Scale }
+
+// The profiles have no labels for distance, so they're read against the topography's.
+fn scales_of(picture: Str) -> Scales {
+  [upper, lower, key] = elements(picture, "border") else panic("there are three panels")
+  Scales {
+    distance: reading.scale_below(picture, lower),
+    anomaly: reading.scale_beside(picture, upper),
+    elevation: reading.scale_beside(picture, lower),
+    size: reading.scale_below(picture, key),
+    density: reading.scale_beside(picture, key),
+  }
+}
+
+fn expect_even_labels(picture: Str, scales: Scales) {
+  across = [scales.distance, scales.size]
+  upright = [scales.anomaly, scales.elevation, scales.density]
+  grid = elements(picture, "grid")
+  for (group, from, to) in [(across[..], "x1", "x2"), (upright[..], "y1", "y2")] {
+    for scale in group {
+      for label in scale.labels {
+        expect scale.reads(label.pixel, label.value)
+        expect grid.any(line => number(line, from) == label.pixel == number(line, to))
+      }
+    }
+  }
+
+  expect across.all(scale => scale.is_forward()) and scales.density.is_forward()
+  expect not scales.anomaly.is_forward() and not scales.elevation.is_forward()
+}
+
+fn expect_reads_as(shape: Str, x_scale: Scale, xs: [F64], y_scale: Scale, ys: [F64]) {
+  expect reading.points(shape).size == xs.size
+  for at, (x, y) in reading.points(shape) {
+    expect x_scale.reads(x, xs[at]) and y_scale.reads(y, ys[at])
+  }
+}
+
+// Measures all that's drawn against the labels, and compares it with the textbook model.
+fn expect_true_picture(line: Survey, densities: trials.Densities, tolerance: Density) {
+  assessment = verdict.assess(line, densities, tolerance)
+  picture = svg(line, assessment)
+  scales = scales_of(picture)
+  expect_even_labels(picture, scales)
+
+  distances = line.stations.map(station => samples.float(station.distance))
+  heights = line.stations.map(station => samples.float(station.elevation))
+  [surface] = elements(picture, "surface") else panic("the ground has one surface")
+  expect_reads_as(surface, scales.distance, distances, scales.elevation, heights)
+  [ground] = shapes(picture, "ground") else panic("the ground has one fill")
+  expect ground[1..ground.size - 1] == reading.points(surface)
+
+  // Each trial takes the next line and dot of its kind, and none may be left over.
+  var plain = elements(picture, "profile"), dots = elements(picture, "dot")
+  var picked = elements(picture, "picked"), picked_dots = elements(picture, "picked-dot")
+  lowest = heights.find_min_by(height => height) else panic("there's a station")
+  for density in densities {
+    is_picked = assessment.verdict is :picked(trial, _) and trial.density == density
+    shape = if is_picked { picked.remove(0) } else { plain.remove(0) }
+    expect words(shape) == "{trials.float(density)} kg/m³"
+    anomalies = samples.model_anomalies(line, trials.float(density))
+    relative = anomalies.map(anomaly => anomaly - anomalies[lowest])
+    expect_reads_as(shape, scales.distance, distances, scales.anomaly, relative)
+
+    dot = if is_picked { picked_dots.remove(0) } else { dots.remove(0) }
+    size = samples.model_correlation(line, trials.float(density)).abs()
+    expect scales.size.reads(number(dot, "cx"), size)
+    expect scales.density.reads(number(dot, "cy"), trials.float(density))
+    expect is_picked or attribute(dot, "fill") == attribute(shape, "stroke")
+  }
+
+  expect (plain + dots + picked + picked_dots).is_empty()
+  expect shapes(picture, "halo") == shapes(picture, "picked")
+}
+
+test "wherever the pick is among the trials, the highlighted line reads as its anomalies" {
+  densities: trials.Densities = each([2400, 2500, 2600], [2300, 2400, 2500], [2200, 2300, 2400])
+  expect verdict.assess(samples.hill(), densities, 200).picked_density() == 2400
+  expect_true_picture(samples.hill(), densities, 200)
+}
+
+test "a survey below sea level, whose lowest station isn't the first, reads true" {
+  valley = samples.survey_of([(-20, 50.1), (-85.5, 63.7), (-140, 75.1), (-60, 58.3), (15, 42.8)])
+  expect_true_picture(valley, [2000, 2212.5, 2425, 2637.5], each(0, 200))
+}
+
+test "any picture, read against its own labels, gives the survey's values" (
+  readings: Readings,
+  densities: trials.Densities,
+  tolerance: Density,
+) {
+  expect_true_picture(samples.small_survey(readings), densities, tolerance)
+}
+
+test "each axis's title is beside the labels that it names" {
+  picture = hill_picture([2300, 2400, 2500], 200)
+  titles = elements(picture, "axis-title")
+
+  // An upright title is rotated, so its x is how far up the page it is.
+  expect titles.map(title => (words(title), number(title, "x"), number(title, "y"))) == [
+    ("Bouguer anomaly, from the lowest station (mGal)", -309.0, 30.0),
+    ("Distance (m)", 448.0, 702.0),
+    ("Elevation (m)", -583.0, 30.0),
+    ("|Correlation with elevation|", 996.0, 702.0),
+    ("Trial density (kg/m³)", -393.0, 840.0),
+  ]
+}
+
+test "the pick is drawn in heavy red, over the other profiles" {
+  picture = hill_picture([2300, 2400, 2500], 200)
+  expect picture.contains(`.picked, .picked-stem { stroke: #d81b3c; stroke-width: 3.5 }`)
+  (_, some(after)) = picture.cut_text("class='picked'") else panic("there's a pick")
+  expect not after.contains("class='profile'") and not after.contains("class='halo'")
 }
