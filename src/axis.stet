@@ -16,6 +16,21 @@ pub type Axis { pub readonly low: Bound, pub readonly high: Bound } where low < 
 
 pub spec fn Axis.contains(self, value: Quantity) -> Bool { @low <= value <= @high }
 
+// Whether `at` is as far from `from` toward `to` as `value` is along the axis, to within a
+// hundredth of a pixel.
+pub spec fn Axis.is_to_scale(
+  self,
+  value: Quantity,
+  at: Coordinate,
+  from: Coordinate,
+  to: Coordinate,
+) -> Bool {
+  span = @high.units - @low.units
+  -span
+    < (at.units - from.units) * span - (to.units - from.units) * (value.units - @low.units)
+    < span
+}
+
 // Returns an axis that has a `margin` of the values' range to spare at each end. If they're all the
 // same, it reaches 1 to each side.
 pub fn Axis.covering(values: [Value], margin: Percent) -> Axis {
@@ -33,6 +48,7 @@ pub fn Axis.covering(values: [Value], margin: Percent) -> Axis {
 pub fn Axis.place(self, value: Quantity, from: Coordinate, to: Coordinate) -> Coordinate {
   proved require @contains(value)
   claim min(from, to) <= result <= max(from, to)
+  claim @is_to_scale(value, result, from, to)
 
   offset = i128((to - from).units) * (value - @low).units / (@high - @low).units
   from + Pixels.units(Int(offset))
