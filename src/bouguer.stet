@@ -30,9 +30,7 @@ fn anomaly(station: Station, density: Density) -> i128 {
 
 // Returns the anomaly at `station` less the one at `base`, to the nearest millionth of a milligal.
 pub fn relative_anomaly(station: Station, base: Station, density: Density) -> Value {
-  spec exact =
-    definitions.anomaly(station, density.units) - definitions.anomaly(base, density.units)
-  claim -50_000_000_000 <= result.units * 100_000_000_000 - exact <= 50_000_000_000
+  claim definitions.is_relative_anomaly(result, station, base, density)
 
   ticks = anomaly(station, density) - anomaly(base, density)
   Quantity.units(Int((ticks + ticks_per_gravity_unit / 2).floor_div(ticks_per_gravity_unit)))

@@ -1,6 +1,6 @@
 // The textbook definitions that the claims are about. None of this runs, and it shares no constant
 // or helper with the code that it checks.
-import ./survey { Station }
+import ./survey { Quantity, Station }
 import ./trials { Density }
 
 pub spec fn height(station: Station) -> Int { station.elevation.units }
@@ -9,6 +9,18 @@ pub spec fn height(station: Station) -> Int { station.elevation.units }
 // in millionths, and density in thousandths.
 pub spec fn anomaly(station: Station, density: Int) -> Int {
   100_000_000_000 * station.gravity.units + (30_860_000_000 - 4193 * density) * height(station)
+}
+
+// Whether `value` is the anomaly at `station` less the one at `base`, to the nearest millionth of a
+// milligal.
+pub spec fn is_relative_anomaly(
+  value: Quantity,
+  station: Station,
+  base: Station,
+  density: Density,
+) -> Bool {
+  exact = anomaly(station, density.units) - anomaly(base, density.units)
+  -50_000_000_000 <= value.units * 100_000_000_000 - exact <= 50_000_000_000
 }
 
 pub spec fn height_sum(stations: [Station]) -> Int { stations.sum(s => height(s)) }

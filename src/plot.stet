@@ -3,6 +3,7 @@ import markup
 import ./axis { Axis, Value }
 import ./bouguer
 import ./colors
+import ./definitions { is_relative_anomaly }
 import ./panel { Frame, Panel, Point }
 import ./report
 import ./survey { Quantity, Survey }
@@ -39,11 +40,22 @@ fn distance_axis(line: Survey) -> Axis {
   Axis.covering(line.stations.map(station => Value(station.distance)), 0)
 }
 
+// Whether `points` has each station's anomaly at `density`, in order, measured from a lowest
+// station.
+spec fn is_profile(points: [Point], line: Survey, density: Density) -> Bool {
+  points.size == line.stations.size and any base in line.stations {
+    every at, station in line.stations {
+      base.elevation <= station.elevation
+        and points[at].x == station.distance
+        and is_relative_anomaly(points[at].y, station, base, density)
+    }
+  }
+}
+
 // Every profile is zero at the lowest station, so they fan out over the high ground. Measured from
 // sea level, they'd be so far apart that they all looked straight.
 fn profile(line: Survey, density: Density) -> List<Point> {
-  claim result.size == line.stations.size
-  claim every at, point in result { point.x == line.stations[at].distance }
+  claim is_profile(result, line, density)
 
   base = line.stations.min_by(station => station.elevation) else panic("a survey has a station")
   line.stations.map(station => Point {
@@ -52,7 +64,41 @@ fn profile(line: Survey, density: Density) -> List<Point> {
   })
 }
 
+fn profile_title(density: Density) -> Html { "<title>{trials.label(density)} kg/m³</title>" }
+
+fn plain_line(panel: Panel, points: [Point], density: Density, color: Str) -> Html {
+  proved require every point in points { panel.contains(point) }
+
+  path = panel.polyline(points)
+  "<polyline class='profile' stroke='{color}' points='{path}'>{profile_title(density)}</polyline>\n"
+}
+
+fn highlighted_line(panel: Panel, points: [Point], density: Density) -> Html {
+  proved require every point in points { panel.contains(point) }
+
+  path = panel.polyline(points)
+  """
+    <polyline class='halo' points='{path}'/>
+    <polyline class='picked' points='{path}'>{profile_title(density)}</polyline>
+
+    """
+}
+
 fn profiles(line: Survey, assessment: Assessment) -> Html {
+  // Only the pick is highlighted, and every line is the profile of the density in its title.
+  claim before highlighted_line(_, points, density) {
+    assessment.picked_density() == density and is_profile(points, line, density)
+  }
+
+  claim before plain_line(_, points, density, _) {
+    assessment.picked_density() != density and is_profile(points, line, density)
+  }
+
+  // No trial is left out.
+  claim every trial in assessment.trials {
+    highlighted_line(density: trial.density) called or plain_line(density: trial.density) called
+  }
+
   curves = assessment.trials.map(trial => profile(line, trial.density))
   panel = Panel {
     frame: profiles_frame,
@@ -63,16 +109,10 @@ fn profiles(line: Survey, assessment: Assessment) -> Html {
   // The pick is drawn last, so that nothing hides it.
   var others = List<Html>(), picked = List<Html>()
   for at, trial in assessment.trials {
-    points = panel.polyline(curves[at])
-    title: Html = "<title>{trials.label(trial.density)} kg/m³</title>"
     if assessment.picked_density() == trial.density {
-      picked.push("<polyline class='halo' points='{points}'/>\n")
-      picked.push("<polyline class='picked' points='{points}'>{title}</polyline>\n")
+      picked.push(highlighted_line(panel, curves[at], trial.density))
     } else {
-      color = colors.trial(at, curves.size)
-      others.push(
-        "<polyline class='profile' stroke='{color}' points='{points}'>{title}</polyline>\n"
-      )
+      others.push(plain_line(panel, curves[at], trial.density, colors.trial(at, curves.size)))
     }
   }
 
@@ -93,6 +133,13 @@ fn ground_gradient() -> Html {
 }
 
 fn topography(line: Survey) -> Html {
+  // The surface goes through every station, in order.
+  claim any Panel.polyline(_, points) returned _ {
+    points.size == line.stations.size and every at, station in line.stations {
+      points[at].x == station.distance and points[at].y == station.elevation
+    }
+  }
+
   points = line.stations.map(station => Point { x: station.distance, y: station.elevation })
   panel = Panel {
     frame: topography_frame,
