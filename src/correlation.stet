@@ -9,8 +9,9 @@ import extra/dual { Dual }
 import ./bouguer
 import ./definitions {
   anomaly, anomaly_squares, anomaly_sum, correlates_no_more, covariance, height, height_squares,
-  height_sum, height_variance, products, variance,
+  height_sum, height_variance, is_flatness, is_weakly_correlated, products, unexplained, variance,
 }
+import ./exact { Thousandths }
 import ./survey { Station, Survey }
 import ./trials { Densities, Density }
 
@@ -123,7 +124,7 @@ pub data Minimum {
   density: F64,
   // √(2 / curvature of r²), to the nearest thousandth, as densities are. That's how far the density
   // has to move for |r| to reach 0.71.
-  flatness: F64,
+  flatness: Thousandths,
 }
 
 // In ticks for each kg/m³ and each unit of elevation.
@@ -140,9 +141,13 @@ fn squared_correlation<T: Float>(offset: T, scatter: F64) -> T {
   slab * slab / (slab * slab + scatter)
 }
 
-fn Curve.flatness(self) -> F64 {
-  residual =
-    @free_air_variance.mul(@elevation_variance).sub(@free_air_covariance.mul(@free_air_covariance))
+fn Curve.unexplained_variance(self) -> Integer {
+  @free_air_variance.mul(@elevation_variance).sub(@free_air_covariance.mul(@free_air_covariance))
+}
+
+// The flatness in kg/m³, as nearly as floats can measure it.
+fn Curve.measure_flatness(self) -> F64 {
+  residual = @unexplained_variance()
 
   // With no scatter, the minimum is a spike, whose curvature is infinite.
   if residual.is_zero() { return 0.0 }
@@ -152,12 +157,25 @@ fn Curve.flatness(self) -> F64 {
     offset => dual.derivative(inner => squared_correlation(inner, scatter), offset),
     0.0,
   )
-  (2.0 / curvature).sqrt().round_to(3)
+  (2.0 / curvature).sqrt()
+}
+
+// The last digit decides a verdict at the tolerance, so it's settled from the exact sums.
+fn Curve.flatness(self) -> Thousandths {
+  proved require height_variance(@stations) != 0
+  claim is_flatness(@stations, result.units.value())
+
+  proof cauchy_schwarz(@stations)
+
+  slope = @elevation_variance.mul_int(bouguer.slab_constant)
+  estimate = 1000.0 * @measure_flatness()
+  Thousandths { units: exact.nearest_root(@unexplained_variance(), slope.mul(slope), estimate) }
 }
 
 // Returns none if the ground is level, since every density then gives the same profile.
 pub fn Curve.minimum(self) -> Minimum? {
   claim (result is none) == (height_variance(@stations) == 0)
+  claim if result is some(minimum) { is_flatness(@stations, minimum.flatness.units.value()) }
 
   if @elevation_variance.is_zero() { return none }
 

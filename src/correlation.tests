@@ -1,6 +1,10 @@
 import ./samples { Readings }
 import ./survey { Measurement }
 
+fn thousandths(units: Int) -> Thousandths { Thousandths { units: Integer.from_int(units) } }
+
+fn float(value: Thousandths) -> F64 { (value.units.to_float() else panic("it's finite")) / 1000.0 }
+
 test "too light a slab leaves the hill in the anomaly, and too heavy a one mirrors it" {
   curve = Curve.new(samples.hill())
   expect curve.correlation(2000) > 0.99
@@ -37,10 +41,12 @@ test "any correlation is from -1 to 1" (
 test "the hill's minimum is where a regression puts it" {
   minimum = Curve.new(samples.hill()).minimum() else panic("it's a hill")
   expect (minimum.density - 2401.0150585144).abs() < 1e-9
-  expect minimum.flatness == 22.71
+  expect "{minimum.flatness}" == "22.71"
 }
 
-expect Curve.new(samples.perfect_hill()).minimum() == Minimum { density: 2500.0, flatness: 0.0 }
+expect Curve.new(samples.perfect_hill()).minimum()
+  == Minimum { density: 2500.0, flatness: thousandths(0) }
+
 expect Curve.new(samples.survey_of([(5, 1), (5, 2), (5, 4)])).minimum() is none
 
 test "r is 0 at the minimum, and reaches 0.71 one flatness to each side" (readings: Readings) {
@@ -51,11 +57,12 @@ test "r is 0 at the minimum, and reaches 0.71 one flatness to each side" (readin
   }
 
   // The flatness is rounded, so the crossing is within a thousandth of where it says.
+  flatness = float(minimum.flatness)
   for side in [-1.0, 1.0] {
-    beyond = minimum.density + side * (minimum.flatness + 0.001)
+    beyond = minimum.density + side * (flatness + 0.001)
     expect -side * samples.model_correlation(line, beyond) > 0.5.sqrt()
-    if minimum.flatness > 0.001 {
-      within = minimum.density + side * (minimum.flatness - 0.001)
+    if flatness > 0.001 {
+      within = minimum.density + side * (flatness - 0.001)
       expect 0.0 < -side * samples.model_correlation(line, within) < 0.5.sqrt()
     }
   }
@@ -66,5 +73,22 @@ test "any minimum is finite" (
   rest: List<(Measurement, Measurement)>,
 ) {
   minimum = Curve.new(samples.survey_of(rest + [first])).minimum() else return
-  expect minimum.density.is_finite() and minimum.flatness.is_finite() and minimum.flatness >= 0.0
+  expect minimum.density.is_finite() and float(minimum.flatness) >= 0.0
+}
+
+test "the exact flatness is the one that the curvature gives" (
+  first: (Measurement, Measurement),
+  rest: List<(Measurement, Measurement)>,
+) {
+  curve = Curve.new(samples.survey_of(rest + [first]))
+  minimum = curve.minimum() else return
+  measured = curve.measure_flatness()
+  expect (float(minimum.flatness) - measured).abs() <= 0.0005 + 1e-12 * measured
+}
+
+// The rise is a millionth of a meter, and the flatness is 10^7 × √3 / (4.193 × 10^-11).
+test "a flatness that's too large for an Int is still exact" {
+  line = samples.survey_of([(0, 10_000_000), (0.000001, 0), (0, -10_000_000)])
+  minimum = Curve.new(line).minimum() else panic("it isn't level")
+  expect "{minimum.flatness}" == "413081518618859359.296"
 }

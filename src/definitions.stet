@@ -63,3 +63,30 @@ pub spec fn correlates_no_more(stations: [Station], a: Density, b: Density) -> B
   if at_b == 0 { return at_a == 0 }
   at_a * at_a * variance(stations, b.units) <= at_b * at_b * variance(stations, a.units)
 }
+
+// Whether |r| at `density` is at most √½, which is 0.71.
+pub spec fn is_weakly_correlated(stations: [Station], density: Int) -> Bool {
+  2 * covariance(stations, density) * covariance(stations, density)
+    <= variance(stations, density) * height_variance(stations)
+}
+
+// Whether `root` is √(a / b) to the nearest whole number, where a half goes up.
+pub spec fn is_nearest_root(root: Int, a: Int, b: Int) -> Bool {
+  root >= 0
+    and 4 * a < (2 * root + 1) * (2 * root + 1) * b
+    and (root == 0 or (2 * root - 1) * (2 * root - 1) * b <= 4 * a)
+}
+
+// The anomaly's variance that no density removes, times the height's.
+pub spec fn unexplained(stations: [Station]) -> Int {
+  variance(stations, 0) * height_variance(stations)
+    - covariance(stations, 0) * covariance(stations, 0)
+}
+
+// Whether `flatness` is √(2 / curvature of r²) at the minimum, in the nearest thousandths of a
+// kg/m³. At x from the minimum, r² is (slope × x)² / ((slope × x)² + unexplained), where `slope` is
+// how fast the covariance falls with density. So its curvature there is 2 × slope² / unexplained.
+pub spec fn is_flatness(stations: [Station], flatness: Int) -> Bool {
+  slope = 4193 * height_variance(stations)
+  is_nearest_root(flatness, unexplained(stations), slope * slope)
+}

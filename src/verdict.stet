@@ -1,6 +1,7 @@
 // Picks the trial density that correlates least with elevation, or says why none can be trusted.
+import big { Integer }
 import ./correlation { Curve, Minimum }
-import ./definitions { correlates_no_more, height_variance }
+import ./definitions { correlates_no_more, height_variance, is_flatness, is_weakly_correlated }
 import ./survey { Survey }
 import ./trials { Densities, Density }
 
@@ -23,10 +24,29 @@ pub fn assess(line: Survey, densities: Densities, tolerance: Density) -> Assessm
 
   // Each verdict is given only for its own reason, so a pick can't be withheld either.
   claim match result.verdict {
-    :picked(_, minimum) => minimum.flatness <= F64(tolerance.units) / 1000.0
-    :too_flat(minimum) => not (minimum.flatness <= F64(tolerance.units) / 1000.0)
+    :picked(_, minimum) => minimum.flatness.units.value() <= tolerance.units
+    :too_flat(minimum) => minimum.flatness.units.value() > tolerance.units
     :too_few_stations => line.stations.size < 3
     :level_ground => height_variance(line.stations) == 0
+  }
+
+  // The flatness that's reported is the stations' own.
+  claim if result.verdict is :picked(_, minimum) | :too_flat(minimum) {
+    is_flatness(line.stations, minimum.flatness.units.value())
+  }
+
+  // A pick is never one of a wide range that would do as well: all the densities whose |r| is at
+  // most 0.71, tried or not, are within twice the tolerance of each other.
+  claim every a: Int, b: Int {
+    if result.verdict is :picked(_, _)
+        and is_weakly_correlated(line.stations, a)
+        and is_weakly_correlated(line.stations, b) {
+      b - a <= 2 * tolerance.units
+    }
+  } by {
+    if result.verdict is :picked(_, minimum) {
+      correlation.weak_densities_are_close(line.stations, minimum.flatness.units.value(), a, b)
+    }
   }
 
   // A survey that can't tell densities apart never gets one.
@@ -42,7 +62,7 @@ pub fn assess(line: Survey, densities: Densities, tolerance: Density) -> Assessm
   verdict: Verdict = match curve.minimum() {
     _ if line.stations.size < min_stations => :too_few_stations
     none => :level_ground
-    some(minimum) if minimum.flatness <= trials.float(tolerance) =>
+    some(minimum) if minimum.flatness.units.compare(Integer.from_int(tolerance.units)) <= 0 =>
       :picked(tried[curve.find_least_correlated(densities)], minimum)
     some(minimum) => :too_flat(minimum)
   }

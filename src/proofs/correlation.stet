@@ -5,11 +5,6 @@
 // unexplained), which rises with covariance².
 part of correlation
 
-spec fn unexplained(stations: [Station]) -> Int {
-  variance(stations, 0) * height_variance(stations)
-    - covariance(stations, 0) * covariance(stations, 0)
-}
-
 proof fn sums_shift(stations: [Station], density: Int) {
   claim anomaly_sum(stations, density)
     == anomaly_sum(stations, 0) - 4193 * density * height_sum(stations)
@@ -126,4 +121,33 @@ pub proof fn level_ground_has_no_variance(stations: [Station], level: Int) {
     sum_bounds(stations, s => height(s), level, level)
     sum_bounds(stations, s => height(s) * height(s), level * level, level * level)
   }
+}
+
+// The flatness bounds how far apart two densities can be, if both correlate weakly.
+pub proof fn weak_densities_are_close(stations: [Station], flatness: Int, a: Int, b: Int) {
+  require stations.size >= 1, height_variance(stations) != 0, is_flatness(stations, flatness)
+  claim if is_weakly_correlated(stations, a) and is_weakly_correlated(stations, b) {
+    b - a <= 2 * flatness
+  }
+
+  cauchy_schwarz(stations)
+  if is_weakly_correlated(stations, a) and is_weakly_correlated(stations, b) {
+    weak_covariance_is_small(stations, flatness, a)
+    weak_covariance_is_small(stations, flatness, b)
+    moments_shift(stations, a)
+    moments_shift(stations, b)
+    slope = 4193 * height_variance(stations)
+    prove (b - a) * slope < (2 * flatness + 1) * slope
+  }
+}
+
+proof fn weak_covariance_is_small(stations: [Station], flatness: Int, density: Int) {
+  require height_variance(stations) > 0, is_flatness(stations, flatness)
+  require is_weakly_correlated(stations, density)
+
+  spec limit = (2 * flatness + 1) * 4193 * height_variance(stations)
+  claim -limit < 2 * covariance(stations, density) < limit
+
+  variance_splits(stations, density)
+  prove 4 * covariance(stations, density) * covariance(stations, density) < limit * limit
 }
