@@ -8,8 +8,9 @@ import big { Integer }
 import extra/dual { Dual }
 import ./bouguer
 import ./definitions {
-  anomaly, anomaly_squares, anomaly_sum, correlates_no_more, covariance, height, height_squares,
-  height_sum, height_variance, is_flatness, is_weakly_correlated, products, unexplained, variance,
+  anomaly, anomaly_squares, anomaly_sum, brackets_minimum, correlates_no_more, covariance, height,
+  height_squares, height_sum, height_variance, is_correlation, is_flatness, is_weakly_correlated,
+  products, unexplained, variance,
 }
 import ./exact { Thousandths }
 import ./survey { Station, Survey }
@@ -80,15 +81,24 @@ fn Curve.variance_at(self, density: Density) -> Integer {
   @free_air_variance.sub(removed)
 }
 
-// Pearson's r. It's 0 if the anomaly or the ground is level, since nothing then follows the
-// terrain.
-pub fn Curve.correlation(self, density: Density) -> F64 {
-  shared = @covariance_at(density)
-  if shared.is_zero() { return 0.0 }
+// Pearson's r, to the places that are printed.
+pub type Correlation = Decimal(4)
 
-  squared = shared.mul(shared).divide_to_float(@variance_at(density).mul(@elevation_variance))
-    else panic("the square of a covariance is at most the product of the variances")
-  F64(shared.sign()) * squared.sqrt()
+// It's 0 if the anomaly or the ground is level, since nothing then follows the terrain.
+pub fn Curve.correlation(self, density: Density) -> Correlation {
+  claim is_correlation(@stations, density, result.units)
+  claim -1 <= result <= 1
+
+  shared = @covariance_at(density)
+  if shared.is_zero() { return 0 }
+
+  proof covariance_is_bounded(@stations, density.units)
+
+  size = exact.nearest_small_root(
+    shared.mul(shared).mul_int(10_000 * 10_000),
+    @variance_at(density).mul(@elevation_variance),
+  )
+  Correlation.units(if shared.negative { -size } else { size })
 }
 
 // Returns the position of the density with the smallest |r|, or the first of them if several tie.
@@ -117,6 +127,25 @@ pub fn Curve.find_least_correlated(self, densities: Densities) -> Int {
   }
 
   best
+}
+
+// A rounded r could hide which side of the minimum a density is on, so this asks the covariance.
+pub fn Curve.is_bracketed_by(self, densities: Densities) -> Bool {
+  claim result == brackets_minimum(@stations, densities)
+
+  var reaches_below = false, reaches_above = false
+  for at, density in densities {
+    invariant reaches_below
+      == any done in densities[..at] { covariance(@stations, done.units) >= 0 }
+    invariant reaches_above
+      == any done in densities[..at] { covariance(@stations, done.units) <= 0 }
+
+    side = @covariance_at(density).sign()
+    if side >= 0 { reaches_below = true }
+    if side <= 0 { reaches_above = true }
+  }
+
+  reaches_below and reaches_above
 }
 
 // Where the correlation is zero, which needn't be at a trial. Both numbers are in kg/m³.

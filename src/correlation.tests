@@ -14,19 +14,23 @@ test "too light a slab leaves the hill in the anomaly, and too heavy a one mirro
 
 test "perfect data is uncorrelated at its own density, and fully correlated at any other" {
   curve = Curve.new(samples.perfect_hill())
-  expect curve.correlation(2499.999) == 1.0
-  expect curve.correlation(2500) == 0.0
-  expect curve.correlation(2500.001) == -1.0
+  expect curve.correlation(2499.999) == 1
+  expect curve.correlation(2500) == 0
+  expect curve.correlation(2500.001) == -1
 }
 
 test "nothing correlates with level ground" {
-  expect Curve.new(samples.survey_of([(5, 1), (5, 2), (5, 4)])).correlation(2670) == 0.0
+  expect Curve.new(samples.survey_of([(5, 1), (5, 2), (5, 4)])).correlation(2670) == 0
 }
 
 test "the correlation matches the textbook formula" (readings: Readings, density: Density) {
   line = samples.small_survey(readings)
   expected = samples.model_correlation(line, trials.float(density))
-  expect (Curve.new(line).correlation(density) - expected).abs() <= 1e-9
+  expect (F64(Curve.new(line).correlation(density).units) / 1e4 - expected).abs() <= 0.00005 + 1e-9
+}
+
+test "a correlation that rounds to nothing is printed with no sign" {
+  expect Curve.new(samples.hill()).correlation(2401.016).text() == "0.0000"
 }
 
 test "any correlation is from -1 to 1" (
@@ -34,7 +38,7 @@ test "any correlation is from -1 to 1" (
   rest: List<(Measurement, Measurement)>,
   density: Density,
 ) {
-  expect Curve.new(samples.survey_of(rest + [first])).correlation(density).abs() <= 1.0
+  expect Curve.new(samples.survey_of(rest + [first])).correlation(density).abs() <= 1
 }
 
 // These figures are from a least-squares fit in Python's statistics module.

@@ -64,6 +64,13 @@ pub spec fn correlates_no_more(stations: [Station], a: Density, b: Density) -> B
   at_a * at_a * variance(stations, b.units) <= at_b * at_b * variance(stations, a.units)
 }
 
+// Whether the curve's minimum is at one of the densities, or between two. The covariance falls as
+// the density rises, and is zero there.
+pub spec fn brackets_minimum(stations: [Station], densities: [Density]) -> Bool {
+  (any density in densities { covariance(stations, density.units) >= 0 })
+    and any density in densities { covariance(stations, density.units) <= 0 }
+}
+
 // Whether |r| at `density` is at most √½, which is 0.71.
 pub spec fn is_weakly_correlated(stations: [Station], density: Int) -> Bool {
   2 * covariance(stations, density) * covariance(stations, density)
@@ -75,6 +82,18 @@ pub spec fn is_nearest_root(root: Int, a: Int, b: Int) -> Bool {
   root >= 0
     and 4 * a < (2 * root + 1) * (2 * root + 1) * b
     and (root == 0 or (2 * root - 1) * (2 * root - 1) * b <= 4 * a)
+}
+
+// Whether `r` is Pearson's correlation at `density`, in the nearest ten-thousandths.
+pub spec fn is_correlation(stations: [Station], density: Density, r: Int) -> Bool {
+  shared = covariance(stations, density.units)
+  if shared == 0 { return r == 0 }
+
+  is_nearest_root(
+    if shared > 0 { r } else { -r },
+    10_000 * 10_000 * shared * shared,
+    variance(stations, density.units) * height_variance(stations),
+  )
 }
 
 // The anomaly's variance that no density removes, times the height's.

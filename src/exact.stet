@@ -66,3 +66,15 @@ pub fn nearest_root(a: Integer, b: Integer, estimate: F64) -> Integer {
   proof half_is_nearest_root(a.value(), b.value(), quotient.value(), twice.value(), root.value())
   root
 }
+
+// The same, where the root is known to be small enough to work out in Ints.
+pub fn nearest_small_root(a: Integer, b: Integer) -> Int {
+  proved require 0 <= a.value() <= 1_000_000_000_000 * b.value(), b.value() > 0
+  claim is_nearest_root(result, a.value(), b.value())
+
+  quotient = floor_quotient(a.mul_int(4), b).to_int() else panic("it's at most 4 × 10^12")
+  twice = quotient.isqrt()
+  root = (twice + 1) / 2
+  proof half_is_nearest_root(a.value(), b.value(), quotient, twice, root)
+  root
+}

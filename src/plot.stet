@@ -163,8 +163,10 @@ fn topography(line: Survey) -> Html {
 }
 
 fn correlation_point(trial: Trial) -> Point {
-  size = Quantity.from_float(trial.correlation.abs(), :half_even) else panic("|r| is at most 1")
-  Point { x: size, y: Quantity.units(trial.density.units * 1000) }
+  Point {
+    x: Quantity.units(trial.correlation.units.abs() * 100),
+    y: Quantity.units(trial.density.units * 1000),
+  }
 }
 
 // Each trial's |r|, in its profile's color, so this is also the key. Density runs down the page,

@@ -51,8 +51,8 @@ test "the profiles are the textbook anomalies, drawn to one scale" {
 test "the key shows each trial's |r| in its profile's color, with the lightest at the top" {
   // r is 0.9756, 0.0447 and -0.9747, and the frame is 180 wide.
   picture = hill_picture([2300, 2400, 2500], 200)
-  expect shapes(picture, "curve") == [[(1081.61, 141.11), (914.03, 393.0), (1081.44, 644.88)]]
-  expect picture.contains("class='picked-dot' cx='914.03' cy='393.00'")
+  expect shapes(picture, "curve") == [[(1081.6, 141.11), (914.04, 393.0), (1081.44, 644.88)]]
+  expect picture.contains("class='picked-dot' cx='914.04' cy='393.00'")
   for color in [colors.trial(0, 3), colors.trial(2, 3)] {
     expect picture.contains("class='profile' stroke='{color}'")
     expect picture.contains("class='dot' fill='{color}'")

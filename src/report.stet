@@ -14,7 +14,7 @@ pub fn headline(assessment: Assessment) -> Text {
 pub fn reason(assessment: Assessment) -> Text {
   tolerance = "the tolerance of {trials.label(assessment.tolerance)} kg/m³"
   match assessment.verdict {
-    :picked(trial, minimum) => "Its correlation is {trial.correlation.to_fixed(4)}. The flatness, {minimum.flatness} kg/m³, is within {tolerance}."
+    :picked(trial, minimum) => "Its correlation is {trial.correlation}. The flatness, {minimum.flatness} kg/m³, is within {tolerance}."
     :too_flat(minimum) => "The flatness, {minimum.flatness} kg/m³, exceeds {tolerance}."
     :too_few_stations => "It takes at least three to tell how sharp the minimum is."
     :level_ground => "Every density gives the same profile."
@@ -34,7 +34,7 @@ pub fn text(assessment: Assessment) -> Text {
   var output = "density".pad_start(width) + "  correlation\n"
   for trial in assessment.trials {
     density = trials.label(trial.density).pad_start(width)
-    correlation = trial.correlation.to_fixed(4).pad_start(11)
+    correlation = trial.correlation.text().pad_start(11)
     mark = if assessment.picked_density() == trial.density { "  <- picked" } else { "" }
     output.add("{density}  {correlation}{mark}\n")
   }

@@ -1,15 +1,23 @@
 // Picks the trial density that correlates least with elevation, or says why none can be trusted.
 import big { Integer }
-import ./correlation { Curve, Minimum }
-import ./definitions { correlates_no_more, height_variance, is_flatness, is_weakly_correlated }
+import ./correlation { Correlation, Curve, Minimum }
+import ./definitions {
+  brackets_minimum, correlates_no_more, height_variance, is_correlation, is_flatness,
+  is_weakly_correlated,
+}
 import ./survey { Survey }
 import ./trials { Densities, Density }
 
-pub data Trial { density: Density, correlation: F64 }
+pub data Trial { density: Density, correlation: Correlation }
 
 pub type Verdict = picked(Trial, Minimum) | too_flat(Minimum) | too_few_stations | level_ground
 
-pub data Assessment { trials: List<Trial>, tolerance: Density, verdict: Verdict }
+pub data Assessment {
+  trials: List<Trial>,
+  tolerance: Density,
+  verdict: Verdict,
+  is_bracketed: Bool,  // whether the trials reach the curve's minimum
+}
 
 // Some density always fits two stations exactly, so their minimum looks sharp whatever the errors.
 const min_stations = 3
@@ -17,6 +25,11 @@ const min_stations = 3
 pub fn assess(line: Survey, densities: Densities, tolerance: Density) -> Assessment {
   claim result.trials.map(trial => trial.density) == densities
   claim result.tolerance == tolerance
+  claim every trial in result.trials {
+    is_correlation(line.stations, trial.density, trial.correlation.units)
+  }
+
+  claim if result.verdict is :picked(best, _) { result.trials.has(best) }
   claim if result.verdict is :picked(best, _) {
     densities.has(best.density)
       and every other in densities { correlates_no_more(line.stations, best.density, other) }
@@ -49,6 +62,8 @@ pub fn assess(line: Survey, densities: Densities, tolerance: Density) -> Assessm
     }
   }
 
+  claim result.is_bracketed == brackets_minimum(line.stations, densities)
+
   // A survey that can't tell densities apart never gets one.
   claim if result.verdict is :picked(_, _) {
     line.stations.size >= 3
@@ -67,7 +82,7 @@ pub fn assess(line: Survey, densities: Densities, tolerance: Density) -> Assessm
     some(minimum) => :too_flat(minimum)
   }
 
-  Assessment { trials: tried, tolerance, verdict }
+  Assessment { trials: tried, tolerance, verdict, is_bracketed: curve.is_bracketed_by(densities) }
 }
 
 pub fn Assessment.picked_density(self) -> Density? {
@@ -77,7 +92,5 @@ pub fn Assessment.picked_density(self) -> Density? {
 // Returns the curve's minimum if a density was picked but the trials don't reach that far.
 pub fn Assessment.missed_minimum(self) -> F64? {
   :picked(_, minimum) = @verdict else return none
-  is_bracketed = @trials.any(trial => trial.correlation >= 0.0)
-    and @trials.any(trial => trial.correlation <= 0.0)
-  if is_bracketed { none } else { minimum.density }
+  if @is_bracketed { none } else { minimum.density }
 }

@@ -52,6 +52,12 @@ test "a minimum beyond the trials is pointed out" {
     is none
 }
 
+test "a minimum just beyond the last trial is pointed out, though that trial's r rounds to 0" {
+  assessment = assess(samples.hill(), [2300, 2401.015], 200)
+  expect assessment.trials[1].correlation == 0 and assessment.missed_minimum() is not none
+  expect assess(samples.hill(), [2300, 2401.016], 200).missed_minimum() is none
+}
+
 test "the textbook formula finds no better trial" (readings: Readings, densities: Densities) {
   line = samples.small_survey(readings)
   picked = assess(line, densities, 10_000_000).picked_density() else {

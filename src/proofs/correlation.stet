@@ -84,6 +84,23 @@ proof fn variance_splits(stations: [Station], density: Int) {
   moments_shift(stations, density)
 }
 
+// So |r| is at most 1, and nothing varies with level ground.
+proof fn covariance_is_bounded(stations: [Station], density: Int) {
+  require stations.size >= 1
+  claim covariance(stations, density) * covariance(stations, density)
+    <= variance(stations, density) * height_variance(stations)
+
+  variance_splits(stations, density)
+  if height_variance(stations) != 0 {
+    cauchy_schwarz(stations)
+  } else {
+    // Any covariance would make this variance negative.
+    variance_is_not_negative(stations, 1, 0)
+    variance_is_not_negative(stations, 1, -(variance(stations, 0) + 1) * covariance(stations, 0))
+    prove covariance(stations, 0) == 0
+  }
+}
+
 proof fn shares_rise(a: Int, b: Int, variance_a: Int, variance_b: Int, scale: Int, rest: Int) {
   require max(a, -a) <= max(b, -b), scale > 0, rest >= 0
   require variance_a * scale == a * a + rest, variance_b * scale == b * b + rest
