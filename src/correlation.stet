@@ -8,9 +8,9 @@ import big { Integer }
 import extra/dual { Dual }
 import ./bouguer
 import ./definitions {
-  anomaly, anomaly_squares, anomaly_sum, brackets_minimum, correlates_no_more, covariance, height,
-  height_squares, height_sum, height_variance, is_correlation, is_flatness, is_weakly_correlated,
-  products, unexplained, variance,
+  anomaly, anomaly_squares, anomaly_sum, brackets_minimum, correlates_no_more, covariance,
+  covariance_size, height, height_squares, height_sum, height_variance, is_correlation, is_flatness,
+  is_minimum, is_weakly_correlated, products, unexplained, variance,
 }
 import ./exact { Thousandths }
 import ./survey { Station, Survey }
@@ -112,8 +112,10 @@ pub fn Curve.find_least_correlated(self, densities: Densities) -> Int {
 
   var best = 0, least = @covariance_at(densities[0]).abs()
   for at, density in densities {
-    invariant least.value() == covariance_size(@stations, densities[best])
-    invariant every other in densities[..at] { least.value() <= covariance_size(@stations, other) }
+    invariant least.value() == covariance_size(@stations, densities[best].units)
+    invariant every other in densities[..at] {
+      least.value() <= covariance_size(@stations, other.units)
+    }
 
     size = @covariance_at(density).abs()
     if size.compare(least) < 0 {
@@ -148,9 +150,9 @@ pub fn Curve.is_bracketed_by(self, densities: Densities) -> Bool {
   reaches_below and reaches_above
 }
 
-// Where the correlation is zero, which needn't be at a trial. Both numbers are in kg/m³.
+// Where the correlation is zero, which needn't be at a trial.
 pub data Minimum {
-  density: F64,
+  density: Thousandths,
   // √(2 / curvature of r²), to the nearest thousandth, as densities are. That's how far the density
   // has to move for |r| to reach 0.71.
   flatness: Thousandths,
@@ -204,12 +206,17 @@ fn Curve.flatness(self) -> Thousandths {
 // Returns none if the ground is level, since every density then gives the same profile.
 pub fn Curve.minimum(self) -> Minimum? {
   claim (result is none) == (height_variance(@stations) == 0)
-  claim if result is some(minimum) { is_flatness(@stations, minimum.flatness.units.value()) }
+  claim if result is some(minimum) {
+    is_minimum(@stations, minimum.density.units.value())
+      and is_flatness(@stations, minimum.flatness.units.value())
+  }
 
   if @elevation_variance.is_zero() { return none }
 
-  Minimum {
-    density: quotient(@free_air_covariance, @elevation_variance.mul_int(slab_per_density)),
-    flatness: @flatness(),
-  }
+  proof cauchy_schwarz(@stations)
+
+  slope = @elevation_variance.mul_int(bouguer.slab_constant)
+  crossing = @free_air_covariance.div_rounded(slope, :half_up) else panic("the ground isn't level")
+  proof nearest_crossing_is_minimum(@stations, crossing.value())
+  Minimum { density: Thousandths { units: crossing }, flatness: @flatness() }
 }

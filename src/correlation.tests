@@ -44,12 +44,12 @@ test "any correlation is from -1 to 1" (
 // These figures are from a least-squares fit in Python's statistics module.
 test "the hill's minimum is where a regression puts it" {
   minimum = Curve.new(samples.hill()).minimum() else panic("it's a hill")
-  expect (minimum.density - 2401.0150585144).abs() < 1e-9
+  expect "{minimum.density}" == "2401.015"  // It gives 2401.0150585144.
   expect "{minimum.flatness}" == "22.71"
 }
 
 expect Curve.new(samples.perfect_hill()).minimum()
-  == Minimum { density: 2500.0, flatness: thousandths(0) }
+  == Minimum { density: thousandths(2_500_000), flatness: thousandths(0) }
 
 expect Curve.new(samples.survey_of([(5, 1), (5, 2), (5, 4)])).minimum() is none
 
@@ -60,13 +60,13 @@ test "r is 0 at the minimum, and reaches 0.71 one flatness to each side" (readin
     return
   }
 
-  // The flatness is rounded, so the crossing is within a thousandth of where it says.
-  flatness = float(minimum.flatness)
+  // Both figures are rounded, so the crossing is within a thousandth of where they say.
+  (density, flatness) = (float(minimum.density), float(minimum.flatness))
   for side in [-1.0, 1.0] {
-    beyond = minimum.density + side * (flatness + 0.001)
+    beyond = density + side * (flatness + 0.001)
     expect -side * samples.model_correlation(line, beyond) > 0.5.sqrt()
     if flatness > 0.001 {
-      within = minimum.density + side * (flatness - 0.001)
+      within = density + side * (flatness - 0.001)
       expect 0.0 < -side * samples.model_correlation(line, within) < 0.5.sqrt()
     }
   }
@@ -77,7 +77,7 @@ test "any minimum is finite" (
   rest: List<(Measurement, Measurement)>,
 ) {
   minimum = Curve.new(samples.survey_of(rest + [first])).minimum() else return
-  expect minimum.density.is_finite() and float(minimum.flatness) >= 0.0
+  expect float(minimum.density).is_finite() and float(minimum.flatness) >= 0.0
 }
 
 test "the exact flatness is the one that the curvature gives" (

@@ -64,6 +64,16 @@ pub spec fn correlates_no_more(stations: [Station], a: Density, b: Density) -> B
   at_a * at_a * variance(stations, b.units) <= at_b * at_b * variance(stations, a.units)
 }
 
+pub spec fn covariance_size(stations: [Station], density: Int) -> Int {
+  max(covariance(stations, density), -covariance(stations, density))
+}
+
+// Whether `density` is the thousandth of a kg/m³ that's nearest to where the covariance is zero.
+pub spec fn is_minimum(stations: [Station], density: Int) -> Bool {
+  covariance_size(stations, density) <= covariance_size(stations, density - 1)
+    and covariance_size(stations, density) <= covariance_size(stations, density + 1)
+}
+
 // Whether the curve's minimum is at one of the densities, or between two. The covariance falls as
 // the density rises, and is zero there.
 pub spec fn brackets_minimum(stations: [Station], densities: [Density]) -> Bool {

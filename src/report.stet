@@ -22,8 +22,10 @@ pub fn reason(assessment: Assessment) -> Text {
 }
 
 pub fn warning(assessment: Assessment) -> Text? {
+  claim (result is none) == (assessment.missed_minimum() is none)
+
   density = try assessment.missed_minimum()
-  "Warning: the correlation is least at {density.round_to(3)} kg/m³, which is outside the trials."
+  "Warning: the correlation is least at {density} kg/m³, which is outside the trials."
 }
 
 // A table of the trials, and then the verdict.

@@ -2,9 +2,10 @@
 import big { Integer }
 import ./correlation { Correlation, Curve, Minimum }
 import ./definitions {
-  brackets_minimum, correlates_no_more, height_variance, is_correlation, is_flatness,
+  brackets_minimum, correlates_no_more, height_variance, is_correlation, is_flatness, is_minimum,
   is_weakly_correlated,
 }
+import ./exact { Thousandths }
 import ./survey { Survey }
 import ./trials { Densities, Density }
 
@@ -43,9 +44,10 @@ pub fn assess(line: Survey, densities: Densities, tolerance: Density) -> Assessm
     :level_ground => height_variance(line.stations) == 0
   }
 
-  // The flatness that's reported is the stations' own.
+  // The minimum and the flatness that are reported are the stations' own.
   claim if result.verdict is :picked(_, minimum) | :too_flat(minimum) {
-    is_flatness(line.stations, minimum.flatness.units.value())
+    is_minimum(line.stations, minimum.density.units.value())
+      and is_flatness(line.stations, minimum.flatness.units.value())
   }
 
   // A pick is never one of a wide range that would do as well: all the densities whose |r| is at
@@ -62,7 +64,13 @@ pub fn assess(line: Survey, densities: Densities, tolerance: Density) -> Assessm
     }
   }
 
+  // The warning comes exactly when a density is picked and the trials miss the minimum.
   claim result.is_bracketed == brackets_minimum(line.stations, densities)
+  claim (result.missed_minimum() is not none)
+    == (result.verdict is :picked(_, _) and not brackets_minimum(line.stations, densities))
+  claim if result.missed_minimum() is some(density) {
+    is_minimum(line.stations, density.units.value())
+  }
 
   // A survey that can't tell densities apart never gets one.
   claim if result.verdict is :picked(_, _) {
@@ -90,7 +98,7 @@ pub fn Assessment.picked_density(self) -> Density? {
 }
 
 // Returns the curve's minimum if a density was picked but the trials don't reach that far.
-pub fn Assessment.missed_minimum(self) -> F64? {
+pub fn Assessment.missed_minimum(self) -> Thousandths? {
   :picked(_, minimum) = @verdict else return none
   if @is_bracketed { none } else { minimum.density }
 }

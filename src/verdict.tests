@@ -9,6 +9,10 @@ fn assess_range(
   assess(line, trials.densities(start, step, count) catch _ { panic("it's in range") }, 200)
 }
 
+fn missed(assessment: Assessment) -> Text? {
+  assessment.missed_minimum().map(density => "{density}")
+}
+
 test "the hill's density is picked, even if every trial is far down the curve's sides" {
   expect assess_range(samples.hill(), 2000, 100, 9).picked_density() == 2400
   expect assess_range(samples.hill(), 1200, 1000, 3).picked_density() == 2200
@@ -43,10 +47,10 @@ test "noise that swamps a low rise gives no density" {
 
 test "a minimum beyond the trials is pointed out" {
   low = assess_range(samples.perfect_hill(), 2000, 100, 3)
-  expect low.picked_density() == 2200 and low.missed_minimum() == 2500.0
+  expect low.picked_density() == 2200 and missed(low) == "2500"
 
   high = assess_range(samples.perfect_hill(), 2600, 100, 3)
-  expect high.picked_density() == 2600 and high.missed_minimum() == 2500.0
+  expect high.picked_density() == 2600 and missed(high) == "2500"
 
   expect assess_range(samples.perfect_hill(), each(2300, 2450, 2500), 100, 3).missed_minimum()
     is none
@@ -56,6 +60,11 @@ test "a minimum just beyond the last trial is pointed out, though that trial's r
   assessment = assess(samples.hill(), [2300, 2401.015], 200)
   expect assessment.trials[1].correlation == 0 and assessment.missed_minimum() is not none
   expect assess(samples.hill(), [2300, 2401.016], 200).missed_minimum() is none
+}
+
+test "a minimum below zero is pointed out" {
+  rising = samples.survey_of([(0, 0), (100, -35.053), (200, -70.106)])
+  expect missed(assess(rising, [0, 1000], 200)) == "-1000"
 }
 
 test "the textbook formula finds no better trial" (readings: Readings, densities: Densities) {

@@ -111,7 +111,7 @@ proof fn shares_rise(a: Int, b: Int, variance_a: Int, variance_b: Int, scale: In
 
 proof fn smaller_covariance_correlates_no_more(stations: [Station], a: Density, b: Density) {
   require stations.size >= 1, height_variance(stations) != 0
-  require covariance_size(stations, a) <= covariance_size(stations, b)
+  require covariance_size(stations, a.units) <= covariance_size(stations, b.units)
   claim correlates_no_more(stations, a, b)
 
   cauchy_schwarz(stations)
@@ -127,8 +127,16 @@ proof fn smaller_covariance_correlates_no_more(stations: [Station], a: Density, 
   )
 }
 
-spec fn covariance_size(stations: [Station], density: Density) -> Int {
-  max(covariance(stations, density.units), -covariance(stations, density.units))
+proof fn nearest_crossing_is_minimum(stations: [Station], density: Int) {
+  spec slope = 4193 * height_variance(stations)
+
+  require slope > 0, -slope <= 2 * (density * slope - covariance(stations, 0)) <= slope
+
+  claim is_minimum(stations, density)
+
+  moments_shift(stations, density - 1)
+  moments_shift(stations, density)
+  moments_shift(stations, density + 1)
 }
 
 pub proof fn level_ground_has_no_variance(stations: [Station], level: Int) {
