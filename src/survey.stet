@@ -61,18 +61,77 @@ pub fn Survey.new(stations: [Station]) -> Survey {
   Survey { stations: in_order }
 }
 
+// A CSV file's first line, and the rows below it, as cells. Blank lines don't count.
+spec fn table_in(text: Str) -> List<List<List<u8>>> {
+  csv.table_of(csv.without_bom(text, true), ',')
+}
+
+// Whether `row` has `value`, rounded to six places, below the heading `name`.
+spec fn has_value(headings: [List<u8>], row: [List<u8>], name: Str, value: Measurement) -> Bool {
+  any at in 0..min(headings.size, row.size) {
+    headings[at].trim().lower_ascii() == name and is_written_as(value, row[at])
+  }
+}
+
+spec fn is_written_as(value: Measurement, cell: [u8]) -> Bool {
+  digits = cell.trim()
+  if digits.size > Size.max_items() { return false }
+  digits.to_float() is some(number) and Quantity.from_float(number, :half_even) == value
+}
+
+spec fn is_from_row(station: Station, headings: [List<u8>], row: [List<u8>]) -> Bool {
+  has_value(headings, row, "distance", station.distance)
+    and has_value(headings, row, "elevation", station.elevation)
+    and has_value(headings, row, "gravity", station.gravity)
+}
+
 fn read_cell(row: csv.Reader, column: Column) -> Measurement {
+  claim if succeeds {
+    any at in 0..min(row.names.size, row.row.size) {
+      row.names[at] == column.name and is_written_as(result, row.row[at])
+    }
+  }
+
   cell = row.get(column.name) else fail Problem.missing_column(column)
   number = cell.trim().to_float() else fail Problem.not_a_number(row.line, column)
   rounded = Quantity.from_float(number, :half_even) else fail Problem.out_of_range(row.line, column)
   Measurement.of(rounded) else fail Problem.out_of_range(row.line, column)
 }
 
-// Reads CSV whose first line names the columns. Any other columns are ignored.
-pub fn parse(text: Str) -> Survey {
-  var rows = csv.named_reader(text, ','), stations = List<Station>()
+fn open_table(text: Str) -> csv.Reader {
+  spec cells = table_in(text)
+  claim if succeeds { result.separator_byte() == ',' and not result.is_exact() }
+  claim if succeeds {
+    csv.table_of(result.remaining(), ',') == cells[min(1, cells.size)..]
+  }
+
+  claim if succeeds and cells.size > 0 {
+    result.names.size == cells[0].size
+      and every at, name in result.names { name == cells[0][at].trim().lower_ascii() }
+  }
+
+  var rows = csv.named_reader(text, ',')
+  proof csv.table_splits_at_first_record(rows.names, csv.without_bom(text, true), ',')
   rows.rename_columns(name => name.trim().lower_ascii())
+  rows
+}
+
+// Returns a station for each row, in the file's order.
+fn read_stations(text: Str) -> List<Station> {
+  spec cells = table_in(text)
+  claim if succeeds { result.size == max(cells.size - 1, 0) }
+  claim if succeeds {
+    every at in 1..cells.size { is_from_row(result[at - 1], cells[0], cells[at]) }
+  }
+
+  var rows = open_table(text), stations = List<Station>()
+  spec names = rows.names
   while rows.next() {
+    invariant rows.separator_byte() == ',' and not rows.is_exact() and rows.names == names
+    invariant stations.size <= max(cells.size - 1, 0)
+    invariant csv.table_of(rows.remaining(), ',') == cells[min(stations.size + 1, cells.size)..]
+    invariant every at, station in stations { is_from_row(station, cells[0], cells[at + 1]) }
+
     stations.push(Station {
       distance: read_cell(rows, :distance),
       elevation: read_cell(rows, :elevation),
@@ -80,5 +139,16 @@ pub fn parse(text: Str) -> Survey {
     })
   }
 
-  Survey.new(stations)
+  stations
+}
+
+// Reads CSV whose first line names the columns. Any other columns are ignored.
+pub fn parse(text: Str) -> Survey {
+  // Each row becomes a station, and there are no others.
+  claim if succeeds { is_permutation(result.stations, read_stations(text)) }
+  claim if read_stations(text) returns stations {
+    fails == (stations.is_empty() or has_shared_distance(stations))
+  }
+
+  Survey.new(read_stations(text))
 }

@@ -35,6 +35,22 @@ test "a bad cell is named" {
   )
 }
 
+test "no row is dropped, whatever its values and whatever is around it" {
+  text = "note,{header}\n#,0,0,0\n\n\"two\nlines\",1,0,0\n,2,0,0\r\nlast,-1,0,0"
+  expect parse(text).stations.map(station => station.distance) == [-1, 0, 1, 2]
+}
+
+test "a row that's repeated, or has only empty cells, is rejected and not skipped" {
+  expect parse("{header}0,1,1\n0,1,1\n5,2,2") fails Problem.same_distance(0)
+  expect parse("{header}0,1,1\n,,\n5,2,2") fails Problem.not_a_number(3, :distance)
+}
+
+test "a column that's named twice is rejected" {
+  expect parse(
+    "distance,elevation,gravity,{each("gravity", " Gravity")}\n0,1,2,3"
+  ) fails csv.ParseError { line: 1, kind: :duplicate_column }
+}
+
 expect parse(header) fails Problem.no_stations
 expect parse("distance,height,gravity\n1,2,3") fails Problem.missing_column(:elevation)
 expect parse("{header}1,2") fails csv.ParseError { line: 2, kind: :wrong_cell_count }
