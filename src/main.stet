@@ -9,6 +9,10 @@ import ./survey { Survey }
 import ./trials
 import ./verdict
 
+// The plot is the only file that's written.
+claim never uses files except [files.read, io.save]
+claim never uses io.save except [save_plot]
+
 // Finds the terrain density for a gravity survey by Nettleton's method.
 data Options {
   stations: cli.File,  // CSV with the columns distance (m), elevation (m) and gravity (mGal)
@@ -41,6 +45,13 @@ fn read_survey(options: Options) -> Survey {
 }
 
 fn save_plot(options: Options, svg: Str) {
+  // The plot never replaces the stations.
+  claim before io.save(path, contents, _) {
+    contents == svg and any io.is_same_file(first, second) returned false {
+      identical(first, options.stations.path()) and identical(second, path)
+    }
+  }
+
   {
     if io.is_same_file(options.stations.path(), options.out.path()) {
       fail Failure.bad_input("--out is the file of stations")
@@ -54,6 +65,28 @@ fn save_plot(options: Options, svg: Str) {
 
 // Returns true if a density was picked.
 fn run(options: Options) -> Bool {
+  // A rejected run leaves the last plot alone.
+  claim if fails Failure.bad_input(_) { io.save never called }
+
+  // What's assessed is the user's own file, range and tolerance.
+  claim before verdict.assess(line, densities, tolerance) {
+    tolerance == options.tolerance
+      and densities == trials.densities(options.start, options.step, options.count)
+      and any io.read_text(path, _) returned text {
+        identical(path, options.stations.path()) and survey.parse(text) == line
+      }
+  }
+
+  // The plot, the report and the result are all of that one assessment.
+  claim verdict.assess.calls.size <= 1
+  claim if succeeds {
+    any verdict.assess(line, _, _) returned assessment {
+      result == (assessment.verdict is :picked(_, _))
+        and (any io.save(_, contents, _) returned _ { contents == plot.svg(line, assessment) })
+        and io.printed() == report.text(assessment)
+    }
+  }
+
   densities = trials.densities(options.start, options.step, options.count) catch _ {
     fail Failure.bad_input("the last trial density is above 10,000,000 kg/m³")
   }
