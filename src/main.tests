@@ -1,5 +1,7 @@
 // These tests run the real main on a simulated machine.
 import server/scenarios { CommandResult, check_all_or_nothing, read_file, run_command, write_file }
+import ./reading
+import ./samples { Readings }
 
 // A hill of density 2400 kg/m³, with a few hundredths of a milligal of noise.
 const hill = """
@@ -155,5 +157,67 @@ test "whatever fails, the plot is the old one or the new one" with scenarios {
   with_tool(() => {
     write_file("plot.svg", "the last plot")
     check_all_or_nothing("hill.csv {usual}")
+  })
+}
+
+type Few = Int where 1 <= it <= 8
+
+// Returns the numbers in a line of the report. Punctuation may follow one.
+fn numbers_in(line: Str) -> List<F64> {
+  line.words().filter_map(word => word.trim_chars(ascii_set(",.")).to_float())
+}
+
+test "all that's printed for any file agrees with the textbook model" (
+  readings: Readings,
+  start: u16,
+  step: u16,
+  count: Few,
+  tolerance: u16,
+) with scenarios {
+  // The file is in reverse order, and its columns aren't in the usual one.
+  line = samples.small_survey(readings)
+  rows = line.stations.reversed().map(s => "{s.gravity},{s.distance},{s.elevation}\n")
+  densities = List.filled_by(count, at => F64(start) + F64(at) * (F64(step) + 1.0))
+  correlations = densities.map(density => samples.model_correlation(line, density))
+  with_tool(() => {
+    write_file("any.csv", "gravity,distance,elevation\n{rows.join("")}")
+    range = "--start {start} --step {Int(step) + 1} --count {count}"
+    run = run_command("any.csv -o plot.svg {range} --tolerance {tolerance}")
+    printed = run.stdout.lines()
+    trial_rows = printed[1..count + 1]
+    for at, row in trial_rows {
+      expect numbers_in(row)[0] == densities[at]
+      expect (numbers_in(row)[1] - correlations[at]).abs() <= 0.00005 + 1e-9
+    }
+
+    // The plot's heading repeats the verdict.
+    closing = printed[count + 2..]
+    picture = read_file("plot.svg") else panic("there's no plot")
+    heading = ["headline", "reason", "warning"].flat_map(class => reading.elements(picture, class))
+    expect heading.map(element => reading.words(element)).join("\n") == closing.join("\n")
+
+    marked = trial_rows.filter(row => row.ends_with("<- picked")).map(row => numbers_in(row))
+    (minimum, flatness) = samples.model_minimum(line) else {
+      expect run.exit_code == 1 and marked.is_empty() and closing.size == 2
+      return
+    }
+
+    [.., printed_flatness, printed_tolerance] =
+      numbers_in(closing[1]) else panic("there's a reason")
+    expect (printed_flatness - flatness).abs() <= 0.0005 + 1e-6
+    expect printed_tolerance == F64(tolerance)
+    if printed_flatness > printed_tolerance {
+      expect run.exit_code == 1 and marked.is_empty() and closing.size == 2
+      return
+    }
+
+    nearest = densities.min_by(density => (density - minimum).abs()) else panic("there's a trial")
+    expect run.exit_code == 0 and closing[0] == "Picked {nearest} kg/m³"
+    expect marked == [[nearest, numbers_in(closing[1])[0]]]
+    if densities[0] <= minimum <= densities[count - 1] {
+      expect closing.size == 2
+    } else {
+      expect (numbers_in(closing[2])[0] - minimum).abs() <= 0.0005 + 1e-6
+    }
   })
 }

@@ -171,6 +171,10 @@ fn expect_true_picture(line: Survey, densities: trials.Densities, tolerance: Den
 
   expect (plain + dots + picked + picked_dots).is_empty()
   expect shapes(picture, "halo") == shapes(picture, "picked")
+  for (stem, dot) in [("stem", "dot"), ("picked-stem", "picked-dot")] {
+    expect elements(picture, stem).map(tag => (number(tag, "x2"), number(tag, "y2")))
+      == elements(picture, dot).map(tag => (number(tag, "cx"), number(tag, "cy")))
+  }
 }
 
 test "wherever the pick is among the trials, the highlighted line reads as its anomalies" {

@@ -62,3 +62,15 @@ pub fn model_correlation(line: Survey, density: F64) -> F64 {
   if dot(heights, heights) == 0.0 { return 0.0 }
   dot(anomalies, heights) / (dot(anomalies, anomalies) * dot(heights, heights)).sqrt()
 }
+
+// The density and the flatness of the curve's minimum, by a least-squares fit of the free-air
+// anomaly to the elevation. Returns none for level ground, or fewer than three stations.
+pub fn model_minimum(line: Survey) -> (F64, F64)? {
+  heights = deviations(line.stations.map(station => float(station.elevation)))
+  if heights.size < 3 or dot(heights, heights) == 0.0 { return none }
+
+  density =
+    dot(deviations(model_anomalies(line, 0.0)), heights) / dot(heights, heights) / 0.00004193
+  left_over = deviations(model_anomalies(line, density))
+  (density, (dot(left_over, left_over) / dot(heights, heights)).sqrt() / 0.00004193)
+}

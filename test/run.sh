@@ -34,6 +34,16 @@ ln -s line.csv link.svg
 expect_exit 2 "$PROGRAM" line.csv -o link.svg --start 2200 --step 100 --count 4
 cmp line.csv before.csv
 
+# Nor are the stations replaced when it's they that are named by a link.
+expect_exit 2 "$PROGRAM" link.svg -o line.csv --start 2200 --step 100 --count 4
+cmp line.csv before.csv
+
+# A report that can't be written isn't taken for a verdict.
+if [ -w /dev/full ]; then
+  expect_exit 3 sh -c '"$@" > /dev/full' - "$PROGRAM" line.csv -o plot.svg --start 2200 --step 100 --count 4
+  expect_text err 'the report is incomplete'
+fi
+
 expect_exit 2 "$PROGRAM" missing -o plot.svg --start 2200 --step 100 --count 4
 expect_text err 'no such file or folder'
 
