@@ -94,6 +94,10 @@ pub fn assess(line: Survey, densities: Densities, tolerance: Density) -> Assessm
 }
 
 pub fn Assessment.picked_density(self) -> Density? {
+  // The plot's claims rest on this.
+  claim (result is not none) == (@verdict is :picked(_, _))
+  claim if @verdict is :picked(best, _) { result == best.density }
+
   if @verdict is :picked(trial, _) { trial.density } else { none }
 }
 
