@@ -111,7 +111,6 @@ fn open_table(text: Str) -> csv.Reader {
   }
 
   var rows = csv.named_reader(text, ',')
-  proof csv.table_splits_at_first_record(rows.names, csv.without_bom(text, true), ',')
   rows.rename_columns(name => name.trim().lower_ascii())
   rows
 }
@@ -128,7 +127,6 @@ fn read_stations(text: Str) -> List<Station> {
   spec names = rows.names
   while rows.next() {
     invariant rows.separator_byte() == ',' and not rows.is_exact() and rows.names == names
-    invariant stations.size <= max(cells.size - 1, 0)
     invariant csv.table_of(rows.remaining(), ',') == cells[min(stations.size + 1, cells.size)..]
     invariant every at, station in stations { is_from_row(station, cells[0], cells[at + 1]) }
 

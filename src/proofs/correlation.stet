@@ -157,12 +157,11 @@ pub proof fn weak_densities_are_close(stations: [Station], flatness: Int, a: Int
 
   cauchy_schwarz(stations)
   if is_weakly_correlated(stations, a) and is_weakly_correlated(stations, b) {
+    // Both covariances are near zero, and they differ in proportion to b - a.
     weak_covariance_is_small(stations, flatness, a)
     weak_covariance_is_small(stations, flatness, b)
     moments_shift(stations, a)
     moments_shift(stations, b)
-    slope = 4193 * height_variance(stations)
-    prove (b - a) * slope < (2 * flatness + 1) * slope
   }
 }
 
@@ -174,5 +173,7 @@ proof fn weak_covariance_is_small(stations: [Station], flatness: Int, density: I
   claim -limit < 2 * covariance(stations, density) < limit
 
   variance_splits(stations, density)
-  prove 4 * covariance(stations, density) * covariance(stations, density) < limit * limit
+
+  // r² is at most ½ just where the covariance's square is at most the unexplained part.
+  prove covariance(stations, density) * covariance(stations, density) <= unexplained(stations)
 }

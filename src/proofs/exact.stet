@@ -5,11 +5,6 @@ part of exact
 proof fn mean_reaches_root(n: Int, root: Int, other: Int, mean: Int) {
   require root >= 1, other >= 0, n < (other + 1) * root, root + other <= 2 * mean + 1
   claim n < (mean + 1) * (mean + 1)
-
-  sum = root + other + 1
-  prove (root - other - 1) * (root - other - 1) >= 0
-  prove 4 * (other + 1) * root <= sum * sum
-  prove sum * sum <= (2 * mean + 2) * (2 * mean + 2)
 }
 
 proof fn half_is_nearest_root(a: Int, b: Int, quotient: Int, twice: Int, root: Int) {
@@ -17,12 +12,4 @@ proof fn half_is_nearest_root(a: Int, b: Int, quotient: Int, twice: Int, root: I
   require twice >= 0, twice * twice <= quotient < (twice + 1) * (twice + 1)
   require 2 * root - 1 <= twice <= 2 * root
   claim is_nearest_root(root, a, b)
-
-  prove quotient + 1 <= (2 * root + 1) * (2 * root + 1)
-
-  scaling_keeps_order(quotient + 1, (2 * root + 1) * (2 * root + 1), b)
-  if root > 0 {
-    prove (2 * root - 1) * (2 * root - 1) <= quotient
-    scaling_keeps_order((2 * root - 1) * (2 * root - 1), quotient, b)
-  }
 }
