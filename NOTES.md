@@ -16,7 +16,9 @@
 ## Other rules
 - If two trials are equally far from the minimum, the lower is picked. If noise-free data gives several trials an |r| of 1, the one nearest the minimum is picked.
 - One or two stations, or level ground, still get a plot, but no pick. A lone station has no profile line to draw. A file with no stations is rejected.
-- A correlation is shown as 0 if the anomaly or the ground is exactly level, where r has no value.
+- A correlation is shown as 0 if the anomaly or the ground is exactly level, where r has no value. One that rounds to 0 has no minus sign.
+- The warning goes by the exact minimum. If that's less than 0.0005 kg/m³ beyond an end trial, the figure in the warning is that trial's.
 - Distances, elevations and gravity are rounded to six decimal places as they're read, and must be within ±10,000,000. Two distances that round to the same number are the same.
 - The start, the step and the tolerance may have three decimal places, and can't be negative. The step can't be 0. The flatness is rounded to three places before it's compared with the tolerance, and passes if they're equal.
-- Column names may be in any case, and spaces around a name or a number are ignored.
+- Column names may be in any case, and spaces around a name or a number are ignored. Two columns with the same name are rejected, even if neither is used.
+- Blank lines are skipped, but a row of empty cells is rejected.

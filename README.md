@@ -29,17 +29,41 @@ The examples are made-up surveys. This one has too little relief, and is decline
 - **The exit code** is 0 if a density was picked, 1 if none was, 2 for bad input, and 3 if the plot or the report couldn't be written. The plot is saved for both 0 and 1.
 
 ## What's proved
+The proofs cover runs that finish, and take the claims of Stet's own libraries as given. The textbook formulas that they're about are in src/definitions.stet.
+
+**The input**
 - The trials are exactly start, start + step and so on, `count` of them, and none is past the last. Given a valid start, step and count, the range is refused only if it ends above 10,000,000 kg/m³.
-- The stations that were read are all kept, and put in order of distance. They're rejected exactly when there are none, or two share a distance.
-- A picked density is one of the trials, and no other trial has a smaller absolute correlation, by the textbook formula in exact arithmetic.
-- No density is picked if the flatness that's reported exceeds the tolerance, if there are fewer than three stations, or if the ground is level. It declines for no other reason. Working out the flatness is only tested.
-- The anomaly that's worked out for a station is within half a millionth of a milligal of the formula's.
-- Every value that's given coordinates is inside its axis's range, and lands inside its panel. Writing those coordinates into the SVG is only tested.
+- If a file is accepted, each of its rows becomes one station, with the numbers under its `distance`, `elevation` and `gravity` headings, and there are no other stations. The library's conversion of a cell to a number is only tested, and so is that a well-formed file can be read.
+- The stations are put in order of distance. Once the rows are read, they're rejected exactly when there are none, or two share a distance.
+
+**The verdict**
+- Each trial's correlation is Pearson's r for those stations, to the nearest 0.0001. The flatness and the curve's minimum are those stations' too, to the nearest 0.001 kg/m³.
+- A picked density is one of the trials, and no other trial has a smaller absolute correlation, in exact arithmetic.
+- No density is picked if the flatness exceeds the tolerance, if there are fewer than three stations, or if the ground is level. It declines for no other reason.
+- If a density is picked, then all the densities with an |r| of at most √½ (0.71), tried or not, are within twice the tolerance of each other.
+- There's a warning exactly when a density is picked and the curve's minimum is outside the trials.
+
+Writing those numbers and that warning into the report and the plot's heading is only tested.
+
+**The plot**
+- A line is made for every trial, and it's made as the highlighted one exactly when its density was picked. Its points are every station's anomaly at that density, in order, measured from the lowest station, to within half a millionth of a milligal.
+- The ground's line is made from every station's distance and elevation.
+- Every value that's given coordinates is inside its axis's range, lands inside its panel, and is to scale within 0.01 pixel. Each of a panel's labels is worked out from a value that's placed on the same scale.
+
+Putting those lines, labels and coordinates together as SVG is only tested.
+
+**The run**
+- What's assessed is the file, the range and the tolerance in the options. The plot that's saved and the report that's printed are both made from that one assessment.
+- No file but the plot is saved. It's saved only after a check that it isn't the file of stations, and never in a run that's rejected. That the check sees through links is only tested.
 
 ## What's only tested
-- The flatness and the printed correlations, against a plain model on generated surveys.
-- Reading the CSV and the options, the report's words, the warning about a minimum outside the trials, and the exit codes.
-- That the SVG has every profile, to scale, with the right one highlighted.
-- That the stations are never overwritten, and that a failed run leaves the old plot or a whole new one.
+- The finished SVG. On generated surveys, every line and dot is measured against the axes' labels and compared with a plain model. That's the only check of what the correlation panel shows.
+- The finished report and the exit code, against the same model, on generated files.
+- That the flatness's formula agrees with the curvature of r², as dual numbers measure it.
+- Reading the options, the messages for bad input, the colors, and that a tie goes to the lower density.
+- That a failed or interrupted run leaves the old plot or a whole new one.
 
-Overflow is checked at run time where it isn't proved. The picture is built in memory: a million stations with 13 trials took 2 s and 450 MB.
+## What's checked at run time
+Overflow and indexes are checked where they aren't proved, and the limits in package.stet keep a run to the two files that it names.
+
+The picture is built in memory: a million stations with 13 trials took 2 s and 450 MB.
