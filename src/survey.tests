@@ -45,10 +45,9 @@ test "a row that's repeated, or has only empty cells, is rejected and not skippe
   expect parse("{header}0,1,1\n,,\n5,2,2") fails Problem.not_a_number(3, :distance)
 }
 
-test "a column that's named twice is rejected" {
-  expect parse(
-    "distance,elevation,gravity,{each("gravity", " Gravity")}\n0,1,2,3"
-  ) fails csv.ParseError { line: 1, kind: :duplicate_column }
+test "a column that's named twice is rejected, even if it isn't used" {
+  text = "note,distance,elevation,gravity,{each("gravity", " Gravity", "note")}\na,0,1,2,3"
+  expect parse(text) fails csv.ParseError { line: 1, kind: :duplicate_column }
 }
 
 expect parse(header) fails Problem.no_stations
