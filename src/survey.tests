@@ -45,6 +45,14 @@ test "a row that's repeated, or has only empty cells, is rejected and not skippe
   expect parse("{header}0,1,1\n,,\n5,2,2") fails Problem.not_a_number(3, :distance)
 }
 
+test "other columns are ignored, even if they share a name or have none" {
+  text = each(
+    "distance,elevation,error,gravity,error\n0,1,0.05,2,0.01",
+    "distance, elevation, gravity, , \n0, 1, 2, , ",
+  )
+  expect parse(text).stations == [Station { distance: 0, elevation: 1, gravity: 2 }]
+}
+
 test "a column that's named twice is rejected, even if it isn't used" {
   text = "note,distance,elevation,gravity,{each("gravity", " Gravity", "note")}\na,0,1,2,3"
   expect parse(text) fails csv.ParseError { line: 1, kind: :duplicate_column }
