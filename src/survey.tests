@@ -73,6 +73,70 @@ test "any stations read back as they were written" (stations: List<Station>) {
   }
 }
 
+table Padding | spaces: Str {
+  bare        | ""
+  spaced      | " "
+  tabbed      | " \t"
+}
+
+// What's in a column that isn't used, either as its heading or below it.
+table Filler | cell: Str {
+  empty      | ""
+  space      | " "
+  word       | "error"
+  capitals   | "ERROR"
+  near_miss  | "gravity error"
+  number     | "7"
+  quoted     | "\"a, \"\"b\"\"\n \nc\""
+}
+
+data OtherColumn { position: u8, heading: Filler, below: Filler }
+
+// All that may differ between two files of the same stations.
+data Style {
+  order: (u8, u8, u8),
+  others: List<OtherColumn>,
+  padding: Padding,
+  has_capitals: Bool,
+  has_crlf: Bool,
+  has_bom: Bool,
+}
+
+// Returns a line of the file, given its distance, elevation and gravity cells.
+fn Style.line(self, cells: [Text], other_cell: fn(OtherColumn) -> Filler) -> Text {
+  spaces = @padding.spaces
+  var placed = @others.map(other => (other.position, "{other_cell(other).cell}"))
+  for at, position in [@order.0, @order.1, @order.2] {
+    placed.push((position, "{spaces}{cells[at]}{spaces}"))
+  }
+
+  placed.sorted_by(cell => cell.0).map(cell => cell.1).join(",")
+}
+
+fn Style.write(self, stations: [Station]) -> Text {
+  names = Column.all.map(column => if @has_capitals {
+    column.name.upper_ascii()
+  } else {
+    "{column.name}"
+  })
+
+  var lines: List<Text> = [@line(names, other => other.heading)]
+  for Station { distance, elevation, gravity } in stations {
+    lines.push(@line(["{distance}", "{elevation}", "{gravity}"], other => other.below))
+  }
+
+  bom = if @has_bom { "\u{feff}" } else { "" }
+  bom + lines.join(if @has_crlf { "\r\n" } else { "\n" })
+}
+
+test "stations read back the same, however the file is laid out" (
+  stations: List<Station>,
+  style: Style,
+) {
+  expected = Survey.new(stations) catch _ { return }
+  expect parse(style.write(stations)).stations == expected.stations
+}
+
 test "a damaged file is read or rejected, and never panics" (position: u16, new_byte: u8?) {
   var input = copy "name,{header}\"a\",0,1.5,-2e1\r\nb,10,2,3\n".bytes
   index = Int(position) % input.size
