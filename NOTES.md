@@ -20,5 +20,5 @@
 - The warning goes by the exact minimum. If that's less than 0.0005 kg/m³ beyond an end trial, the figure in the warning is that trial's.
 - Distances, elevations and gravity are rounded to six decimal places as they're read, and must be within ±10,000,000. Two distances that round to the same number are the same.
 - The start, the step and the tolerance may have three decimal places, and can't be negative. The step can't be 0. The flatness is rounded to three places before it's compared with the tolerance, and passes if they're equal.
-- Column names may be in any case, and spaces around a name or a number are ignored. Two columns with the same name are rejected, even if neither is used.
+- Column names may be in any case, and spaces around a name or a number are ignored. A file that names `distance`, `elevation` or `gravity` twice is rejected, and so is a row with more or fewer cells than there are columns.
 - Blank lines are skipped, but a row of empty cells is rejected.

@@ -96,6 +96,7 @@ test "a bad file is rejected with the reason" with scenarios {
     ("{hill}\n5e9,1,1", "line 7: the distance is beyond ±10,000,000"),
     ("{hill}\n500,1", "a row has a different number of cells than the header, on line 7"),
     ("0,1,2\n3,4,5", "the first line must name a column \"distance\""),
+    ("gravity,{hill}", "two columns are named \"gravity\""),
     ("", "there are no stations"),
   )
   with_tool(() => {

@@ -23,6 +23,7 @@ pub type Column = distance | elevation | gravity
 
 pub type Problem =
   | missing_column(Column)
+  | repeated_column(Column)
   | not_a_number(line: Int, Column)
   | out_of_range(line: Int, Column)
   | no_stations
@@ -31,6 +32,7 @@ pub type Problem =
 pub fn Problem.message(self) -> Text {
   match self {
     :missing_column(column) => "the first line must name a column \"{column.name}\""
+    :repeated_column(column) => "two columns are named \"{column.name}\""
     :not_a_number(line, column) => "line {line}: the {column.name} isn't a number"
     :out_of_range(line, column) => "line {line}: the {column.name} is beyond ±10,000,000"
     :no_stations => "there are no stations"
@@ -66,10 +68,18 @@ spec fn table_in(text: Str) -> List<List<List<u8>>> {
   csv.table_of(csv.without_bom(text, true), ',')
 }
 
+spec fn bytes_of(cells: [Text]) -> List<List<u8>> { cells.map(cell => cell.bytes) }
+
+// Whether the heading at `position` is `name`, and no other is.
+spec fn is_only_heading(headings: [List<u8>], position: Int, name: Str) -> Bool {
+  0 <= position < headings.size
+    and every at, heading in headings { (heading.trim().lower_ascii() == name) == (at == position) }
+}
+
 // Whether `row` has `value`, rounded to six places, below the heading `name`.
 spec fn has_value(headings: [List<u8>], row: [List<u8>], name: Str, value: Measurement) -> Bool {
-  any at in 0..min(headings.size, row.size) {
-    headings[at].trim().lower_ascii() == name and is_written_as(value, row[at])
+  any at in 0..row.size {
+    is_only_heading(headings, at, name) and is_written_as(value, row[at])
   }
 }
 
@@ -80,39 +90,66 @@ spec fn is_written_as(value: Measurement, cell: [u8]) -> Bool {
 }
 
 spec fn is_from_row(station: Station, headings: [List<u8>], row: [List<u8>]) -> Bool {
-  has_value(headings, row, "distance", station.distance)
+  row.size == headings.size
+    and has_value(headings, row, "distance", station.distance)
     and has_value(headings, row, "elevation", station.elevation)
     and has_value(headings, row, "gravity", station.gravity)
 }
 
-fn read_cell(row: csv.Reader, column: Column) -> Measurement {
-  claim if succeeds {
-    any at in 0..min(row.names.size, row.row.size) {
-      row.names[at] == column.name and is_written_as(result, row.row[at])
-    }
-  }
+// How many cells each row has, and which of them are used.
+data Layout { width: Int, distance: Int, elevation: Int, gravity: Int }
 
-  cell = row.get(column.name) else fail Problem.missing_column(column)
-  number = cell.trim().to_float() else fail Problem.not_a_number(row.line, column)
-  rounded = Quantity.from_float(number, :half_even) else fail Problem.out_of_range(row.line, column)
-  Measurement.of(rounded) else fail Problem.out_of_range(row.line, column)
+spec fn Layout.fits(self, headings: [List<u8>]) -> Bool {
+  @width == headings.size
+    and is_only_heading(headings, @distance, "distance")
+    and is_only_heading(headings, @elevation, "elevation")
+    and is_only_heading(headings, @gravity, "gravity")
 }
 
-fn open_table(text: Str) -> csv.Reader {
-  spec cells = table_in(text)
-  claim if succeeds { result.separator_byte() == ',' and not result.is_exact() }
-  claim if succeeds {
-    csv.table_of(result.remaining(), ',') == cells[min(1, cells.size)..]
+fn find_column(headings: [Text], column: Column) -> Int {
+  // No other heading can get a file refused.
+  claim succeeds
+    == any at in 0..headings.size { is_only_heading(bytes_of(headings), at, column.name) }
+  claim if succeeds { is_only_heading(bytes_of(headings), result, column.name) }
+
+  names = headings.map(heading => heading.trim().lower_ascii())
+  at = names.find(column.name) else fail Problem.missing_column(column)
+  if names[at + 1..].has(column.name) { fail Problem.repeated_column(column) }
+  at
+}
+
+fn Layout.new(headings: [Text]) -> Layout {
+  claim if succeeds { result.fits(bytes_of(headings)) }
+
+  Layout {
+    width: headings.size,
+    distance: find_column(headings, :distance),
+    elevation: find_column(headings, :elevation),
+    gravity: find_column(headings, :gravity),
+  }
+}
+
+fn read_cell(cell: Str, line: Int, column: Column) -> Measurement {
+  claim if succeeds { is_written_as(result, cell) }
+
+  number = cell.trim().to_float() else fail Problem.not_a_number(line, column)
+  rounded = Quantity.from_float(number, :half_even) else fail Problem.out_of_range(line, column)
+  Measurement.of(rounded) else fail Problem.out_of_range(line, column)
+}
+
+fn Layout.read_station(self, row: [Text], line: Size) -> Station {
+  claim every headings: List<List<u8>> {
+    if succeeds and @fits(headings) { is_from_row(result, headings, bytes_of(row)) }
   }
 
-  claim if succeeds and cells.size > 0 {
-    result.names.size == cells[0].size
-      and every at, name in result.names { name == cells[0][at].trim().lower_ascii() }
-  }
+  // A stray comma would put the numbers under the wrong headings.
+  if row.size != @width { fail csv.ParseError { line, kind: :wrong_cell_count } }
 
-  var rows = csv.named_reader(text, ',')
-  rows.rename_columns(name => name.trim().lower_ascii())
-  rows
+  Station {
+    distance: read_cell(row[@distance], line, :distance),
+    elevation: read_cell(row[@elevation], line, :elevation),
+    gravity: read_cell(row[@gravity], line, :gravity),
+  }
 }
 
 // Returns a station for each row, in the file's order.
@@ -123,18 +160,19 @@ fn read_stations(text: Str) -> List<Station> {
     every at in 1..cells.size { is_from_row(result[at - 1], cells[0], cells[at]) }
   }
 
-  var rows = open_table(text), stations = List<Station>()
-  spec names = rows.names
+  // csv.named_reader would refuse a repeated heading, even over columns that aren't used.
+  var rows = csv.reader(text, ','), stations = List<Station>()
+  if not rows.next() { return stations }
+
+  layout = Layout.new(rows.row)
+  prove bytes_of(rows.row) == cells[0]
   while rows.next() {
-    invariant rows.separator_byte() == ',' and not rows.is_exact() and rows.names == names
+    invariant rows.separator_byte() == ',' and not rows.is_exact()
     invariant csv.table_of(rows.remaining(), ',') == cells[min(stations.size + 1, cells.size)..]
     invariant every at, station in stations { is_from_row(station, cells[0], cells[at + 1]) }
 
-    stations.push(Station {
-      distance: read_cell(rows, :distance),
-      elevation: read_cell(rows, :elevation),
-      gravity: read_cell(rows, :gravity),
-    })
+    prove bytes_of(rows.row) == cells[stations.size + 1]
+    stations.push(layout.read_station(rows.row, rows.line))
   }
 
   stations

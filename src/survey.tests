@@ -53,14 +53,20 @@ test "other columns are ignored, even if they share a name or have none" {
   expect parse(text).stations == [Station { distance: 0, elevation: 1, gravity: 2 }]
 }
 
-test "a column that's named twice is rejected, even if it isn't used" {
-  text = "note,distance,elevation,gravity,{each("gravity", " Gravity", "note")}\na,0,1,2,3"
-  expect parse(text) fails csv.ParseError { line: 1, kind: :duplicate_column }
+test "a column that's used can't be named twice" {
+  column = each(Column.all)
+  heading = each("{column.name}", " {column.name.upper_ascii()}")
+  text = "note,distance,elevation,gravity,{heading}\na,0,1,2,3"
+  expect parse(text) fails Problem.repeated_column(column)
 }
 
 expect parse(header) fails Problem.no_stations
 expect parse("distance,height,gravity\n1,2,3") fails Problem.missing_column(:elevation)
-expect parse("{header}1,2") fails csv.ParseError { line: 2, kind: :wrong_cell_count }
+
+expect parse("{header}{each("1,2", "1,2,3,4")}") fails csv.ParseError {
+  line: 2,
+  kind: :wrong_cell_count,
+}
 
 test "any stations read back as they were written" (stations: List<Station>) {
   text = header + stations.map(s => "{s.distance},{s.elevation},{s.gravity}\n").join("")
