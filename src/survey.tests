@@ -40,6 +40,11 @@ test "no row is dropped, whatever its values and whatever is around it" {
   expect parse(text).stations.map(station => station.distance) == [-1, 0, 1, 2]
 }
 
+test "a line that has only spaces is blank too" {
+  text = each("{header}0,1,2\n \n", "{header}\t\r\n0,1,2", "  \n{header}0,1,2", "{header}0,1,2\n ")
+  expect parse(text).stations == [Station { distance: 0, elevation: 1, gravity: 2 }]
+}
+
 test "a row that's repeated, or has only empty cells, is rejected and not skipped" {
   expect parse("{header}0,1,1\n0,1,1\n5,2,2") fails Problem.same_distance(0)
   expect parse("{header}0,1,1\n,,\n5,2,2") fails Problem.not_a_number(3, :distance)
