@@ -103,10 +103,13 @@ table Filler | cell: Str {
 
 data OtherColumn { position: u8, heading: Filler, below: Filler }
 
+data BlankLine { position: u8, padding: Padding }
+
 // All that may differ between two files of the same stations.
 data Style {
   order: (u8, u8, u8),
   others: List<OtherColumn>,
+  blank_lines: List<BlankLine>,
   padding: Padding,
   has_capitals: Bool,
   has_crlf: Bool,
@@ -134,6 +137,10 @@ fn Style.write(self, stations: [Station]) -> Text {
   var lines: List<Text> = [@line(names, other => other.heading)]
   for Station { distance, elevation, gravity } in stations {
     lines.push(@line(["{distance}", "{elevation}", "{gravity}"], other => other.below))
+  }
+
+  for blank in @blank_lines {
+    lines.insert(Int(blank.position) % (lines.size + 1), blank.padding.spaces)
   }
 
   bom = if @has_bom { "\u{feff}" } else { "" }
