@@ -63,9 +63,9 @@ pub fn Survey.new(stations: [Station]) -> Survey {
   Survey { stations: in_order }
 }
 
-// A CSV file's first line, and the rows below it, as cells. Blank lines don't count.
-spec fn table_in(text: Str) -> List<List<List<u8>>> {
-  csv.table_of(csv.without_bom(text, true), ',')
+// The lines of CSV text, as cells. Blank lines don't count, even if they have spaces.
+spec fn rows_in(text: [u8]) -> List<List<List<u8>>> {
+  csv.table_of(text, ',').filter(row => row.size != 1 or row[0].trim() != "")
 }
 
 spec fn bytes_of(cells: [Text]) -> List<List<u8>> { cells.map(cell => cell.bytes) }
@@ -152,9 +152,29 @@ fn Layout.read_station(self, row: [Text], line: Size) -> Station {
   }
 }
 
+// Moves to the next row, or returns false if there's none. The library only skips empty lines.
+fn next_row(edit rows: csv.Reader) -> Bool {
+  proved require rows.separator_byte() == ',' and not rows.is_exact()
+  spec ahead = rows_in((old rows).remaining())
+  claim rows.separator_byte() == ',' and not rows.is_exact()
+  claim if succeeds {
+    ahead == if result { [bytes_of(rows.row)] + rows_in(rows.remaining()) } else { [] }
+  }
+
+  while rows.next() {
+    invariant rows.separator_byte() == ',' and not rows.is_exact()
+    invariant rows_in(rows.remaining()) == ahead
+
+    is_blank = rows.row is [cell] and cell.trim().is_empty()
+    if not is_blank { return true }
+  }
+
+  false
+}
+
 // Returns a station for each row, in the file's order.
 fn read_stations(text: Str) -> List<Station> {
-  spec cells = table_in(text)
+  spec cells = rows_in(csv.without_bom(text, true))
   claim if succeeds { result.size == max(cells.size - 1, 0) }
   claim if succeeds {
     every at in 1..cells.size { is_from_row(result[at - 1], cells[0], cells[at]) }
@@ -162,13 +182,13 @@ fn read_stations(text: Str) -> List<Station> {
 
   // csv.named_reader would refuse a repeated heading, even over columns that aren't used.
   var rows = csv.reader(text, ','), stations = List<Station>()
-  if not rows.next() { return stations }
+  if not next_row(edit rows) { return stations }
 
   layout = Layout.new(rows.row)
   prove bytes_of(rows.row) == cells[0]
-  while rows.next() {
+  while next_row(edit rows) {
     invariant rows.separator_byte() == ',' and not rows.is_exact()
-    invariant csv.table_of(rows.remaining(), ',') == cells[min(stations.size + 1, cells.size)..]
+    invariant rows_in(rows.remaining()) == cells[min(stations.size + 1, cells.size)..]
     invariant every at, station in stations { is_from_row(station, cells[0], cells[at + 1]) }
 
     prove bytes_of(rows.row) == cells[stations.size + 1]

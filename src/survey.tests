@@ -45,6 +45,15 @@ test "a line that has only spaces is blank too" {
   expect parse(text).stations == [Station { distance: 0, elevation: 1, gravity: 2 }]
 }
 
+test "a line with anything else on it isn't skipped, and blank lines count toward its number" {
+  expect parse("{header} \n\n{each("5", " ,")}\n0,1,2") fails csv.ParseError {
+    line: 4,
+    kind: :wrong_cell_count,
+  }
+
+  expect parse("{header} \n\n , , \n0,1,2") fails Problem.not_a_number(4, :distance)
+}
+
 test "a row that's repeated, or has only empty cells, is rejected and not skipped" {
   expect parse("{header}0,1,1\n0,1,1\n5,2,2") fails Problem.same_distance(0)
   expect parse("{header}0,1,1\n,,\n5,2,2") fails Problem.not_a_number(3, :distance)
