@@ -162,7 +162,6 @@ fn next_row(edit rows: csv.Reader) -> Bool {
   }
 
   while rows.next() {
-    invariant rows.separator_byte() == ',' and not rows.is_exact()
     invariant rows_in(rows.remaining()) == ahead
 
     is_blank = rows.row is [cell] and cell.trim().is_empty()
@@ -187,7 +186,6 @@ fn read_stations(text: Str) -> List<Station> {
   layout = Layout.new(rows.row)
   prove bytes_of(rows.row) == cells[0]
   while next_row(edit rows) {
-    invariant rows.separator_byte() == ',' and not rows.is_exact()
     invariant rows_in(rows.remaining()) == cells[min(stations.size + 1, cells.size)..]
     invariant every at, station in stations { is_from_row(station, cells[0], cells[at + 1]) }
 
