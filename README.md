@@ -23,23 +23,23 @@ The examples are made-up surveys. This one has too little relief, and is decline
 
     tmp/nettleton examples/plain.csv -o tmp/plain.svg --start 1800 --step 100 --count 13
 
-- **Stations** are CSV, in any order. The first line names the columns `distance` (m), `elevation` (m) and `gravity` (mGal, absolute or relative, and already corrected for drift, tide and latitude). Other columns are ignored.
+- **Stations** are CSV in UTF-8, in any order. The first line names the columns `distance` (m), `elevation` (m) and `gravity` (mGal, absolute or relative, and already corrected for drift, tide and latitude). Other columns are ignored. Don't type a lone `"` as a ditto mark: CSV reads everything up to the next one as a single cell, so stations are lost.
 - **The anomaly** is gravity + (0.3086 − 0.00004193 × density) × elevation. It's plotted relative to the lowest station, which doesn't affect the correlation.
-- **`--tolerance`** is the greatest flatness to accept, and is 200 kg/m³ by default. The flatness is how far the density must move from the correlation curve's minimum for |r| to reach 0.71. Noisy readings and low relief make it larger.
-- **The exit code** is 0 if a density was picked, 1 if none was, 2 for bad input, and 3 if the plot or the report couldn't be written. The plot is saved for both 0 and 1.
+- **`--tolerance`** is the greatest flatness to accept, and is 200 kg/m³ by default. The flatness is how far the density must move from the correlation curve's minimum for |r| to reach 0.71. Noisy readings and low relief make it larger. The noise is judged from the readings themselves, so with only three or four stations the flatness can be small by luck.
+- **The exit code** is 0 if a density was picked, 1 if none was, 2 for bad input, and 3 if the plot or the report couldn't be written. It's 102 if memory ran out. The plot is saved for both 0 and 1.
 
 ## What's proved
 The proofs cover runs that finish, and take the claims of Stet's own libraries as given. The textbook formulas that they're about are in src/definitions.stet.
 
 **The input**
 - The trials are exactly start, start + step and so on, `count` of them, and none is past the last. Given a valid start, step and count, the range is refused only if it ends above 10,000,000 kg/m³.
-- If a file is accepted, each of its rows becomes one station, with the numbers under its `distance`, `elevation` and `gravity` headings, and there are no other stations. The library's conversion of a cell to a number is only tested, and so is that a well-formed file can be read.
+- If a file is accepted, each of its rows becomes one station, with the numbers under its `distance`, `elevation` and `gravity` headings, and there are no other stations. Blank lines aren't rows, and nor are lines inside a quoted cell. The library's conversion of a cell to a number is only tested, and so is that a well-formed file is accepted.
 - The stations are put in order of distance. Once the rows are read, they're rejected exactly when there are none, or two share a distance.
 
 **The verdict**
 - Each trial's correlation is Pearson's r for those stations, to the nearest 0.0001. The flatness and the curve's minimum are those stations' too, to the nearest 0.001 kg/m³.
 - A picked density is one of the trials, and no other trial has a smaller absolute correlation, in exact arithmetic.
-- No density is picked if the flatness exceeds the tolerance, if there are fewer than three stations, or if the ground is level. It declines for no other reason.
+- No density is picked if the flatness exceeds the tolerance, if there are fewer than three stations, or if the ground is exactly level. It declines for no other reason.
 - If a density is picked, then all the densities with an |r| of at most √½ (0.71), tried or not, are within twice the tolerance of each other.
 - There's a warning exactly when a density is picked and the curve's minimum is outside the trials.
 
@@ -50,7 +50,7 @@ Writing those numbers and that warning into the report and the plot's heading is
 - The ground's line is made from every station's distance and elevation.
 - Every value that's given coordinates is inside its axis's range, lands inside its panel, and is to scale within 0.01 pixel. Each of a panel's labels is worked out from a value that's placed on the same scale.
 
-Putting those lines, labels and coordinates together as SVG is only tested.
+Putting those lines, labels and coordinates together as SVG is only tested, and so is that the profiles line up with the ground below them.
 
 **The run**
 - What's assessed is the file, the range and the tolerance in the options. The plot that's saved and the report that's printed are both made from that one assessment.
@@ -59,6 +59,7 @@ Putting those lines, labels and coordinates together as SVG is only tested.
 ## What's only tested
 - The finished SVG. On generated surveys, every line and dot is measured against the axes' labels and compared with a plain model. That's the only check of what the correlation panel shows.
 - The finished report and the exit code, against the same model, on generated files.
+- That a file gives the same stations whatever its other columns, their order, its spacing and its blank lines.
 - That the flatness's formula agrees with the curvature of r², as dual numbers measure it.
 - Reading the options, the messages for bad input, the colors, and that a tie goes to the lower density.
 - That a failed or interrupted run leaves the old plot or a whole new one.
