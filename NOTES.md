@@ -27,4 +27,4 @@ REVIEWS.md has examples of most of these.
 - Distances, elevations and gravity are rounded to six decimal places as they're read, and must be within ±10,000,000. Two distances that round to the same number are the same.
 - The start, the step and the tolerance may have three decimal places, and can't be negative. The step can't be 0. The flatness is rounded to three places before it's compared with the tolerance, and passes if they're equal.
 - Column names may be in any case, and spaces around a name or a number are ignored. A file that names `distance`, `elevation` or `gravity` twice is rejected, and so is a row with more or fewer cells than there are columns.
-- Blank lines are skipped, even if they have spaces or tabs, but a row of empty cells is rejected.
+- Blank lines are skipped, even if they have spaces or tabs, or are just `""`. A row of two or more empty cells is rejected.

@@ -45,6 +45,10 @@ test "a line that has only spaces is blank too" {
   expect parse(text).stations == [Station { distance: 0, elevation: 1, gravity: 2 }]
 }
 
+test "so is a line that's one empty cell in quotes" {
+  expect parse("{header}\"\"\n0,1,2").stations.size == 1
+}
+
 test "a line with anything else on it isn't skipped, and blank lines count toward its number" {
   expect parse("{header} \n\n{each("5", " ,")}\n0,1,2") fails csv.ParseError {
     line: 4,
