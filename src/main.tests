@@ -108,6 +108,25 @@ test "a bad file is rejected with the reason" with scenarios {
   })
 }
 
+test "ditto marks get the file rejected, at the first of them" with scenarios {
+  notes = """
+    distance,elevation,gravity,note
+    0,100,50.01,granite
+    100,112,47.48,"
+    200,135,42.74,"
+    300,150,39.59,"
+    400,128,44.20,"
+    500,106,48.74,"
+    600,101,49.80,"
+
+    """
+  with_tool(() => {
+    write_file("line.csv", notes)
+    expect run_command("line.csv -o plot.svg --start 2200 --step 100 --count 5")
+      == rejected("line.csv: a quote isn't closed, on line 3")
+  })
+}
+
 test "a bad range is rejected with the reason" with scenarios {
   (options, reason) = each(
     ("--start -1 --step 100 --count 3", "--start"),
