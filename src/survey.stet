@@ -65,7 +65,9 @@ pub fn Survey.new(stations: [Station]) -> Survey {
 
 // The lines of CSV text, as cells. Blank lines don't count, even if they have spaces.
 spec fn rows_in(text: [u8]) -> List<List<List<u8>>> {
-  csv.table_of(text, ',').filter(row => row.size != 1 or row[0].trim() != "")
+  text.line_list()
+    .map(line => csv.cells_of(line, ','))
+    .filter(row => row.size != 1 or row[0].trim() != "")
 }
 
 spec fn bytes_of(cells: [Text]) -> List<List<u8>> { cells.map(cell => cell.bytes) }

@@ -168,6 +168,46 @@ test "stations read back the same, however the file is laid out" (
   expect parse(style.write(stations)).stations == expected.stations
 }
 
+// What might be typed in a column of notes, and what's wrong with it.
+table Note     | cell: Str | fault: csv.ErrorKind? {
+  nothing      | ""        | none
+  plain        | "granite" | none
+  with_comma   | `"a, b"`  | none
+  quoted_ditto | `""""`    | none
+  ditto        | `"`       | :unclosed_quote
+  opened       | `"a, b`   | :unclosed_quote
+  ends_escaped | `"6""`    | :unclosed_quote
+  closed_only  | `b"`      | :bare_quote
+  closed_early | `"a"b`    | :text_after_quote
+}
+
+data NotedLine { note: Note, is_after_blank: Bool }
+
+test "whatever the notes, each line is a station, or the first bad one is named" (
+  first: NotedLine,
+  rest: List<NotedLine>,
+  are_notes_last: Bool,
+  has_crlf: Bool,
+  has_last_ending: Bool,
+) {
+  var lines = List<Text>(), faults = List<csv.ParseError>()
+  for at, NotedLine { note, is_after_blank } in [first] + rest {
+    if is_after_blank { lines.push("") }
+    cells = if at == 0 { "distance,elevation,gravity" } else { "{at},1,2" }
+    lines.push(if are_notes_last { "{cells},{note.cell}" } else { "{note.cell},{cells}" })
+    if note.fault is some(kind) { faults.push(csv.ParseError { line: lines.size, kind }) }
+  }
+
+  if has_last_ending { lines.push("") }
+  text = lines.join(if has_crlf { "\r\n" } else { "\n" })
+  if faults.first() is some(fault) {
+    expect read_stations(text) fails csv.ParseError { line: fault.line, kind: fault.kind }
+  } else {
+    expect read_stations(text).map(station => station.distance.units / 1_000_000)
+      == List.filled_by(rest.size, at => at + 1)
+  }
+}
+
 test "a damaged file is read or rejected, and never panics" (position: u16, new_byte: u8?) {
   var input = copy "name,{header}\"a\",0,1.5,-2e1\r\nb,10,2,3\n".bytes
   index = Int(position) % input.size
