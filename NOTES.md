@@ -5,7 +5,6 @@ REVIEWS.md has examples of most of these.
 - **What is "flatness"?** The spec gives no formula. Here it's √(2 / c), where c is the second derivative of the squared correlation r² against density, since |r| has a corner at its minimum. That makes it a width in kg/m³: move that far from the minimum, and |r| has risen to 0.71. It's measured at the curve's own minimum and not at the nearest trial, so the step can't change the verdict.
 - **What if the curve's minimum is outside the trials?** The spec declines only for flatness, so the trial at that end is picked, with a warning that says where the minimum is. Declining might be safer.
 - **Is the gravity already corrected?** It's taken to be corrected for drift, tide and latitude. No regional trend is removed, so a trend that follows the slope of the ground biases the pick.
-- **Should a note be allowed to span lines?** CSV allows it, so it is. But a lone `"` typed as a ditto mark then opens a cell that runs to the next one, and the station between them is lost with no warning. Refusing such cells would stop that, and would also refuse a spreadsheet's two-line notes.
 - **Are three stations enough?** The flatness comes from the readings' own scatter, so three or four that line up by luck get a pick, however low the relief. Asking for more stations, or for the meter's accuracy, would stop that.
 - **Should a coarse step get a warning?** If the trials straddle the minimum but none is near it, the nearest is picked with no warning, even if its |r| is close to 1.
 - **Should `--count` have a limit?** The spec gives none, so there's none, and millions of trials can run out of memory.
@@ -18,6 +17,7 @@ REVIEWS.md has examples of most of these.
 4. I'm never given a density when the minimum is flatter than my tolerance, or when the survey can't tell densities apart.
 5. Every plotted value falls inside its axis.
 6. A run never overwrites my stations, and a rejected run leaves my last plot alone.
+7. Every line of my file below the headings, unless it's blank, becomes one station, or else the file is rejected.
 
 ## Other rules
 - If two trials are equally far from the minimum, the lower is picked. If noise-free data gives several trials an |r| of 1, the one nearest the minimum is picked.

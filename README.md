@@ -23,7 +23,7 @@ The examples are made-up surveys. This one has too little relief, and is decline
 
     tmp/nettleton examples/plain.csv -o tmp/plain.svg --start 1800 --step 100 --count 13
 
-- **Stations** are CSV in UTF-8, in any order. The first line names the columns `distance` (m), `elevation` (m) and `gravity` (mGal, absolute or relative, and already corrected for drift, tide and latitude). Other columns are ignored. Don't type a lone `"` as a ditto mark: CSV reads everything up to the next one as a single cell, so stations are lost.
+- **Stations** are CSV in UTF-8, in any order. The first line names the columns `distance` (m), `elevation` (m) and `gravity` (mGal, absolute or relative, and already corrected for drift, tide and latitude). Other columns are ignored. A quoted cell must close on the line where it opens, so a file is rejected if it has a lone `"` as a ditto mark, or a note of two lines.
 - **The anomaly** is gravity + (0.3086 − 0.00004193 × density) × elevation. It's plotted relative to the lowest station, which doesn't affect the correlation.
 - **`--tolerance`** is the greatest flatness to accept, and is 200 kg/m³ by default. The flatness is how far the density must move from the correlation curve's minimum for |r| to reach 0.71. Noisy readings and low relief make it larger. The noise is judged from the readings themselves, so with only three or four stations the flatness can be small by luck.
 - **The exit code** is 0 if a density was picked, 1 if none was, 2 for bad input, and 3 if the plot or the report couldn't be written. It's 102 if memory ran out. The plot is saved for both 0 and 1.
@@ -33,7 +33,7 @@ The proofs cover runs that finish, and take the claims of Stet's own libraries a
 
 **The input**
 - The trials are exactly start, start + step and so on, `count` of them, and none is past the last. Given a valid start, step and count, the range is refused only if it ends above 10,000,000 kg/m³.
-- If a file is accepted, each of its rows becomes one station, with the numbers under its `distance`, `elevation` and `gravity` headings, and there are no other stations. Blank lines aren't rows, and nor are lines inside a quoted cell. The library's conversion of a cell to a number is only tested, and so is that a well-formed file is accepted.
+- If a file is accepted, each line below the headings becomes one station, with the numbers under its `distance`, `elevation` and `gravity` headings, and there are no other stations. Only blank lines are skipped. The library's conversion of a cell to a number is only tested, and so is that a well-formed file is accepted.
 - The stations are put in order of distance. Once the rows are read, they're rejected exactly when there are none, or two share a distance.
 
 **The verdict**

@@ -63,11 +63,15 @@ pub fn Survey.new(stations: [Station]) -> Survey {
   Survey { stations: in_order }
 }
 
-// The lines of CSV text, as cells. Blank lines don't count, even if they have spaces.
-spec fn rows_in(text: [u8]) -> List<List<List<u8>>> {
-  text.line_list()
-    .map(line => csv.cells_of(line, ','))
-    .filter(row => row.size != 1 or row[0].trim() != "")
+// Whether a line counts. A blank one doesn't, even if it has spaces.
+spec fn is_row(line: [u8]) -> Bool {
+  cells = csv.cells_of(line, ',')
+  line != "" and (cells.size != 1 or cells[0].trim() != "")
+}
+
+// The cells of each line that counts. A row never runs on into the next line.
+spec fn rows_in(lines: [Str]) -> List<List<List<u8>>> {
+  lines.filter(line => is_row(line)).map(line => csv.cells_of(line, ','))
 }
 
 spec fn bytes_of(cells: [Text]) -> List<List<u8>> { cells.map(cell => cell.bytes) }
@@ -154,45 +158,41 @@ fn Layout.read_station(self, row: [Text], line: Size) -> Station {
   }
 }
 
-// Moves to the next row, or returns false if there's none. The library only skips empty lines.
-fn next_row(edit rows: csv.Reader) -> Bool {
-  proved require rows.separator_byte() == ',' and not rows.is_exact()
-  spec ahead = rows_in((old rows).remaining())
-  claim rows.separator_byte() == ',' and not rows.is_exact()
-  claim if succeeds {
-    ahead == if result { [bytes_of(rows.row)] + rows_in(rows.remaining()) } else { [] }
-  }
+// Returns a line's cells, or none if it's blank. Each line is read alone, so that a quote that's
+// left open can't take in the stations below it.
+fn read_row(text: Str, line: Size) -> List<Text>? {
+  claim if succeeds { (result is not none) == is_row(text) }
+  claim if succeeds and result is some(row) { bytes_of(row) == csv.cells_of(text, ',') }
 
-  while rows.next() {
-    invariant rows_in(rows.remaining()) == ahead
-
-    is_blank = rows.row is [cell] and cell.trim().is_empty()
-    if not is_blank { return true }
-  }
-
-  false
+  // Unlike csv.reader, this doesn't drop a byte-order mark, which may only begin the file.
+  var reader = csv.reader_with_blank_lines(text, ',')
+  has_cells = reader.next() catch error { fail csv.ParseError { ..error, line } }
+  is_blank = not has_cells or (reader.row is [cell] and cell.trim().is_empty())
+  if is_blank { none } else { reader.row }
 }
 
 // Returns a station for each row, in the file's order.
 fn read_stations(text: Str) -> List<Station> {
-  spec cells = rows_in(csv.without_bom(text, true))
+  spec cells = rows_in(text.lines())
   claim if succeeds { result.size == max(cells.size - 1, 0) }
   claim if succeeds {
     every at in 1..cells.size { is_from_row(result[at - 1], cells[0], cells[at]) }
   }
 
-  // csv.named_reader would refuse a repeated heading, even over columns that aren't used.
-  var rows = csv.reader(text, ','), stations = List<Station>()
-  if not next_row(edit rows) { return stations }
+  lines = text.lines()
+  var layout: Layout? = none, stations = List<Station>()
+  for at, line in lines {
+    spec done = rows_in(lines[..at])
 
-  layout = Layout.new(rows.row)
-  prove bytes_of(rows.row) == cells[0]
-  while next_row(edit rows) {
-    invariant rows_in(rows.remaining()) == cells[min(stations.size + 1, cells.size)..]
-    invariant every at, station in stations { is_from_row(station, cells[0], cells[at + 1]) }
+    invariant done.size == if layout is none { 0 } else { stations.size + 1 }
+    invariant if layout is some(columns) { columns.fits(done[0]) } else { stations.is_empty() }
+    invariant every row, station in stations { is_from_row(station, done[0], done[row + 1]) }
 
-    prove bytes_of(rows.row) == cells[stations.size + 1]
-    stations.push(layout.read_station(rows.row, rows.line))
+    row = read_row(line, at + 1) else continue
+    match layout {
+      none => layout = Layout.new(row)
+      some(columns) => stations.push(columns.read_station(row, at + 1))
+    }
   }
 
   stations

@@ -36,8 +36,18 @@ test "a bad cell is named" {
 }
 
 test "no row is dropped, whatever its values and whatever is around it" {
-  text = "note,{header}\n#,0,0,0\n\n\"two\nlines\",1,0,0\n,2,0,0\r\nlast,-1,0,0"
+  text = "note,{header}\n#,0,0,0\n\n\"a, b\",1,0,0\n,2,0,0\r\nlast,-1,0,0"
   expect parse(text).stations.map(station => station.distance) == [-1, 0, 1, 2]
+}
+
+test "a note of two lines is rejected, in the headings too" {
+  (text, line) =
+    each(("note,{header}\n\"two\nlines\",1,0,0", 3), ("\"a\r\nnote\",{header}a,1,0,0", 1))
+  expect parse(text) fails csv.ParseError { line, kind: :unclosed_quote }
+}
+
+test "a byte-order mark is only dropped from the start of the file" {
+  expect parse("{header}\u{feff}0,1,2") fails Problem.not_a_number(2, :distance)
 }
 
 test "a line that has only spaces is blank too" {
@@ -111,7 +121,7 @@ table Filler | cell: Str {
   capitals   | "ERROR"
   near_miss  | "gravity error"
   number     | "7"
-  quoted     | "\"a, \"\"b\"\"\n \nc\""
+  quoted     | "\"a, \"\"b\"\" c\""
 }
 
 data OtherColumn { position: u8, heading: Filler, below: Filler }
