@@ -23,7 +23,7 @@ The examples are made-up surveys. This one has too little relief, and is decline
 
     tmp/nettleton examples/plain.csv -o tmp/plain.svg --start 1800 --step 100 --count 13
 
-- **Stations** are CSV in UTF-8, in any order. The first line names the columns `distance` (m), `elevation` (m) and `gravity` (mGal, absolute or relative, and already corrected for drift, tide and latitude). Other columns are ignored. A quoted cell must close on the line where it opens, so a file is rejected if it has a lone `"` as a ditto mark, or a note of two lines.
+- **Stations** are CSV in UTF-8, in any order. The first line names the columns `distance` (m), `elevation` (m) and `gravity` (mGal, absolute or relative, and already corrected for drift, tide and latitude). Other columns are ignored, and so are blank lines and rows of empty cells. A quoted cell must close on the line where it opens, so a file is rejected if it has a lone `"` as a ditto mark, or a note of two lines.
 - **The anomaly** is gravity + (0.3086 − 0.00004193 × density) × elevation. It's plotted relative to the lowest station, which doesn't affect the correlation.
 - **`--tolerance`** is the greatest flatness to accept, and is 200 kg/m³ by default. The flatness is how far the density must move from the correlation curve's minimum for |r| to reach 0.71. Noisy readings and low relief make it larger. The noise is judged from the readings themselves, so with only three or four stations the flatness can be small by luck.
 - **The exit code** is 0 if a density was picked, 1 if none was, 2 for bad input, and 3 if the plot or the report couldn't be written. It's 102 if memory ran out. The plot is saved for both 0 and 1.
@@ -33,7 +33,7 @@ The proofs cover runs that finish, and take the claims of Stet's own libraries a
 
 **The input**
 - The trials are exactly start, start + step and so on, `count` of them, and none is past the last. Given a valid start, step and count, the range is refused only if it ends above 10,000,000 kg/m³.
-- If a file is accepted, each line below the headings becomes one station, with the numbers under its `distance`, `elevation` and `gravity` headings, and there are no other stations. Only blank lines are skipped. The library's conversion of a cell to a number is only tested, and so is that a well-formed file is accepted.
+- If a file is accepted, each line below the headings becomes one station, with the numbers under its `distance`, `elevation` and `gravity` headings, and there are no other stations. Only blank lines are skipped, and rows whose cells hold nothing but spaces and tabs. The library's conversion of a cell to a number is only tested, and so is that a well-formed file is accepted.
 - The stations are put in order of distance. Once the rows are read, they're rejected exactly when there are none, or two share a distance.
 
 **The verdict**
@@ -59,7 +59,7 @@ Putting those lines, labels and coordinates together as SVG is only tested, and 
 ## What's only tested
 - The finished SVG. On generated surveys, every line and dot is measured against the axes' labels and compared with a plain model. That's the only check of what the correlation panel shows.
 - The finished report and the exit code, against the same model, on generated files.
-- That a file gives the same stations whatever its other columns, their order, its spacing and its blank lines.
+- That a file gives the same stations whatever its other columns, their order, its spacing, its blank lines and its empty rows.
 - That the flatness's formula agrees with the curvature of r², as dual numbers measure it.
 - Reading the options, the messages for bad input, the colors, and that a tie goes to the lower density.
 - That a failed or interrupted run leaves the old plot or a whole new one.

@@ -63,10 +63,11 @@ pub fn Survey.new(stations: [Station]) -> Survey {
   Survey { stations: in_order }
 }
 
-// Whether a line counts. A blank one doesn't, even if it has spaces.
+// Whether a line counts. It doesn't if it's blank, or if its cells have only spaces and tabs.
 spec fn is_row(line: [u8]) -> Bool {
-  cells = csv.cells_of(line, ',')
-  line != "" and (cells.size != 1 or cells[0].trim() != "")
+  line.trim() != "" and any cell in csv.cells_of(line, ',') {
+    any byte in cell { byte != ' ' and byte != '\t' }
+  }
 }
 
 // The cells of each line that counts. A row never runs on into the next line.
@@ -158,8 +159,10 @@ fn Layout.read_station(self, row: [Text], line: Size) -> Station {
   }
 }
 
-// Returns a line's cells, or none if it's blank. Each line is read alone, so that a quote that's
-// left open can't take in the stations below it.
+fn is_empty_cell(cell: Text) -> Bool { cell.bytes.all(byte => byte is ' ' | '\t') }
+
+// Returns a line's cells, or none if it's blank or they're all empty. Each line is read alone, so
+// that a quote that's left open can't take in the stations below it.
 fn read_row(text: Str, line: Size) -> List<Text>? {
   claim if succeeds { (result is not none) == is_row(text) }
   claim if succeeds and result is some(row) { bytes_of(row) == csv.cells_of(text, ',') }
@@ -167,8 +170,8 @@ fn read_row(text: Str, line: Size) -> List<Text>? {
   // Unlike csv.reader, this doesn't drop a byte-order mark, which may only begin the file.
   var reader = csv.reader_with_blank_lines(text, ',')
   has_cells = reader.next() catch error { fail csv.ParseError { ..error, line } }
-  is_blank = not has_cells or (reader.row is [cell] and cell.trim().is_empty())
-  if is_blank { none } else { reader.row }
+  if not has_cells or text.trim().is_empty() or reader.row.all(is_empty_cell) { return none }
+  reader.row
 }
 
 // Returns a station for each row, in the file's order.

@@ -55,22 +55,26 @@ test "a line that has only spaces is blank too" {
   expect parse(text).stations == [Station { distance: 0, elevation: 1, gravity: 2 }]
 }
 
-test "so is a line that's one empty cell in quotes" {
-  expect parse("{header}\"\"\n0,1,2").stations.size == 1
+test "so is a row of empty cells, however many it has" {
+  row = each(`""`, " ,", ",,", " ,\t, ", ",,,,,", `""," ",`)
+  expect parse("{row}\n{header}{row}\n0,1,2\n{row}").stations
+    == [Station { distance: 0, elevation: 1, gravity: 2 }]
+  expect parse("{header}{row}") fails Problem.no_stations
 }
 
 test "a line with anything else on it isn't skipped, and blank lines count toward its number" {
-  expect parse("{header} \n\n{each("5", " ,")}\n0,1,2") fails csv.ParseError {
+  expect parse("{header} \n,,\n{each("5", " ,5", ",,,x")}\n0,1,2") fails csv.ParseError {
     line: 4,
     kind: :wrong_cell_count,
   }
 
-  expect parse("{header} \n\n , , \n0,1,2") fails Problem.not_a_number(4, :distance)
+  cell = each("0", "x", `""""`, `","`, "\u{a0}", "\u{c}")
+  expect parse("{header} \n\n , ,{cell}\n0,1,2") fails Problem.not_a_number(4, :distance)
 }
 
-test "a row that's repeated, or has only empty cells, is rejected and not skipped" {
+test "a row that's repeated, or has only a note, is rejected and not skipped" {
   expect parse("{header}0,1,1\n0,1,1\n5,2,2") fails Problem.same_distance(0)
-  expect parse("{header}0,1,1\n,,\n5,2,2") fails Problem.not_a_number(3, :distance)
+  expect parse("note,{header},0,1,1\nlunch,,,\n,5,2,2") fails Problem.not_a_number(3, :distance)
 }
 
 test "other columns are ignored, even if they share a name or have none" {
@@ -126,7 +130,8 @@ table Filler | cell: Str {
 
 data OtherColumn { position: u8, heading: Filler, below: Filler }
 
-data BlankLine { position: u8, padding: Padding }
+// With more than one cell, it's a spreadsheet's empty row.
+data BlankLine { position: u8, cells: List<Padding> }
 
 // All that may differ between two files of the same stations.
 data Style {
@@ -163,7 +168,8 @@ fn Style.write(self, stations: [Station]) -> Text {
   }
 
   for blank in @blank_lines {
-    lines.insert(Int(blank.position) % (lines.size + 1), blank.padding.spaces)
+    line = blank.cells.map(padding => padding.spaces).join(",")
+    lines.insert(Int(blank.position) % (lines.size + 1), line)
   }
 
   bom = if @has_bom { "\u{feff}" } else { "" }
