@@ -105,8 +105,15 @@ fn report_error(exit_code: u8, message: Str) -> u8 {
   io.report(exit_code, "nettleton: {system.unquoted_line(message)}")
 }
 
+// For a count that's too large even for an Int, cli's own message doesn't give the limit.
+fn with_count_limit(error: cli.Error) -> cli.Error {
+  is_bad_count = error.reason is :invalid and "{error.name}".starts_with("--count")
+  if not is_bad_count { return error }
+  cli.invalid("nettleton", "--count must be 1 to {trials.max_count}")
+}
+
 fn main() -> u8 {
-  options = cli.read<Options>("nettleton") catch e { return cli.report(e) }
+  options = cli.read<Options>("nettleton") catch e { return cli.report(with_count_limit(e)) }
   is_picked = run(options) catch failure {
     return match failure {
       :bad_input(message) => report_error(2, message)

@@ -136,13 +136,21 @@ test "a bad range is rejected with the reason" with scenarios {
     ("--start 2000 --step 100 --count 0", "--count"),
     ("--start 2000 --step 100", "--count"),
     ("--start 2000 --step 100 --count 3 --tolerance -1", "--tolerance"),
-    ("--start 2000 --step 100 --count 9223372036854775807", "the last trial density is above"),
+    ("--start 2000 --step 1000 --count 10000", "the last trial density is above"),
   )
   with_tool(() => {
     run = run_command("hill.csv -o plot.svg {options}")
     expect run.exit_code == 2 and run.stdout == ""
     expect run.stderr.lines()[0].contains(reason)
     expect read_file("plot.svg") is none
+  })
+}
+
+test "a count above 10000 is rejected with the limit" with scenarios {
+  count = each("10001", "9223372036854775807", "99999999999999999999")
+  with_tool(() => {
+    expect run_command("hill.csv -o plot.svg --start 2000 --step 0.1 --count {count}")
+      == rejected("--count must be 1 to 10000 (see --help)")
   })
 }
 

@@ -4,10 +4,11 @@
 pub type AnyDensity = Decimal(3)
 
 const max_density: AnyDensity = 10_000_000
+pub const max_count = 10_000
 
 pub type Density = AnyDensity where 0 <= it <= max_density
 pub type Step = AnyDensity where 0 < it <= max_density
-pub type Count = Int where it >= 1
+pub type Count = Int where 1 <= it <= max_count
 pub type Densities = List<Density> where it.size >= 1
 
 pub data RangeTooHigh {}
@@ -38,5 +39,5 @@ expect densities(2670, 100, 1) == [2670]
 expect densities(0, 0.1, 31).last() == 3
 expect densities(9_999_998, 1, 3).last() == 10_000_000
 expect densities(9_999_998, 1, 4) fails RangeTooHigh {}
-expect densities(0, 10_000_000, Int.max_value()) fails RangeTooHigh {}
+expect densities(0, 10_000_000, 10_000) fails RangeTooHigh {}
 expect [label(2000), label(2012.5), label(0)] == ["2000", "2012.5", "0"]

@@ -1,5 +1,5 @@
 #!/bin/sh
-# Runs a very long survey, and a very fine range, through the built program, $PROGRAM.
+# Runs a very long survey, and the most trials allowed, through the built program, $PROGRAM.
 set -e
 
 # Writes $1 stations over hills of density 2400 kg/m³, in reverse order.
@@ -19,9 +19,9 @@ grep -qx 'Picked 2400 kg/m³' out
 [ "$(grep -c "class='profile'" long.svg)" = 12 ]
 [ "$(grep "class='surface'" long.svg | tr -cd , | wc -c)" -eq 200000 ]
 
-# After 99,999 steps of 0.01, the last trial is still exact.
+# After 9,999 steps of 0.1, the last trial is still exact.
 survey 20 > short.csv
-"$PROGRAM" short.csv -o fine.svg --start 2000 --step 0.01 --count 100000 > out
-[ "$(sed -n 100001p out | awk '{ print $1 }')" = 2999.99 ]
-[ "$(grep -c "class='profile'" fine.svg)" = 99999 ]
+"$PROGRAM" short.csv -o fine.svg --start 2000 --step 0.1 --count 10000 > out
+[ "$(sed -n 10001p out | awk '{ print $1 }')" = 2999.9 ]
+[ "$(grep -c "class='profile'" fine.svg)" = 9999 ]
 [ "$(tail -n 1 fine.svg)" = '</svg>' ]
