@@ -26,7 +26,7 @@ The examples are made-up surveys. This one has too little relief, and is decline
 - **Stations** are CSV in UTF-8, in any order. The first line names the columns `distance` (m), `elevation` (m) and `gravity` (mGal, absolute or relative, and already corrected for drift, tide and latitude). Other columns are ignored, and so are blank lines and rows of empty cells. A quoted cell must close on the line where it opens, so a file is rejected if it has a lone `"` as a ditto mark, or a note of two lines.
 - **The anomaly** is gravity + (0.3086 − 0.00004193 × density) × elevation. It's plotted relative to the lowest station, which doesn't affect the correlation.
 - **`--count`** may be 10000 at most.
-- **`--tolerance`** is the greatest flatness to accept, and is 200 kg/m³ by default. The flatness is how far the density must move from the correlation curve's minimum for |r| to reach 0.71. Noisy readings and low relief make it larger. The noise is judged from the readings themselves, so with only three or four stations the flatness can be small by luck.
+- **`--tolerance`** is the greatest flatness to accept, and is 200 kg/m³ by default. The flatness is how far the density must move from the correlation curve's minimum for |r| to reach 0.71. Noisy readings and low relief make it larger. The noise is judged from the readings themselves, so a pick takes at least six stations.
 - **The exit code** is 0 if a density was picked, 1 if none was, 2 for bad input, and 3 if the plot or the report couldn't be written. It's 102 if memory ran out. The plot is saved for both 0 and 1.
 
 ## What's proved
@@ -40,7 +40,7 @@ The proofs cover runs that finish, and take the claims of Stet's own libraries a
 **The verdict**
 - Each trial's correlation is Pearson's r for those stations, to the nearest 0.0001. The flatness and the curve's minimum are those stations' too, to the nearest 0.001 kg/m³.
 - A picked density is one of the trials, and no other trial has a smaller absolute correlation, in exact arithmetic.
-- No density is picked if the flatness exceeds the tolerance, if there are fewer than three stations, or if the ground is exactly level. It declines for no other reason.
+- No density is picked if the flatness exceeds the tolerance, if there are fewer than six stations, or if the ground is exactly level. It declines for no other reason.
 - If a density is picked, then all the densities with an |r| of at most √½ (0.71), tried or not, are within twice the tolerance of each other.
 - There's a warning exactly when a density is picked and the curve's minimum is outside the trials.
 

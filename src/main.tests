@@ -11,6 +11,7 @@ const hill = """
   200,160,37.52
   300,130,43.79
   400,105,48.94
+  500,123,45.218
   """
 
 const usual = "-o plot.svg --start 2200 --step 100 --count 4"
@@ -71,12 +72,76 @@ test "a survey that says nothing about density is declined" with scenarios {
   (rows, reason) = each(
     ("0,5,1", "there are too few stations"),
     ("0,5,1\n1,6,2", "there are too few stations"),
-    ("0,5,1\n1,5,2\n2,5,4", "the ground is level"),
+    ("0,5,1\n1,5,2\n2,5,4", "there are too few stations"),
+    ("0,100,50.00\n100,100.1,49.98\n200,100.2,49.96", "there are too few stations"),
+    ("0,5,1\n1,5,2\n2,5,4\n3,5,1\n4,5,2\n5,5,4", "the ground is level"),
   )
   with_tool(() => {
     write_file("poor.csv", "distance,elevation,gravity\n{rows}")
     run = run_command("poor.csv {usual}")
     expect run.exit_code == 1 and run.stdout.contains("No density picked: {reason}\n")
+  })
+}
+
+const five_stations = """
+  distance,elevation,gravity
+  0,100,50.01
+  100,112,47.48
+  200,135,42.74
+  300,150,39.59
+  400,128,44.20
+  """
+
+test "five stations are too few, however sharp their minimum looks" with scenarios {
+  expected = """
+    density  correlation
+       2200       0.9924
+       2300       0.9706
+       2400       0.0220
+       2500      -0.9700
+       2600      -0.9923
+
+    No density picked: there are too few stations
+    It takes at least six to tell how sharp the minimum is.
+
+    """
+  with_tool(() => {
+    write_file("line.csv", five_stations)
+    expect run_command("line.csv -o plot.svg --start 2200 --step 100 --count 5")
+      == CommandResult { exit_code: 1, stdout: expected }
+  })
+}
+
+test "six are enough, among quoted notes and empty rows" with scenarios {
+  notes = """
+    distance,elevation,gravity,note
+    0,100,50.01,"granite, weathered"
+    100,112,47.48,{`""""`}
+    200,135,42.74,
+     , ,
+    300,150,39.59,"by the 6"" pipe"
+    400,128,44.20,granite
+    500,106,48.74,granite
+    ,,,
+    ,,,
+
+    """
+  expected = """
+    density  correlation
+       2200       0.9932
+       2300       0.9746
+       2400       0.1509  <- picked
+       2500      -0.9708
+       2600      -0.9927
+
+    Picked 2400 kg/m³
+    Its correlation is 0.1509. The flatness, 23.812 kg/m³, is within the tolerance of 200 kg/m³.
+
+    """
+  with_tool(() => {
+    write_file("line.csv", notes)
+    expect run_command("line.csv -o plot.svg --start 2200 --step 100 --count 5")
+      == CommandResult { stdout: expected }
   })
 }
 
@@ -92,9 +157,9 @@ test "densities given in g/cm³ by mistake get a warning" with scenarios {
 test "a bad file is rejected with the reason" with scenarios {
   (contents, reason) = each(
     ("{hill}\n200,1,1", "two stations are at distance 200 m"),
-    ("{hill}\n500,1,x", "line 7: the gravity isn't a number"),
-    ("{hill}\n5e9,1,1", "line 7: the distance is beyond ±10,000,000"),
-    ("{hill}\n500,1", "a row has a different number of cells than the header, on line 7"),
+    ("{hill}\n600,1,x", "line 8: the gravity isn't a number"),
+    ("{hill}\n5e9,1,1", "line 8: the distance is beyond ±10,000,000"),
+    ("{hill}\n600,1", "a row has a different number of cells than the header, on line 8"),
     ("0,1,2\n3,4,5", "the first line must name a column \"distance\""),
     ("gravity,{hill}", "two columns are named \"gravity\""),
     ("", "there are no stations"),

@@ -16,8 +16,16 @@ test "the heading gives the verdict" {
 
 test "the ground is drawn to scale, from left to right" {
   // The axis runs from 92.8 m at y = 660 to 167.2 m at y = 506.
-  expect shapes(hill_picture([2400], 200), "surface")
-    == [[(96.0, 645.1), (272.0, 603.7), (448.0, 520.91), (624.0, 583.0), (800.0, 634.75)]]
+  expect shapes(hill_picture([2400], 200), "surface") == [
+    [
+      (96.0, 645.1),
+      (236.8, 603.7),
+      (377.6, 520.91),
+      (518.4, 583.0),
+      (659.2, 634.75),
+      (800.0, 597.49),
+    ],
+  ]
 }
 
 test "each trial has one profile, and only the pick is highlighted" {
@@ -42,7 +50,7 @@ test "the profiles are the textbook anomalies, drawn to one scale" {
   for trial, points in shapes(hill_picture(densities, 0), "profile") {
     for at, (x, y) in points {
       share = (0.06 + (expected[trial][at] - least) / (most - least)) / 1.12
-      expect x == 96.0 + 176.0 * F64(at)
+      expect x == F64(960 + 1408 * at) / 10.0
       expect (y - (492.0 - 366.0 * share)).abs() < 0.02
     }
   }
@@ -184,7 +192,14 @@ test "wherever the pick is among the trials, the highlighted line reads as its a
 }
 
 test "a survey below sea level, whose lowest station isn't the first, reads true" {
-  valley = samples.survey_of([(-20, 50.1), (-85.5, 63.7), (-140, 75.1), (-60, 58.3), (15, 42.8)])
+  valley = samples.survey_of([
+    (-20, 50.1),
+    (-85.5, 63.7),
+    (-140, 75.1),
+    (-60, 58.3),
+    (15, 42.8),
+    (-5, 46.9),
+  ])
   expect_true_picture(valley, [2000, 2212.5, 2425, 2637.5], each(0, 200))
 }
 

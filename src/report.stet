@@ -16,7 +16,7 @@ pub fn reason(assessment: Assessment) -> Text {
   match assessment.verdict {
     :picked(trial, minimum) => "Its correlation is {trial.correlation}. The flatness, {minimum.flatness} kg/m³, is within {tolerance}."
     :too_flat(minimum) => "The flatness, {minimum.flatness} kg/m³, exceeds {tolerance}."
-    :too_few_stations => "It takes at least three to tell how sharp the minimum is."
+    :too_few_stations => "It takes at least six to tell how sharp the minimum is."
     :level_ground => "Every density gives the same profile."
   }
 }

@@ -13,12 +13,19 @@ pub fn survey_of(readings: [(Measurement, Measurement)]) -> Survey {
 
 // A hill of density 2400 kg/m³, with a few hundredths of a milligal of noise.
 pub fn hill() -> Survey {
-  survey_of([(100, 50.02), (120, 45.82), (160, 37.52), (130, 43.79), (105, 48.94)])
+  survey_of([(100, 50.02), (120, 45.82), (160, 37.52), (130, 43.79), (105, 48.94), (123, 45.218)])
 }
 
 // A hill of exactly 2500 kg/m³, with no noise, and with gravity given in full.
 pub fn perfect_hill() -> Survey {
-  survey_of([(1000, 979_800), (1100, 979_779.6225), (1040, 979_791.849)])
+  survey_of([
+    (1000, 979_800),
+    (1100, 979_779.6225),
+    (1040, 979_791.849),
+    (1020, 979_795.9245),
+    (1080, 979_783.698),
+    (1060, 979_787.7735),
+  ])
 }
 
 // Readings that are small enough for the model's floats to be accurate.
@@ -64,10 +71,10 @@ pub fn model_correlation(line: Survey, density: F64) -> F64 {
 }
 
 // The density and the flatness of the curve's minimum, by a least-squares fit of the free-air
-// anomaly to the elevation. Returns none for level ground, or fewer than three stations.
+// anomaly to the elevation. Returns none for level ground, or fewer than six stations.
 pub fn model_minimum(line: Survey) -> (F64, F64)? {
   heights = deviations(line.stations.map(station => float(station.elevation)))
-  if heights.size < 3 or dot(heights, heights) == 0.0 { return none }
+  if heights.size < 6 or dot(heights, heights) == 0.0 { return none }
 
   density =
     dot(deviations(model_anomalies(line, 0.0)), heights) / dot(heights, heights) / 0.00004193

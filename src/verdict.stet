@@ -20,8 +20,8 @@ pub data Assessment {
   is_bracketed: Bool,  // whether the trials reach the curve's minimum
 }
 
-// Some density always fits two stations exactly, so their minimum looks sharp whatever the errors.
-const min_stations = 3
+// The flatness comes from the readings' own scatter, so a few that line up by luck look sharp.
+const min_stations = 6
 
 pub fn assess(line: Survey, densities: Densities, tolerance: Density) -> Assessment {
   claim result.trials.map(trial => trial.density) == densities
@@ -40,9 +40,12 @@ pub fn assess(line: Survey, densities: Densities, tolerance: Density) -> Assessm
   claim match result.verdict {
     :picked(_, minimum) => minimum.flatness.units.value() <= tolerance.units
     :too_flat(minimum) => minimum.flatness.units.value() > tolerance.units
-    :too_few_stations => line.stations.size < 3
+    :too_few_stations => line.stations.size < 6
     :level_ground => height_variance(line.stations) == 0
   }
+
+  // Too few stations is the reason that comes first.
+  claim if line.stations.size < 6 { result.verdict is :too_few_stations }
 
   // The minimum and the flatness that are reported are the stations' own.
   claim if result.verdict is :picked(_, minimum) | :too_flat(minimum) {
@@ -74,7 +77,7 @@ pub fn assess(line: Survey, densities: Densities, tolerance: Density) -> Assessm
 
   // A survey that can't tell densities apart never gets one.
   claim if result.verdict is :picked(_, _) {
-    line.stations.size >= 3
+    line.stations.size >= 6
       and any station in line.stations { station.elevation != line.stations[0].elevation }
   }
 

@@ -33,15 +33,22 @@ test "a tie goes to the lower density" {
 }
 
 test "a survey that can't tell densities apart gets none, whatever the tolerance" {
-  level = samples.survey_of([(5, 1), (5, 2), (5, 4)])
+  level = samples.survey_of([(5, 1), (5, 2), (5, 4), (5, 1), (5, 2), (5, 4)])
   expect assess(level, [2000, 2500], 10_000_000).verdict == :level_ground
 
-  short = each(samples.survey_of([(5, 1)]), samples.survey_of([(100, 50), (120, 46)]))
+  short = Survey.new(samples.hill().stations[..each(1..6)])
   expect assess(short, [2000, 2500], 10_000_000).verdict == :too_few_stations
 }
 
 test "noise that swamps a low rise gives no density" {
-  rise = samples.survey_of([(100, 50.3), (101, 49.5), (102, 49.9), (101, 50.1), (100, 49.7)])
+  rise = samples.survey_of([
+    (100, 50.3),
+    (101, 49.5),
+    (102, 49.9),
+    (101, 50.1),
+    (100, 49.7),
+    (102, 49.6),
+  ])
   expect assess_range(rise, 1800, 100, 13).verdict is :too_flat(_)
 }
 
@@ -63,14 +70,21 @@ test "a minimum just beyond the last trial is pointed out, though that trial's r
 }
 
 test "a minimum below zero is pointed out" {
-  rising = samples.survey_of([(0, 0), (100, -35.053), (200, -70.106)])
+  rising = samples.survey_of([
+    (0, 0),
+    (100, -35.053),
+    (200, -70.106),
+    (300, -105.159),
+    (400, -140.212),
+    (500, -175.265),
+  ])
   expect missed(assess(rising, [0, 1000], 200)) == "-1000"
 }
 
 test "the textbook formula finds no better trial" (readings: Readings, densities: Densities) {
   line = samples.small_survey(readings)
   picked = assess(line, densities, 10_000_000).picked_density() else {
-    expect readings.size < 3 or readings.all(reading => reading.meters == readings[0].meters)
+    expect readings.size < 6 or readings.all(reading => reading.meters == readings[0].meters)
     return
   }
 

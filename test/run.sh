@@ -20,6 +20,7 @@ expect_text() {
 }
 
 printf 'distance,elevation,gravity\n0,100,50\n100,120,46\n200,105,49.02\n' > line.csv
+printf '300,100,50\n400,120,46\n500,105,49.02\n' >> line.csv
 expect_exit 0 "$PROGRAM" line.csv -o plot.svg --start 2200 --step 100 --count 4
 expect_text out 'Picked 2500 kg/m³'
 expect_text plot.svg 'Picked 2500 kg/m³'
