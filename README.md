@@ -1,6 +1,6 @@
 # Nettleton density profile plot
 
-Finds the density for a gravity survey's terrain slab correction. It draws a Bouguer profile for each trial density above the topography, as SVG, and highlights the one that correlates least with elevation. If that minimum is too shallow to trust, it says so and picks nothing.
+Finds the density for a gravity survey's terrain slab correction. It draws a Bouguer profile for each trial density above the topography, as SVG, and highlights the one that correlates least with elevation. If that minimum is too shallow to trust, or no trial is near it, it says so and picks nothing.
 
 ## Running it
 
@@ -23,10 +23,10 @@ The examples are made-up surveys. This one has too little relief, and is decline
 
     tmp/nettleton examples/plain.csv -o tmp/plain.svg --start 1800 --step 100 --count 13
 
-- **Stations** are CSV in UTF-8, in any order. The first line names the columns `distance` (m), `elevation` (m) and `gravity` (mGal, absolute or relative, and already corrected for drift, tide and latitude). Other columns are ignored, and so are blank lines and rows of empty cells. A quoted cell must close on the line where it opens, so a file is rejected if it has a lone `"` as a ditto mark, or a note of two lines.
+- **Stations** are CSV in UTF-8, in any order. The first line names the columns `distance` (m), `elevation` (m) and `gravity` (mGal, absolute or relative, and already corrected for drift, tide and latitude). No regional trend is removed. Other columns are ignored, and so are blank lines and rows of empty cells. A quoted cell must close on the line where it opens, so a file is rejected if it has a lone `"` as a ditto mark, or a note of two lines.
 - **The anomaly** is gravity + (0.3086 − 0.00004193 × density) × elevation. It's plotted relative to the lowest station, which doesn't affect the correlation.
 - **`--count`** may be 10000 at most.
-- **`--tolerance`** is the greatest flatness to accept, and is 200 kg/m³ by default. The flatness is how far the density must move from the correlation curve's minimum for |r| to reach 0.71. Noisy readings and low relief make it larger. The noise is judged from the readings themselves, so a pick takes at least six stations.
+- **`--tolerance`** is the greatest flatness to accept, and the furthest that a pick may be from the minimum. It's 200 kg/m³ by default. The flatness is how far the density must move from the correlation curve's minimum for |r| to reach 0.71. Noisy readings and low relief make it larger. The noise is judged from the readings themselves, so a pick takes at least six stations.
 - **The exit code** is 0 if a density was picked, 1 if none was, 2 for bad input, and 3 if the plot or the report couldn't be written. It's 102 if memory ran out. The plot is saved for both 0 and 1.
 
 ## What's proved
@@ -40,11 +40,12 @@ The proofs cover runs that finish, and take the claims of Stet's own libraries a
 **The verdict**
 - Each trial's correlation is Pearson's r for those stations, to the nearest 0.0001. The flatness and the curve's minimum are those stations' too, to the nearest 0.001 kg/m³.
 - A picked density is one of the trials, and no other trial has a smaller absolute correlation, in exact arithmetic.
-- No density is picked if the flatness exceeds the tolerance, if there are fewer than six stations, or if the ground is exactly level. It declines for no other reason.
+- A picked density rests on at least six stations, and is within the tolerance of the minimum, as that's rounded.
+- No density is picked if there are fewer than six stations, if the ground is exactly level, if the flatness exceeds the tolerance, or if no trial is within the tolerance of the minimum. It declines for no other reason, and the verdict's reason is the first of these that's true.
 - If a density is picked, then all the densities with an |r| of at most √½ (0.71), tried or not, are within twice the tolerance of each other.
 - There's a warning exactly when a density is picked and the curve's minimum is outside the trials.
 
-Writing those numbers and that warning into the report and the plot's heading is only tested.
+Writing those numbers, that reason and that warning into the report and the plot's heading is only tested.
 
 **The plot**
 - A line is made for every trial, and it's made as the highlighted one exactly when its density was picked. Its points are every station's anomaly at that density, in order, measured from the lowest station, to within half a millionth of a milligal.
@@ -62,7 +63,8 @@ Putting those lines, labels and coordinates together as SVG is only tested, and 
 - The finished report and the exit code, against the same model, on generated files.
 - That a file gives the same stations whatever its other columns, their order, its spacing, its blank lines and its empty rows.
 - That the flatness's formula agrees with the curvature of r², as dual numbers measure it.
-- Reading the options, the messages for bad input, the colors, and that a tie goes to the lower density.
+- That a quote that's left open gets the file rejected, with its line.
+- Reading the options, the messages for bad input, the colors, that the plot's heading fits, and which of two tied trials is picked.
 - That a failed or interrupted run leaves the old plot or a whole new one.
 
 ## What's checked at run time

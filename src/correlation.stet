@@ -10,7 +10,7 @@ import ./bouguer
 import ./definitions {
   anomaly, anomaly_squares, anomaly_sum, brackets_minimum, correlates_no_more, covariance,
   covariance_size, height, height_squares, height_sum, height_variance, is_correlation, is_flatness,
-  is_minimum, is_weakly_correlated, products, unexplained, variance,
+  is_minimum, is_weakly_correlated, is_within, products, unexplained, variance,
 }
 import ./exact { Thousandths }
 import ./survey { Station, Survey }

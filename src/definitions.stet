@@ -74,6 +74,11 @@ pub spec fn is_minimum(stations: [Station], density: Int) -> Bool {
     and covariance_size(stations, density) <= covariance_size(stations, density + 1)
 }
 
+// Whether `density` is at most `tolerance` from `minimum`, which is in thousandths of a kg/m³.
+pub spec fn is_within(density: Density, minimum: Int, tolerance: Density) -> Bool {
+  minimum - tolerance.units <= density.units <= minimum + tolerance.units
+}
+
 // Whether the curve's minimum is at one of the densities, or between two. The covariance falls as
 // the density rises, and is zero there.
 pub spec fn brackets_minimum(stations: [Station], densities: [Density]) -> Bool {

@@ -15,12 +15,13 @@ claim never uses io.save except [save_plot]
 
 // Finds the terrain density for a gravity survey by Nettleton's method.
 data Options {
-  stations: cli.File,  // CSV with the columns distance (m), elevation (m) and gravity (mGal)
-  out: cli.File,  // where to save the SVG
+  stations: cli.File,     // CSV with the columns distance (m), elevation (m) and gravity (mGal)
+  out: cli.File,          // where to save the SVG
   start: trials.Density,  // the first trial density, in kg/m³
-  step: trials.Step,  // the gap between trial densities, in kg/m³
-  count: trials.Count,  // how many densities to try
-  tolerance: trials.Density = 200,  // pick nothing if the minimum is flatter than this, in kg/m³
+  step: trials.Step,      // the gap between trial densities, in kg/m³
+  count: trials.Count,    // how many densities to try
+  // the limit on flatness and on a pick's distance from the minimum, in kg/m³
+  tolerance: trials.Density = 200,
 }
 
 Options is cli.Cli {

@@ -145,12 +145,49 @@ test "six are enough, among quoted notes and empty rows" with scenarios {
   })
 }
 
-test "densities given in g/cm³ by mistake get a warning" with scenarios {
+const six_stations = "{five_stations}\n500,106,48.74\n"
+
+fn no_trial_near(tolerance: Str) -> Text {
+  """
+    No density picked: no trial is near the minimum
+    The correlation is least at 2403.636 kg/m³, and no trial is within the tolerance of {tolerance} kg/m³.
+
+    """
+}
+
+test "densities in g/cm³ by mistake are declined, and so is too coarse a step" with scenarios {
+  (range, rows) = each(
+    (
+      "--start 2.2 --step 0.1 --count 4",
+      "    2.2       1.0000\n    2.3       1.0000\n    2.4       1.0000\n    2.5       1.0000\n",
+    ),
+    ("--start 1000 --step 2000 --count 2", "   1000       0.9999\n   3000      -0.9992\n"),
+  )
   with_tool(() => {
-    expect run_command("hill.csv -o plot.svg --start 2.2 --step 0.1 --count 4").stdout
-        .lines()
-        .last()
-      == "Warning: the correlation is least at 2401.015 kg/m³, which is outside the trials."
+    write_file("line.csv", six_stations)
+    expect run_command("line.csv -o plot.svg {range}") == CommandResult {
+      exit_code: 1,
+      stdout: "density  correlation\n{rows}\n{no_trial_near("200")}",
+    }
+  })
+}
+
+test "a minimum outside the trials gets a warning if it's within the tolerance" with scenarios {
+  command = "line.csv -o plot.svg --start 2100 --step 100 --count 3 --tolerance"
+  rows = "density  correlation\n   2100       0.9969\n   2200       0.9932\n   2300       0.9746"
+  expected = """
+    {rows}  <- picked
+
+    Picked 2300 kg/m³
+    Its correlation is 0.9746. The flatness, 23.812 kg/m³, is within the tolerance of 103.636 kg/m³.
+    Warning: the correlation is least at 2403.636 kg/m³, which is outside the trials.
+
+    """
+  with_tool(() => {
+    write_file("line.csv", six_stations)
+    expect run_command("{command} 103.636") == CommandResult { stdout: expected }
+    expect run_command("{command} 103.635")
+      == CommandResult { exit_code: 1, stdout: "{rows}\n\n{no_trial_near("103.635")}" }
   })
 }
 
@@ -260,6 +297,8 @@ fn numbers_in(line: Str) -> List<F64> {
   line.words().filter_map(word => word.trim_chars(ascii_set(",.")).to_float())
 }
 
+fn to_three_places(value: F64) -> F64 { (value * 1000.0).round() / 1000.0 }
+
 test "all that's printed for any file agrees with the textbook model" (
   readings: Readings,
   start: u16,
@@ -295,16 +334,20 @@ test "all that's printed for any file agrees with the textbook model" (
       return
     }
 
-    [.., printed_flatness, printed_tolerance] =
-      numbers_in(closing[1]) else panic("there's a reason")
-    expect (printed_flatness - flatness).abs() <= 0.0005 + 1e-6
+    // The reason ends with the figure that decided it, and then the tolerance.
+    [.., figure, printed_tolerance] = numbers_in(closing[1]) else panic("there's a reason")
     expect printed_tolerance == F64(tolerance)
-    if printed_flatness > printed_tolerance {
+
+    nearest = densities.min_by(density => (density - minimum).abs()) else panic("there's a trial")
+    is_flat = to_three_places(flatness) > F64(tolerance)
+    is_far = (nearest - to_three_places(minimum)).abs() > F64(tolerance)
+    expect (figure - if is_far and not is_flat { minimum } else { flatness }).abs() <= 0.0005 + 1e-6
+    if is_flat or is_far {
       expect run.exit_code == 1 and marked.is_empty() and closing.size == 2
+      expect closing[0].ends_with(if is_flat { "shallow to trust" } else { "near the minimum" })
       return
     }
 
-    nearest = densities.min_by(density => (density - minimum).abs()) else panic("there's a trial")
     expect run.exit_code == 0 and closing[0] == "Picked {nearest} kg/m³"
     expect marked == [[nearest, numbers_in(closing[1])[0]]]
     if densities[0] <= minimum <= densities[count - 1] {

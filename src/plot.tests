@@ -9,9 +9,39 @@ fn hill_picture(densities: trials.Densities, tolerance: trials.Density) -> Text 
 test "the heading gives the verdict" {
   expect hill_picture([2300, 2400, 2500], 200).contains(">Picked 2400 kg/m³<")
   expect not hill_picture([2300, 2400, 2500], 200).contains("Warning")
-  expect hill_picture([2000, 2100], 200).contains("which is outside the trials")
+  expect hill_picture([2200, 2300], 200).contains("which is outside the trials")
   expect hill_picture([2400], 20)
     .contains(">No density picked: the minimum is too shallow to trust<")
+}
+
+test "if no trial is near the minimum, the heading says so, and nothing is highlighted" {
+  picture = hill_picture([1000, 3000], 200)
+  expect elements(picture, "headline").map(words)
+    == ["No density picked: no trial is near the minimum"]
+  expect elements(picture, "reason").map(words) == [
+    "The correlation is least at 2401.015 kg/m³, and no trial is within the tolerance of 200 kg/m³.",
+  ]
+  expect ["warning", "picked", "halo", "picked-dot"].all(
+    class => elements(picture, class).is_empty()
+  )
+  expect_true_picture(samples.hill(), [1000, 3000], 200)
+}
+
+test "that heading fits, even with the longest figures" {
+  // The rise is a millionth of a meter, so the minimum is about -4.8 × 10^17.
+  line = samples.survey_of(List.filled_by(6, at => if at % 2 == 0 {
+    (0, 10_000_000)
+  } else {
+    (0.000001, -10_000_000)
+  }))
+
+  assessment = verdict.assess(line, [2400], 9_999_999.999)
+  expect assessment.verdict is :no_trial_near(_)
+
+  // These words average less than 0.6 em a character, even in a wide font.
+  (class, font_size) = each(("headline", 24.0), ("reason", 14.0))
+  [text] = elements(svg(line, assessment), class) else panic("there's one {class}")
+  expect number(text, "x") + 0.6 * font_size * F64(words(text).char_count()) <= 1120.0
 }
 
 test "the ground is drawn to scale, from left to right" {

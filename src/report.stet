@@ -6,6 +6,7 @@ pub fn headline(assessment: Assessment) -> Text {
   match assessment.verdict {
     :picked(trial, _) => "Picked {trials.label(trial.density)} kg/m³"
     :too_flat(_) => "No density picked: the minimum is too shallow to trust"
+    :no_trial_near(_) => "No density picked: no trial is near the minimum"
     :too_few_stations => "No density picked: there are too few stations"
     :level_ground => "No density picked: the ground is level"
   }
@@ -16,6 +17,8 @@ pub fn reason(assessment: Assessment) -> Text {
   match assessment.verdict {
     :picked(trial, minimum) => "Its correlation is {trial.correlation}. The flatness, {minimum.flatness} kg/m³, is within {tolerance}."
     :too_flat(minimum) => "The flatness, {minimum.flatness} kg/m³, exceeds {tolerance}."
+    :no_trial_near(minimum) =>
+      "The correlation is least at {minimum.density} kg/m³, and no trial is within {tolerance}."
     :too_few_stations => "It takes at least six to tell how sharp the minimum is."
     :level_ground => "Every density gives the same profile."
   }

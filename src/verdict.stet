@@ -2,8 +2,8 @@
 import big { Integer }
 import ./correlation { Correlation, Curve, Minimum }
 import ./definitions {
-  brackets_minimum, correlates_no_more, height_variance, is_correlation, is_flatness, is_minimum,
-  is_weakly_correlated,
+  brackets_minimum, correlates_no_more, covariance, height_variance, is_correlation, is_flatness,
+  is_minimum, is_weakly_correlated, is_within,
 }
 import ./exact { Thousandths }
 import ./survey { Survey }
@@ -11,7 +11,12 @@ import ./trials { Densities, Density }
 
 pub data Trial { density: Density, correlation: Correlation }
 
-pub type Verdict = picked(Trial, Minimum) | too_flat(Minimum) | too_few_stations | level_ground
+pub type Verdict =
+  | picked(Trial, Minimum)
+  | too_few_stations
+  | level_ground
+  | too_flat(Minimum)
+  | no_trial_near(Minimum)
 
 pub data Assessment {
   trials: List<Trial>,
@@ -22,6 +27,33 @@ pub data Assessment {
 
 // The flatness comes from the readings' own scatter, so a few that line up by luck look sharp.
 const min_stations = 6
+
+fn is_near(density: Density, minimum: Minimum, tolerance: Density) -> Bool {
+  claim result == is_within(density, minimum.density.units.value(), tolerance)
+
+  distance = minimum.density.units.sub_int(density.units).abs()
+  distance.compare(Integer.from_int(tolerance.units)) <= 0
+}
+
+// The trial that correlates least is the nearest to the minimum, so it's among the near ones if
+// there are any. Looking only at those settles a tie in which just the higher trial is near enough.
+fn pick(curve: Curve, minimum: Minimum, densities: Densities, tolerance: Density) -> Verdict {
+  spec center = minimum.density.units.value()
+  proved require height_variance(curve.stations) != 0, is_minimum(curve.stations, center)
+  claim every other in densities {
+    if result is :picked(best, _) { correlates_no_more(curve.stations, best.density, other) }
+  } by {
+    if result is :picked(Trial { density, .. }, _) and not is_within(other, center, tolerance) {
+      correlation.near_density_correlates_no_more(curve.stations, center, tolerance, density, other)
+    }
+  }
+
+  near = Densities.of(densities.filter(density => is_near(density, minimum, tolerance)))
+    else return :no_trial_near(minimum)
+
+  density = near[curve.find_least_correlated(near)]
+  :picked(Trial { density, correlation: curve.correlation(density) }, minimum)
+}
 
 pub fn assess(line: Survey, densities: Densities, tolerance: Density) -> Assessment {
   claim result.trials.map(trial => trial.density) == densities
@@ -38,7 +70,12 @@ pub fn assess(line: Survey, densities: Densities, tolerance: Density) -> Assessm
 
   // Each verdict is given only for its own reason, so a pick can't be withheld either.
   claim match result.verdict {
-    :picked(_, minimum) => minimum.flatness.units.value() <= tolerance.units
+    :picked(best, minimum) => minimum.flatness.units.value() <= tolerance.units
+      and is_within(best.density, minimum.density.units.value(), tolerance)
+    :no_trial_near(minimum) => minimum.flatness.units.value() <= tolerance.units
+      and every density in densities {
+        not is_within(density, minimum.density.units.value(), tolerance)
+      }
     :too_flat(minimum) => minimum.flatness.units.value() > tolerance.units
     :too_few_stations => line.stations.size < 6
     :level_ground => height_variance(line.stations) == 0
@@ -48,7 +85,7 @@ pub fn assess(line: Survey, densities: Densities, tolerance: Density) -> Assessm
   claim if line.stations.size < 6 { result.verdict is :too_few_stations }
 
   // The minimum and the flatness that are reported are the stations' own.
-  claim if result.verdict is :picked(_, minimum) | :too_flat(minimum) {
+  claim if result.verdict is :picked(_, minimum) | :too_flat(minimum) | :no_trial_near(minimum) {
     is_minimum(line.stations, minimum.density.units.value())
       and is_flatness(line.stations, minimum.flatness.units.value())
   }
@@ -64,6 +101,20 @@ pub fn assess(line: Survey, densities: Densities, tolerance: Density) -> Assessm
   } by {
     if result.verdict is :picked(_, minimum) {
       correlation.weak_densities_are_close(line.stations, minimum.flatness.units.value(), a, b)
+    }
+  }
+
+  // Nor is it far from the truth: the correlation changes sign within the tolerance of it, give or
+  // take the last place that's printed.
+  claim if result.verdict is :picked(best, _) {
+    covariance(line.stations, best.density.units - tolerance.units - 1) > 0
+      and covariance(line.stations, best.density.units + tolerance.units + 1) < 0
+  } by {
+    if result.verdict is :picked(best, minimum) {
+      center = minimum.density.units.value()
+      reach = tolerance.units + 1
+      correlation.covariance_from_minimum(line.stations, center, best.density.units - reach)
+      correlation.covariance_from_minimum(line.stations, center, best.density.units + reach)
     }
   }
 
@@ -89,7 +140,7 @@ pub fn assess(line: Survey, densities: Densities, tolerance: Density) -> Assessm
     _ if line.stations.size < min_stations => :too_few_stations
     none => :level_ground
     some(minimum) if minimum.flatness.units.compare(Integer.from_int(tolerance.units)) <= 0 =>
-      :picked(tried[curve.find_least_correlated(densities)], minimum)
+      pick(curve, minimum, densities, tolerance)
     some(minimum) => :too_flat(minimum)
   }
 

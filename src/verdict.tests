@@ -5,8 +5,9 @@ fn assess_range(
   start: Density,
   step: trials.Step,
   count: trials.Count,
+  tolerance: Density = 200,
 ) -> Assessment {
-  assess(line, trials.densities(start, step, count) catch _ { panic("it's in range") }, 200)
+  assess(line, trials.densities(start, step, count) catch _ { panic("it's in range") }, tolerance)
 }
 
 fn missed(assessment: Assessment) -> Text? {
@@ -15,12 +16,42 @@ fn missed(assessment: Assessment) -> Text? {
 
 test "the hill's density is picked, even if every trial is far down the curve's sides" {
   expect assess_range(samples.hill(), 2000, 100, 9).picked_density() == 2400
-  expect assess_range(samples.hill(), 1200, 1000, 3).picked_density() == 2200
+  expect assess_range(samples.hill(), 1200, 1000, 3, tolerance: 250).picked_density() == 2200
 }
 
 test "a flatness that equals the tolerance is accepted, and one above it isn't" {
   expect assess(samples.hill(), [2400], 22.71).picked_density() == 2400
   expect assess(samples.hill(), [2400], 22.709).verdict is :too_flat(_)
+}
+
+test "a trial that's the tolerance from the printed minimum is picked, and one beyond it isn't" {
+  // The minimum is 2401.0150585, which is printed as 2401.015.
+  (densities, nearest): (Densities, Density) = each(
+    ([2000, 2301.015], 2301.015),
+    ([2301.015, 2600], 2301.015),
+    ([2200, 2501.015], 2501.015),
+    ([2501.015, 2600], 2501.015),
+  )
+  expect assess(samples.hill(), densities, 100).picked_density() == nearest
+  expect assess(samples.hill(), densities, 99.999).verdict is :no_trial_near(_)
+}
+
+test "a shallow minimum is reported as shallow, though no trial is near it either" {
+  expect assess(samples.hill(), [1000, 3000], 22.709).verdict is :too_flat(_)
+  expect assess(samples.hill(), [1000, 3000], 22.71).verdict is :no_trial_near(_)
+}
+
+test "if two trials tie and only the higher is near the printed minimum, it's picked" {
+  // The minimum is exactly 2400.0005, which is printed as 2400.001.
+  line = samples.survey_of(List.filled_by(6, at => if at % 2 == 0 {
+    (0, 0)
+  } else {
+    (200_000, -41_593.595807)
+  }))
+
+  expect assess(line, [2300, 2500.001], 100.001).picked_density() == 2300
+  expect assess(line, [2300, 2500.001], 100).picked_density() == 2500.001
+  expect assess(line, [2300, 2500.001], 99.999).verdict is :no_trial_near(_)
 }
 
 test "perfect data gives the nearest trial, though every |r| is 1" {
@@ -53,7 +84,7 @@ test "noise that swamps a low rise gives no density" {
 }
 
 test "a minimum beyond the trials is pointed out" {
-  low = assess_range(samples.perfect_hill(), 2000, 100, 3)
+  low = assess_range(samples.perfect_hill(), 2000, 100, 3, tolerance: 300)
   expect low.picked_density() == 2200 and missed(low) == "2500"
 
   high = assess_range(samples.perfect_hill(), 2600, 100, 3)
@@ -78,13 +109,17 @@ test "a minimum below zero is pointed out" {
     (400, -140.212),
     (500, -175.265),
   ])
-  expect missed(assess(rising, [0, 1000], 200)) == "-1000"
+  expect missed(assess(rising, [0, 1000], 1000)) == "-1000"
 }
 
 test "the textbook formula finds no better trial" (readings: Readings, densities: Densities) {
   line = samples.small_survey(readings)
   picked = assess(line, densities, 10_000_000).picked_density() else {
-    expect readings.size < 6 or readings.all(reading => reading.meters == readings[0].meters)
+    expect match samples.model_minimum(line) {
+      none => true
+      some((minimum, _)) => densities.all(density => trials.float(density) - minimum > 1e7)
+    }
+
     return
   }
 

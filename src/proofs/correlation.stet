@@ -139,6 +139,40 @@ proof fn nearest_crossing_is_minimum(stations: [Station], density: Int) {
   moments_shift(stations, density + 1)
 }
 
+// The minimum is rounded by at most half a thousandth, and a density that isn't within the
+// tolerance is at least a whole thousandth further from it than one that is.
+pub proof fn near_density_correlates_no_more(
+  stations: [Station],
+  minimum: Int,
+  tolerance: Density,
+  near: Density,
+  far: Density,
+) {
+  require stations.size >= 1, height_variance(stations) != 0, is_minimum(stations, minimum)
+  require is_within(near, minimum, tolerance), not is_within(far, minimum, tolerance)
+  claim correlates_no_more(stations, near, far)
+
+  covariance_from_minimum(stations, minimum, near.units)
+  covariance_from_minimum(stations, minimum, far.units)
+  smaller_covariance_correlates_no_more(stations, near, far)
+}
+
+// The covariance falls in a straight line, and crosses zero within half a thousandth of `minimum`.
+pub proof fn covariance_from_minimum(stations: [Station], minimum: Int, density: Int) {
+  spec slope = 4193 * height_variance(stations)
+
+  require stations.size >= 1, height_variance(stations) != 0, is_minimum(stations, minimum)
+
+  claim slope > 0 and -slope <= 2 * covariance(stations, minimum) <= slope
+  claim covariance(stations, density) == covariance(stations, minimum) - slope * (density - minimum)
+
+  cauchy_schwarz(stations)
+  moments_shift(stations, minimum - 1)
+  moments_shift(stations, minimum)
+  moments_shift(stations, minimum + 1)
+  moments_shift(stations, density)
+}
+
 pub proof fn level_ground_has_no_variance(stations: [Station], level: Int) {
   claim if every station in stations { height(station) == level } { height_variance(stations) == 0 }
 
