@@ -70,4 +70,4 @@ Putting those lines, labels and coordinates together as SVG is only tested, and 
 ## What's checked at run time
 Overflow and indexes are checked where they aren't proved, and the limits in package.stet keep a run to the two files that it names.
 
-The picture is built in memory: a million stations with 13 trials took 2 s and 450 MB.
+The picture is built in memory, and grows with stations × trials. A million stations with 13 trials took 3 s and 450 MB, and a thousand with 10000 trials took 2 s and 540 MB.
