@@ -1,29 +1,34 @@
 # Notes
 
 ## Open questions about the spec
-- **Which of two tied trials is picked, if only the higher is within the tolerance?** A tie goes to the lower, but the distance is measured to the rounded minimum. A minimum of exactly 2400.0005 is printed as 2400.001, so of the trials 2400 and 2400.001, only the higher is within a tolerance of 0. Declining would say that no trial is within it, which is false, so there the higher is picked.
+None.
 
 ## Rules that must always hold
 1. The densities tried are the ones that I asked for: they begin at my start, and never go past my last value.
 2. Every station is plotted, in order of distance, and two at the same distance are rejected.
-3. A picked density is one of my trials, and no other trial correlates less with elevation.
+3. A picked density is one of my trials, and no other trial correlates less with elevation. With a trend, that and rules 4 and 8 go by the one curve that has it removed.
 4. I'm never given a density when the minimum is flatter than my tolerance, or when the survey can't tell densities apart.
-5. Every plotted value falls inside its axis.
+5. With any trend or none, the profiles are the anomalies that were correlated, and every plotted value falls inside its axis.
 6. A run never overwrites my stations, and a rejected run leaves my last plot alone.
 7. Every line of my file below the headings, unless it's blank or all empty cells, becomes one station, or else the file is rejected.
-8. A picked density is never further from the curve's minimum than my tolerance, and never rests on fewer than six stations.
+8. A picked density is never further from the curve's minimum than my tolerance, and never rests on fewer than six stations, or seven with `--trend fit`.
 9. A density is withheld only for the reason that the report gives.
+10. With `--trend fit`, adding a straight gradient to my readings changes no correlation, no verdict and no profile. Only the reported trend moves.
 
 ## Other rules
 - The flatness is √(2 / c), where c is the second derivative of r² against density. It's measured at the curve's own minimum, and not at the nearest trial.
 - A trial's distance is measured to the minimum as it's printed, rounded to three places, and passes if it equals the tolerance.
-- If there are several reasons to decline, the report gives the first of these: too few stations, level ground, a shallow minimum, no trial near the minimum.
+- If there are several reasons to decline, the report gives the first of these: too few stations, level ground, an even slope (only with `--trend fit`), a shallow minimum, no trial near the minimum.
 - If two trials are equally far from the minimum, the lower is picked, unless only the higher is within the tolerance. If noise-free data gives several trials an |r| of 1, the one nearest the minimum is picked.
-- One to five stations, or level ground, still get a plot, but no pick. A lone station has no profile line to draw. A file with no stations is rejected.
-- A correlation is shown as 0 if the anomaly or the ground is exactly level, where r has no value. One that rounds to 0 has no minus sign.
+- Too few stations, level ground or an even slope still get a plot, but no pick. A lone station has no profile line to draw. A file with no stations is rejected.
+- A correlation is shown as 0 if the anomaly or the ground is exactly level, where r has no value. With `--trend fit`, it's 0 if either lies exactly on a straight line. One that rounds to 0 has no minus sign.
 - A pick that's within the tolerance of a minimum outside the trials gets a warning. The warning goes by the exact minimum. If that's less than 0.0005 kg/m³ beyond an end trial, the figure in the warning is that trial's.
 - Distances, elevations and gravity are rounded to six decimal places as they're read, and must be within ±10,000,000. Two distances that round to the same number are the same.
 - The start, the step and the tolerance may have three decimal places, and can't be negative. The step can't be 0, and the count is from 1 to 10000. The flatness is rounded to three places before it's compared with the tolerance, and passes if they're equal.
+- A trend's number is written like a density, so `+0.8`, `8e-1` and `0.8000` are all 0.8. The word `fit` is in lower case.
+- With `--trend`, a line that says what was removed follows the verdict's two, before any warning. A fitted trend has a figure only if a density is picked. That's rounded to three places, with a half going away from zero, and zero has no sign.
+- Advice to fit a trend is given only without `--trend`, and only if a fit would have seven stations, neither level ground nor an even slope, and a flatness within the tolerance. No trial need be near the fit's minimum. It's the report's last line. A pick gets it if the two minima, as rounded, differ by more than 50 kg/m³ and by more than the fit's rounded flatness. A decline gets it only if the minimum is too shallow.
+- With a trend, profiles are still measured from the station that's lowest as surveyed, and the ground is drawn as surveyed.
 - Column names may be in any case, and spaces around a name or a number are ignored. A file that names `distance`, `elevation` or `gravity` twice is rejected, and so is a row with more or fewer cells than there are columns.
 - Blank lines are skipped, even if they have spaces or tabs. So is a row whose cells are all empty, or hold only spaces or tabs, however many there are, whether or not they're in quotes, and above the headings too.
 - Text that isn't UTF-8, a quote inside an unquoted cell and a space outside a quoted one are all rejected, even in a column that isn't used.
