@@ -1,19 +1,16 @@
 // How the Bouguer anomaly's correlation with elevation varies with density.
-//
-// The sums are exact. With floats, gravity near 980,000 mGal would cancel away most of the digits,
-// and clean data would give correlations that are only rounding error.
 part proofs/correlation
 
 import big { Integer }
 import extra/dual { Dual }
 import ./bouguer
 import ./definitions {
-  anomaly, anomaly_squares, anomaly_sum, brackets_minimum, correlates_no_more, covariance,
-  covariance_size, height, height_squares, height_sum, height_variance, is_correlation, is_flatness,
-  is_minimum, is_weakly_correlated, is_within, products, unexplained, variance,
+  Sample, anomaly, anomaly_squares, anomaly_sum, as_surveyed, brackets_minimum, correlates_no_more,
+  covariance, covariance_size, height_squares, height_sum, height_variance, is_correlation,
+  is_flatness, is_minimum, is_weakly_correlated, is_within, products, unexplained, variance,
 }
 import ./exact { Thousandths }
-import ./survey { Station, Survey }
+import ./moments { Moments }
 import ./trials { Densities, Density }
 
 // The anomaly is linear in density, so these three moments of the elevation and the free-air
@@ -23,58 +20,38 @@ pub type Curve {
   elevation_variance: Integer,
   free_air_variance: Integer,
   free_air_covariance: Integer,
-  pub readonly stations: ProofOnly<List<Station>>,
+  pub readonly samples: ProofOnly<List<Sample>>,
 }
-  claim @stations.size >= 1
-  claim @elevation_variance.value() == height_variance(@stations)
-  claim @free_air_variance.value() == variance(@stations, 0)
-  claim @free_air_covariance.value() == covariance(@stations, 0)
+  claim @samples.size >= 1
+  claim @elevation_variance.value() == height_variance(@samples)
+  claim @free_air_variance.value() == variance(@samples, 0)
+  claim @free_air_covariance.value() == covariance(@samples, 0)
 
-pub fn Curve.new(line: Survey) -> Curve {
-  claim result.stations == line.stations
+pub fn Curve.new(moments: Moments) -> Curve {
+  claim result.samples == as_surveyed(moments.stations)
 
-  // In these sums, h is the elevation and f is the free-air anomaly.
-  zero = Integer.from_int(0)
-  var sum_h = zero, sum_f = zero, sum_hh = zero, sum_ff = zero, sum_fh = zero
-  for at, station in line.stations {
-    invariant sum_h.value() == height_sum(line.stations[..at])
-    invariant sum_f.value() == anomaly_sum(line.stations[..at], 0)
-    invariant sum_hh.value() == height_squares(line.stations[..at])
-    invariant sum_ff.value() == anomaly_squares(line.stations[..at], 0)
-    invariant sum_fh.value() == products(line.stations[..at], 0)
-
-    h = Integer.from_int(station.elevation.units)
-    f = Integer.from_i128(bouguer.free_air(station))
-    sum_h = sum_h.add(h)
-    sum_f = sum_f.add(f)
-    sum_hh = sum_hh.add(h.mul(h))
-    sum_ff = sum_ff.add(f.mul(f))
-    sum_fh = sum_fh.add(f.mul(h))
-  }
-
-  count = line.stations.size
   Curve {
-    elevation_variance: sum_hh.mul_int(count).sub(sum_h.mul(sum_h)),
-    free_air_variance: sum_ff.mul_int(count).sub(sum_f.mul(sum_f)),
-    free_air_covariance: sum_fh.mul_int(count).sub(sum_f.mul(sum_h)),
-    stations: proof_only(line.stations),
+    elevation_variance: moments.hh,
+    free_air_variance: moments.ff,
+    free_air_covariance: moments.fh,
+    samples: proof_only(as_surveyed(moments.stations)),
   }
 }
 
 // The covariance of the Bouguer anomaly and the elevation.
 fn Curve.covariance_at(self, density: Density) -> Integer {
-  claim result.value() == covariance(@stations, density.units)
+  claim result.value() == covariance(@samples, density.units)
 
-  proof moments_shift(@stations, density.units)
+  proof moments_shift(@samples, density.units)
 
   @free_air_covariance.sub(@elevation_variance.mul_int(bouguer.slab_gradient(density)))
 }
 
 // The variance of the Bouguer anomaly.
 fn Curve.variance_at(self, density: Density) -> Integer {
-  claim result.value() == variance(@stations, density.units)
+  claim result.value() == variance(@samples, density.units)
 
-  proof moments_shift(@stations, density.units)
+  proof moments_shift(@samples, density.units)
 
   removed =
     @free_air_covariance.add(@covariance_at(density)).mul_int(bouguer.slab_gradient(density))
@@ -86,13 +63,13 @@ pub type Correlation = Decimal(4)
 
 // It's 0 if the anomaly or the ground is level, since nothing then follows the terrain.
 pub fn Curve.correlation(self, density: Density) -> Correlation {
-  claim is_correlation(@stations, density, result.units)
+  claim is_correlation(@samples, density, result.units)
   claim -1 <= result <= 1
 
   shared = @covariance_at(density)
   if shared.is_zero() { return 0 }
 
-  proof covariance_is_bounded(@stations, density.units)
+  proof covariance_is_bounded(@samples, density.units)
 
   size = exact.nearest_small_root(
     shared.mul(shared).mul_int(10_000 * 10_000),
@@ -106,15 +83,15 @@ pub fn Curve.correlation(self, density: Density) -> Correlation {
 // |r| rises with the size of the covariance, so this compares covariances. They're exact, and they
 // still differ where clean data has pushed |r| to 1 on both sides of the minimum.
 pub fn Curve.find_least_correlated(self, densities: Densities) -> Int {
-  proved require height_variance(@stations) != 0
+  proved require height_variance(@samples) != 0
   claim 0 <= result < densities.size
-  claim every other in densities { correlates_no_more(@stations, densities[result], other) }
+  claim every other in densities { correlates_no_more(@samples, densities[result], other) }
 
   var best = 0, least = @covariance_at(densities[0]).abs()
   for at, density in densities {
-    invariant least.value() == covariance_size(@stations, densities[best].units)
+    invariant least.value() == covariance_size(@samples, densities[best].units)
     invariant every other in densities[..at] {
-      least.value() <= covariance_size(@stations, other.units)
+      least.value() <= covariance_size(@samples, other.units)
     }
 
     size = @covariance_at(density).abs()
@@ -124,8 +101,8 @@ pub fn Curve.find_least_correlated(self, densities: Densities) -> Int {
     }
   }
 
-  prove every other in densities { correlates_no_more(@stations, densities[best], other) } by {
-    smaller_covariance_correlates_no_more(@stations, densities[best], other)
+  prove every other in densities { correlates_no_more(@samples, densities[best], other) } by {
+    smaller_covariance_correlates_no_more(@samples, densities[best], other)
   }
 
   best
@@ -133,14 +110,12 @@ pub fn Curve.find_least_correlated(self, densities: Densities) -> Int {
 
 // A rounded r could hide which side of the minimum a density is on, so this asks the covariance.
 pub fn Curve.is_bracketed_by(self, densities: Densities) -> Bool {
-  claim result == brackets_minimum(@stations, densities)
+  claim result == brackets_minimum(@samples, densities)
 
   var reaches_below = false, reaches_above = false
   for at, density in densities {
-    invariant reaches_below
-      == any done in densities[..at] { covariance(@stations, done.units) >= 0 }
-    invariant reaches_above
-      == any done in densities[..at] { covariance(@stations, done.units) <= 0 }
+    invariant reaches_below == any done in densities[..at] { covariance(@samples, done.units) >= 0 }
+    invariant reaches_above == any done in densities[..at] { covariance(@samples, done.units) <= 0 }
 
     side = @covariance_at(density).sign()
     if side >= 0 { reaches_below = true }
@@ -193,10 +168,10 @@ fn Curve.measure_flatness(self) -> F64 {
 
 // The last digit decides a verdict at the tolerance, so it's settled from the exact sums.
 fn Curve.flatness(self) -> Thousandths {
-  proved require height_variance(@stations) != 0
-  claim is_flatness(@stations, result.units.value())
+  proved require height_variance(@samples) != 0
+  claim is_flatness(@samples, result.units.value())
 
-  proof cauchy_schwarz(@stations)
+  proof cauchy_schwarz(@samples)
 
   slope = @elevation_variance.mul_int(bouguer.slab_constant)
   estimate = 1000.0 * @measure_flatness()
@@ -205,18 +180,18 @@ fn Curve.flatness(self) -> Thousandths {
 
 // Returns none if the ground is level, since every density then gives the same profile.
 pub fn Curve.minimum(self) -> Minimum? {
-  claim (result is none) == (height_variance(@stations) == 0)
+  claim (result is none) == (height_variance(@samples) == 0)
   claim if result is some(minimum) {
-    is_minimum(@stations, minimum.density.units.value())
-      and is_flatness(@stations, minimum.flatness.units.value())
+    is_minimum(@samples, minimum.density.units.value())
+      and is_flatness(@samples, minimum.flatness.units.value())
   }
 
   if @elevation_variance.is_zero() { return none }
 
-  proof cauchy_schwarz(@stations)
+  proof cauchy_schwarz(@samples)
 
   slope = @elevation_variance.mul_int(bouguer.slab_constant)
   crossing = @free_air_covariance.div_rounded(slope, :half_up) else panic("the ground isn't level")
-  proof nearest_crossing_is_minimum(@stations, crossing.value())
+  proof nearest_crossing_is_minimum(@samples, crossing.value())
   Minimum { density: Thousandths { units: crossing }, flatness: @flatness() }
 }

@@ -3,12 +3,24 @@
 import ./survey { Quantity, Station }
 import ./trials { Density }
 
-pub spec fn height(station: Station) -> Int { station.elevation.units }
+// A station's figures, which have no limit once a trend is removed. The distance and the height are
+// in millionths of a meter, and the free-air anomaly is in 10^-17 mGal.
+pub spec data Sample { distance: Int, height: Int, free_air: Int }
 
-// gravity + (0.3086 - 0.00004193 × density) × elevation, in 10^-17 mGal. Gravity and elevation are
-// in millionths, and density in thousandths.
-pub spec fn anomaly(station: Station, density: Int) -> Int {
-  100_000_000_000 * station.gravity.units + (30_860_000_000 - 4193 * density) * height(station)
+// The free-air anomaly is gravity + 0.3086 × elevation.
+pub spec fn sample_at(station: Station) -> Sample {
+  Sample {
+    distance: station.distance.units,
+    height: station.elevation.units,
+    free_air: 100_000_000_000 * station.gravity.units + 30_860_000_000 * station.elevation.units,
+  }
+}
+
+pub spec fn as_surveyed(stations: [Station]) -> [Sample] { stations.map(s => sample_at(s)) }
+
+// The free-air anomaly - 0.00004193 × density × elevation. The density is in thousandths.
+pub spec fn anomaly(sample: Sample, density: Int) -> Int {
+  sample.free_air - 4193 * density * sample.height
 }
 
 // Whether `value` is the anomaly at `station` less the one at `base`, to the nearest millionth of a
@@ -19,59 +31,84 @@ pub spec fn is_relative_anomaly(
   base: Station,
   density: Density,
 ) -> Bool {
-  exact = anomaly(station, density.units) - anomaly(base, density.units)
+  exact = anomaly(sample_at(station), density.units) - anomaly(sample_at(base), density.units)
   -50_000_000_000 <= value.units * 100_000_000_000 - exact <= 50_000_000_000
 }
 
-pub spec fn height_sum(stations: [Station]) -> Int { stations.sum(s => height(s)) }
+pub spec fn distance_sum(samples: [Sample]) -> Int { samples.sum(s => s.distance) }
 
-pub spec fn height_squares(stations: [Station]) -> Int { stations.sum(s => height(s) * height(s)) }
+pub spec fn distance_squares(samples: [Sample]) -> Int { samples.sum(s => s.distance * s.distance) }
 
-pub spec fn anomaly_sum(stations: [Station], density: Int) -> Int {
-  stations.sum(s => anomaly(s, density))
+pub spec fn height_sum(samples: [Sample]) -> Int { samples.sum(s => s.height) }
+
+pub spec fn height_squares(samples: [Sample]) -> Int { samples.sum(s => s.height * s.height) }
+
+pub spec fn anomaly_sum(samples: [Sample], density: Int) -> Int {
+  samples.sum(s => anomaly(s, density))
 }
 
-pub spec fn anomaly_squares(stations: [Station], density: Int) -> Int {
-  stations.sum(s => anomaly(s, density) * anomaly(s, density))
+pub spec fn anomaly_squares(samples: [Sample], density: Int) -> Int {
+  samples.sum(s => anomaly(s, density) * anomaly(s, density))
 }
 
-pub spec fn products(stations: [Station], density: Int) -> Int {
-  stations.sum(s => anomaly(s, density) * height(s))
+pub spec fn products(samples: [Sample], density: Int) -> Int {
+  samples.sum(s => anomaly(s, density) * s.height)
 }
 
-// These three moments are each multiplied by the square of the number of stations.
-pub spec fn height_variance(stations: [Station]) -> Int {
-  stations.size * height_squares(stations) - height_sum(stations) * height_sum(stations)
+pub spec fn distance_height_products(samples: [Sample]) -> Int {
+  samples.sum(s => s.distance * s.height)
 }
 
-pub spec fn variance(stations: [Station], density: Int) -> Int {
-  stations.size * anomaly_squares(stations, density)
-    - anomaly_sum(stations, density) * anomaly_sum(stations, density)
+pub spec fn distance_anomaly_products(samples: [Sample], density: Int) -> Int {
+  samples.sum(s => s.distance * anomaly(s, density))
 }
 
-pub spec fn covariance(stations: [Station], density: Int) -> Int {
-  stations.size * products(stations, density)
-    - anomaly_sum(stations, density) * height_sum(stations)
+// These six moments are each multiplied by the square of the number of stations.
+pub spec fn distance_variance(samples: [Sample]) -> Int {
+  samples.size * distance_squares(samples) - distance_sum(samples) * distance_sum(samples)
+}
+
+pub spec fn height_variance(samples: [Sample]) -> Int {
+  samples.size * height_squares(samples) - height_sum(samples) * height_sum(samples)
+}
+
+pub spec fn variance(samples: [Sample], density: Int) -> Int {
+  samples.size * anomaly_squares(samples, density)
+    - anomaly_sum(samples, density) * anomaly_sum(samples, density)
+}
+
+pub spec fn covariance(samples: [Sample], density: Int) -> Int {
+  samples.size * products(samples, density) - anomaly_sum(samples, density) * height_sum(samples)
+}
+
+// A drift is a covariance with distance.
+pub spec fn height_drift(samples: [Sample]) -> Int {
+  samples.size * distance_height_products(samples) - distance_sum(samples) * height_sum(samples)
+}
+
+pub spec fn anomaly_drift(samples: [Sample], density: Int) -> Int {
+  samples.size * distance_anomaly_products(samples, density)
+    - distance_sum(samples) * anomaly_sum(samples, density)
 }
 
 // Whether |r| at density `a` is at most |r| at `b`. Since r² is covariance² / (variance × height
 // variance), this cross-multiplies. If b's covariance is 0, its r counts as 0, even with no
 // variance.
-pub spec fn correlates_no_more(stations: [Station], a: Density, b: Density) -> Bool {
-  at_a = covariance(stations, a.units)
-  at_b = covariance(stations, b.units)
+pub spec fn correlates_no_more(samples: [Sample], a: Density, b: Density) -> Bool {
+  at_a = covariance(samples, a.units)
+  at_b = covariance(samples, b.units)
   if at_b == 0 { return at_a == 0 }
-  at_a * at_a * variance(stations, b.units) <= at_b * at_b * variance(stations, a.units)
+  at_a * at_a * variance(samples, b.units) <= at_b * at_b * variance(samples, a.units)
 }
 
-pub spec fn covariance_size(stations: [Station], density: Int) -> Int {
-  max(covariance(stations, density), -covariance(stations, density))
+pub spec fn covariance_size(samples: [Sample], density: Int) -> Int {
+  max(covariance(samples, density), -covariance(samples, density))
 }
 
 // Whether `density` is the thousandth of a kg/m³ that's nearest to where the covariance is zero.
-pub spec fn is_minimum(stations: [Station], density: Int) -> Bool {
-  covariance_size(stations, density) <= covariance_size(stations, density - 1)
-    and covariance_size(stations, density) <= covariance_size(stations, density + 1)
+pub spec fn is_minimum(samples: [Sample], density: Int) -> Bool {
+  covariance_size(samples, density) <= covariance_size(samples, density - 1)
+    and covariance_size(samples, density) <= covariance_size(samples, density + 1)
 }
 
 // Whether `density` is at most `tolerance` from `minimum`, which is in thousandths of a kg/m³.
@@ -81,15 +118,15 @@ pub spec fn is_within(density: Density, minimum: Int, tolerance: Density) -> Boo
 
 // Whether the curve's minimum is at one of the densities, or between two. The covariance falls as
 // the density rises, and is zero there.
-pub spec fn brackets_minimum(stations: [Station], densities: [Density]) -> Bool {
-  (any density in densities { covariance(stations, density.units) >= 0 })
-    and any density in densities { covariance(stations, density.units) <= 0 }
+pub spec fn brackets_minimum(samples: [Sample], densities: [Density]) -> Bool {
+  (any density in densities { covariance(samples, density.units) >= 0 })
+    and any density in densities { covariance(samples, density.units) <= 0 }
 }
 
 // Whether |r| at `density` is at most √½, which is 0.71.
-pub spec fn is_weakly_correlated(stations: [Station], density: Int) -> Bool {
-  2 * covariance(stations, density) * covariance(stations, density)
-    <= variance(stations, density) * height_variance(stations)
+pub spec fn is_weakly_correlated(samples: [Sample], density: Int) -> Bool {
+  2 * covariance(samples, density) * covariance(samples, density)
+    <= variance(samples, density) * height_variance(samples)
 }
 
 // Whether `root` is √(a / b) to the nearest whole number, where a half goes up.
@@ -100,27 +137,26 @@ pub spec fn is_nearest_root(root: Int, a: Int, b: Int) -> Bool {
 }
 
 // Whether `r` is Pearson's correlation at `density`, in the nearest ten-thousandths.
-pub spec fn is_correlation(stations: [Station], density: Density, r: Int) -> Bool {
-  shared = covariance(stations, density.units)
+pub spec fn is_correlation(samples: [Sample], density: Density, r: Int) -> Bool {
+  shared = covariance(samples, density.units)
   if shared == 0 { return r == 0 }
 
   is_nearest_root(
     if shared > 0 { r } else { -r },
     10_000 * 10_000 * shared * shared,
-    variance(stations, density.units) * height_variance(stations),
+    variance(samples, density.units) * height_variance(samples),
   )
 }
 
 // The anomaly's variance that no density removes, times the height's.
-pub spec fn unexplained(stations: [Station]) -> Int {
-  variance(stations, 0) * height_variance(stations)
-    - covariance(stations, 0) * covariance(stations, 0)
+pub spec fn unexplained(samples: [Sample]) -> Int {
+  variance(samples, 0) * height_variance(samples) - covariance(samples, 0) * covariance(samples, 0)
 }
 
 // Whether `flatness` is √(2 / curvature of r²) at the minimum, in the nearest thousandths of a
 // kg/m³. At x from the minimum, r² is (slope × x)² / ((slope × x)² + unexplained), where `slope` is
 // how fast the covariance falls with density. So its curvature there is 2 × slope² / unexplained.
-pub spec fn is_flatness(stations: [Station], flatness: Int) -> Bool {
-  slope = 4193 * height_variance(stations)
-  is_nearest_root(flatness, unexplained(stations), slope * slope)
+pub spec fn is_flatness(samples: [Sample], flatness: Int) -> Bool {
+  slope = 4193 * height_variance(samples)
+  is_nearest_root(flatness, unexplained(samples), slope * slope)
 }

@@ -2,10 +2,11 @@
 import big { Integer }
 import ./correlation { Correlation, Curve, Minimum }
 import ./definitions {
-  brackets_minimum, correlates_no_more, covariance, height_variance, is_correlation, is_flatness,
-  is_minimum, is_weakly_correlated, is_within,
+  as_surveyed, brackets_minimum, correlates_no_more, covariance, height_variance, is_correlation,
+  is_flatness, is_minimum, is_weakly_correlated, is_within,
 }
 import ./exact { Thousandths }
+import ./moments { Moments }
 import ./survey { Survey }
 import ./trials { Densities, Density }
 
@@ -39,12 +40,12 @@ fn is_near(density: Density, minimum: Minimum, tolerance: Density) -> Bool {
 // there are any. Looking only at those settles a tie in which just the higher trial is near enough.
 fn pick(curve: Curve, minimum: Minimum, densities: Densities, tolerance: Density) -> Verdict {
   spec center = minimum.density.units.value()
-  proved require height_variance(curve.stations) != 0, is_minimum(curve.stations, center)
+  proved require height_variance(curve.samples) != 0, is_minimum(curve.samples, center)
   claim every other in densities {
-    if result is :picked(best, _) { correlates_no_more(curve.stations, best.density, other) }
+    if result is :picked(best, _) { correlates_no_more(curve.samples, best.density, other) }
   } by {
     if result is :picked(Trial { density, .. }, _) and not is_within(other, center, tolerance) {
-      correlation.near_density_correlates_no_more(curve.stations, center, tolerance, density, other)
+      correlation.near_density_correlates_no_more(curve.samples, center, tolerance, density, other)
     }
   }
 
@@ -56,16 +57,17 @@ fn pick(curve: Curve, minimum: Minimum, densities: Densities, tolerance: Density
 }
 
 pub fn assess(line: Survey, densities: Densities, tolerance: Density) -> Assessment {
+  spec surveyed = as_surveyed(line.stations)
   claim result.trials.map(trial => trial.density) == densities
   claim result.tolerance == tolerance
   claim every trial in result.trials {
-    is_correlation(line.stations, trial.density, trial.correlation.units)
+    is_correlation(surveyed, trial.density, trial.correlation.units)
   }
 
   claim if result.verdict is :picked(best, _) { result.trials.has(best) }
   claim if result.verdict is :picked(best, _) {
     densities.has(best.density)
-      and every other in densities { correlates_no_more(line.stations, best.density, other) }
+      and every other in densities { correlates_no_more(surveyed, best.density, other) }
   }
 
   // Each verdict is given only for its own reason, so a pick can't be withheld either.
@@ -78,7 +80,7 @@ pub fn assess(line: Survey, densities: Densities, tolerance: Density) -> Assessm
       }
     :too_flat(minimum) => minimum.flatness.units.value() > tolerance.units
     :too_few_stations => line.stations.size < 6
-    :level_ground => height_variance(line.stations) == 0
+    :level_ground => height_variance(surveyed) == 0
   }
 
   // Too few stations is the reason that comes first.
@@ -86,45 +88,43 @@ pub fn assess(line: Survey, densities: Densities, tolerance: Density) -> Assessm
 
   // The minimum and the flatness that are reported are the stations' own.
   claim if result.verdict is :picked(_, minimum) | :too_flat(minimum) | :no_trial_near(minimum) {
-    is_minimum(line.stations, minimum.density.units.value())
-      and is_flatness(line.stations, minimum.flatness.units.value())
+    is_minimum(surveyed, minimum.density.units.value())
+      and is_flatness(surveyed, minimum.flatness.units.value())
   }
 
   // A pick is never one of a wide range that would do as well: all the densities whose |r| is at
   // most 0.71, tried or not, are within twice the tolerance of each other.
   claim every a: Int, b: Int {
     if result.verdict is :picked(_, _)
-        and is_weakly_correlated(line.stations, a)
-        and is_weakly_correlated(line.stations, b) {
+        and is_weakly_correlated(surveyed, a)
+        and is_weakly_correlated(surveyed, b) {
       b - a <= 2 * tolerance.units
     }
   } by {
     if result.verdict is :picked(_, minimum) {
-      correlation.weak_densities_are_close(line.stations, minimum.flatness.units.value(), a, b)
+      correlation.weak_densities_are_close(surveyed, minimum.flatness.units.value(), a, b)
     }
   }
 
   // Nor is it far from the truth: the correlation changes sign within the tolerance of it, give or
   // take the last place that's printed.
   claim if result.verdict is :picked(best, _) {
-    covariance(line.stations, best.density.units - tolerance.units - 1) > 0
-      and covariance(line.stations, best.density.units + tolerance.units + 1) < 0
+    covariance(surveyed, best.density.units - tolerance.units - 1) > 0
+      and covariance(surveyed, best.density.units + tolerance.units + 1) < 0
   } by {
     if result.verdict is :picked(best, minimum) {
       center = minimum.density.units.value()
       reach = tolerance.units + 1
-      correlation.covariance_from_minimum(line.stations, center, best.density.units - reach)
-      correlation.covariance_from_minimum(line.stations, center, best.density.units + reach)
+      correlation.covariance_from_minimum(surveyed, center, best.density.units - reach)
+      correlation.covariance_from_minimum(surveyed, center, best.density.units + reach)
     }
   }
 
   // The warning comes exactly when a density is picked and the trials miss the minimum.
-  claim result.is_bracketed == brackets_minimum(line.stations, densities)
+  claim result.is_bracketed == brackets_minimum(surveyed, densities)
   claim (result.missed_minimum() is not none)
-    == (result.verdict is :picked(_, _) and not brackets_minimum(line.stations, densities))
-  claim if result.missed_minimum() is some(density) {
-    is_minimum(line.stations, density.units.value())
-  }
+    == (result.verdict is :picked(_, _) and not brackets_minimum(surveyed, densities))
+  claim if result.missed_minimum() is some(density) { is_minimum(surveyed, density.units.value()) }
 
   // A survey that can't tell densities apart never gets one.
   claim if result.verdict is :picked(_, _) {
@@ -132,9 +132,9 @@ pub fn assess(line: Survey, densities: Densities, tolerance: Density) -> Assessm
       and any station in line.stations { station.elevation != line.stations[0].elevation }
   }
 
-  proof correlation.level_ground_has_no_variance(line.stations, line.stations[0].elevation.units)
+  proof correlation.level_ground_has_no_variance(surveyed, line.stations[0].elevation.units)
 
-  curve = Curve.new(line)
+  curve = Curve.new(Moments.new(line))
   tried = densities.map(density => Trial { density, correlation: curve.correlation(density) })
   verdict: Verdict = match curve.minimum() {
     _ if line.stations.size < min_stations => :too_few_stations
