@@ -4,6 +4,7 @@
 // constant, a density and an elevation needs, so nothing is rounded.
 import ./axis { Value }
 import ./definitions
+import ./regional { Gradient }
 import ./survey { Quantity, Station }
 import ./trials { Density }
 
@@ -24,6 +25,9 @@ pub fn free_air(station: Station) -> i128 {
 // The slab's pull for each unit of elevation, in ticks.
 pub fn slab_gradient(density: Density) -> Int { slab_constant * density.units }
 
+// A regional gradient, in ticks for each unit of distance.
+pub fn regional_gradient(gradient: Gradient) -> Int { 100_000 * gradient.units }
+
 fn anomaly(station: Station, density: Density) -> i128 {
   free_air(station) - i128(slab_gradient(density)) * station.elevation.units
 }
@@ -39,6 +43,9 @@ pub fn relative_anomaly(station: Station, base: Station, density: Density) -> Va
 // 1000 m up, the free-air correction is 308.6 mGal, and a slab of 2670 kg/m³ pulls with 111.9531.
 expect free_air(Station { distance: 0, elevation: 1000, gravity: 1 }) == 30_960_000_000_000_000_000
 expect i128(slab_gradient(2670)) * 1_000_000_000 == 11_195_310_000_000_000_000
+
+// 2 km at 0.75 mGal/km is 1.5 mGal.
+expect regional_gradient(0.75) * 2_000_000_000 == 150_000_000_000_000_000
 
 test "the anomaly is measured from the base" {
   base = Station { distance: 0, elevation: 200, gravity: 979_800 }

@@ -7,10 +7,12 @@ import ./bouguer
 import ./definitions {
   Sample, anomaly, anomaly_squares, anomaly_sum, as_surveyed, brackets_minimum, correlates_no_more,
   covariance, covariance_size, height_squares, height_sum, height_variance, is_correlation,
-  is_flatness, is_minimum, is_weakly_correlated, is_within, products, unexplained, variance,
+  is_flatness, is_minimum, is_weakly_correlated, is_within, products, remainders, unexplained,
+  variance,
 }
 import ./exact { Thousandths }
 import ./moments { Moments }
+import ./regional { Trend }
 import ./trials { Densities, Density }
 
 // The anomaly is linear in density, so these three moments of the elevation and the free-air
@@ -27,14 +29,18 @@ pub type Curve {
   claim @free_air_variance.value() == variance(@samples, 0)
   claim @free_air_covariance.value() == covariance(@samples, 0)
 
-pub fn Curve.new(moments: Moments) -> Curve {
-  claim result.samples == as_surveyed(moments.stations)
+// Returns the curve of what's left once `trend` is removed.
+pub fn Curve.new(moments: Moments, trend: Trend) -> Curve {
+  claim result.samples == remainders(moments.stations, trend)
 
+  Moments { xx, hh, ff, xh, xf, fh, .. } = moments
+  :given(gradient) = trend
+  rise = bouguer.regional_gradient(gradient)
   Curve {
-    elevation_variance: moments.hh,
-    free_air_variance: moments.ff,
-    free_air_covariance: moments.fh,
-    samples: proof_only(as_surveyed(moments.stations)),
+    elevation_variance: hh,
+    free_air_variance: ff.sub(xf.mul_int(2 * rise)).add(xx.mul_int(rise).mul_int(rise)),
+    free_air_covariance: fh.sub(xh.mul_int(rise)),
+    samples: proof_only(remainders(moments.stations, trend)),
   }
 }
 

@@ -1,7 +1,7 @@
 import ./samples { Readings }
 import ./survey { Measurement, Survey }
 
-fn curve_of(line: Survey) -> Curve { Curve.new(Moments.new(line)) }
+fn curve_of(line: Survey, trend: Trend = :given(0)) -> Curve { Curve.new(Moments.new(line), trend) }
 
 fn thousandths(units: Int) -> Thousandths { Thousandths { units: Integer.from_int(units) } }
 
@@ -25,10 +25,17 @@ test "nothing correlates with level ground" {
   expect curve_of(samples.survey_of([(5, 1), (5, 2), (5, 4)])).correlation(2670) == 0
 }
 
-test "the correlation matches the textbook formula" (readings: Readings, density: Density) {
+test "the correlation matches the textbook formula" (
+  readings: Readings,
+  density: Density,
+  trend: Trend,
+) {
   line = samples.small_survey(readings)
-  expected = samples.model_correlation(line, trials.float(density))
-  expect (F64(curve_of(line).correlation(density).units) / 1e4 - expected).abs() <= 0.00005 + 1e-9
+  for removed in [:given(0), trend] {
+    expected = samples.model_correlation(line, trials.float(density), removed)
+    actual = F64(curve_of(line, removed).correlation(density).units) / 1e4
+    expect (actual - expected).abs() <= 0.00005 + 1e-9
+  }
 }
 
 test "a correlation that rounds to nothing is printed with no sign" {

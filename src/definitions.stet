@@ -1,5 +1,6 @@
 // The textbook definitions that the claims are about. None of this runs, and it shares no constant
 // or helper with the code that it checks.
+import ./regional { Trend }
 import ./survey { Quantity, Station }
 import ./trials { Density }
 
@@ -21,6 +22,30 @@ pub spec fn as_surveyed(stations: [Station]) -> [Sample] { stations.map(s => sam
 // The free-air anomaly - 0.00004193 × density × elevation. The density is in thousandths.
 pub spec fn anomaly(sample: Sample, density: Int) -> Int {
   sample.free_air - 4193 * density * sample.height
+}
+
+// How fast the height and the free-air anomaly climb with distance, as rises over one run.
+pub spec data Slopes { run: Int, height_rise: Int, free_air_rise: Int }
+
+// Takes slope × distance off the height and the anomaly, which are multiplied by the run to keep
+// them whole.
+pub spec fn less_slopes(sample: Sample, slopes: Slopes) -> Sample {
+  Sample {
+    distance: sample.distance,
+    height: slopes.run * sample.height - slopes.height_rise * sample.distance,
+    free_air: slopes.run * sample.free_air - slopes.free_air_rise * sample.distance,
+  }
+}
+
+// A thousandth of a mGal/km is 10^-12 mGal in a millionth of a meter.
+pub spec fn slopes_of(trend: Trend) -> Slopes {
+  :given(gradient) = trend
+  Slopes { run: 1, height_rise: 0, free_air_rise: 100_000 * gradient.units }
+}
+
+// What's left of each station's figures once `trend` is removed.
+pub spec fn remainders(stations: [Station], trend: Trend) -> [Sample] {
+  as_surveyed(stations).map(sample => less_slopes(sample, slopes_of(trend)))
 }
 
 // Whether `value` is the anomaly at `station` less the one at `base`, to the nearest millionth of a

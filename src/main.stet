@@ -70,7 +70,7 @@ fn run(options: Options) -> Bool {
   claim if fails Failure.bad_input(_) { io.save never called }
 
   // What's assessed is the user's own file, range and tolerance.
-  claim before verdict.assess(line, densities, tolerance) {
+  claim before verdict.assess(line, densities, tolerance, _) {
     tolerance == options.tolerance
       and densities == trials.densities(options.start, options.step, options.count)
       and any io.read_text(path, _) returned text {
@@ -81,7 +81,7 @@ fn run(options: Options) -> Bool {
   // The plot, the report and the result are all of that one assessment.
   claim verdict.assess.calls.size <= 1
   claim if succeeds {
-    any verdict.assess(line, _, _) returned assessment {
+    any verdict.assess(line, _, _, _) returned assessment {
       result == (assessment.verdict is :picked(_, _))
         and (any io.save(_, contents, _) returned _ { contents == plot.svg(line, assessment) })
         and io.printed() == report.text(assessment)

@@ -1,4 +1,5 @@
 // Surveys for the tests, and a textbook model of the sums in plain floats.
+import ./regional { Gradient, Trend }
 import ./survey { Quantity, Measurement, Station, Survey }
 
 // Places (elevation, gravity) pairs 100 m apart.
@@ -28,6 +29,16 @@ pub fn perfect_hill() -> Survey {
   ])
 }
 
+// Adds `gradient` × distance to each reading. The distances have to be whole meters.
+pub fn tilted(line: Survey, gradient: Gradient) -> Survey {
+  stations = line.stations.map(station => Station {
+    ..station,
+    gravity: station.gravity + Quantity.units(gradient.units * station.distance.to_int(:down)),
+  })
+
+  Survey.new(stations) catch _ { panic("it has the same distances") }
+}
+
 // Readings that are small enough for the model's floats to be accurate.
 pub data Reading { meters: u8, tenths_of_milligal: u8 }
 pub type Readings = List<Reading> where it.size >= 1
@@ -45,10 +56,14 @@ pub fn small_survey(readings: Readings) -> Survey {
 
 pub fn float(quantity: Quantity) -> F64 { F64(quantity.units) / 1e6 }
 
-pub fn model_anomalies(line: Survey, density: F64) -> List<F64> {
+pub fn model_anomalies(line: Survey, density: F64, trend: Trend = :given(0)) -> List<F64> {
+  :given(gradient) = trend
   line.stations.map(station => {
     height = float(station.elevation)
-    float(station.gravity) + 0.3086 * height - 0.04193 * (density / 1000.0) * height
+    float(station.gravity)
+      + 0.3086 * height
+      - 0.04193 * (density / 1000.0) * height
+      - F64(gradient) * float(station.distance) / 1000.0
   })
 }
 
@@ -63,8 +78,8 @@ fn dot(a: [F64], b: [F64]) -> F64 {
   total
 }
 
-pub fn model_correlation(line: Survey, density: F64) -> F64 {
-  anomalies = deviations(model_anomalies(line, density))
+pub fn model_correlation(line: Survey, density: F64, trend: Trend = :given(0)) -> F64 {
+  anomalies = deviations(model_anomalies(line, density, trend))
   heights = deviations(line.stations.map(station => float(station.elevation)))
   if dot(heights, heights) == 0.0 { return 0.0 }
   dot(anomalies, heights) / (dot(anomalies, anomalies) * dot(heights, heights)).sqrt()
@@ -72,12 +87,12 @@ pub fn model_correlation(line: Survey, density: F64) -> F64 {
 
 // The density and the flatness of the curve's minimum, by a least-squares fit of the free-air
 // anomaly to the elevation. Returns none for level ground, or fewer than six stations.
-pub fn model_minimum(line: Survey) -> (F64, F64)? {
+pub fn model_minimum(line: Survey, trend: Trend = :given(0)) -> (F64, F64)? {
   heights = deviations(line.stations.map(station => float(station.elevation)))
   if heights.size < 6 or dot(heights, heights) == 0.0 { return none }
 
   density =
-    dot(deviations(model_anomalies(line, 0.0)), heights) / dot(heights, heights) / 0.00004193
-  left_over = deviations(model_anomalies(line, density))
+    dot(deviations(model_anomalies(line, 0.0, trend)), heights) / dot(heights, heights) / 0.00004193
+  left_over = deviations(model_anomalies(line, density, trend))
   (density, (dot(left_over, left_over) / dot(heights, heights)).sqrt() / 0.00004193)
 }

@@ -2,11 +2,12 @@
 import big { Integer }
 import ./correlation { Correlation, Curve, Minimum }
 import ./definitions {
-  as_surveyed, brackets_minimum, correlates_no_more, covariance, height_variance, is_correlation,
-  is_flatness, is_minimum, is_weakly_correlated, is_within,
+  brackets_minimum, correlates_no_more, covariance, height_variance, is_correlation, is_flatness,
+  is_minimum, is_weakly_correlated, is_within, remainders,
 }
 import ./exact { Thousandths }
 import ./moments { Moments }
+import ./regional { Trend }
 import ./survey { Survey }
 import ./trials { Densities, Density }
 
@@ -22,6 +23,7 @@ pub type Verdict =
 pub data Assessment {
   trials: List<Trial>,
   tolerance: Density,
+  trend: Trend?,
   verdict: Verdict,
   is_bracketed: Bool,  // whether the trials reach the curve's minimum
 }
@@ -56,18 +58,23 @@ fn pick(curve: Curve, minimum: Minimum, densities: Densities, tolerance: Density
   :picked(Trial { density, correlation: curve.correlation(density) }, minimum)
 }
 
-pub fn assess(line: Survey, densities: Densities, tolerance: Density) -> Assessment {
-  spec surveyed = as_surveyed(line.stations)
+pub fn assess(
+  line: Survey,
+  densities: Densities,
+  tolerance: Density,
+  trend: Trend? = none,
+) -> Assessment {
+  spec left = remainders(line.stations, regional.or_zero(trend))
   claim result.trials.map(trial => trial.density) == densities
-  claim result.tolerance == tolerance
+  claim result.tolerance == tolerance and result.trend == trend
   claim every trial in result.trials {
-    is_correlation(surveyed, trial.density, trial.correlation.units)
+    is_correlation(left, trial.density, trial.correlation.units)
   }
 
   claim if result.verdict is :picked(best, _) { result.trials.has(best) }
   claim if result.verdict is :picked(best, _) {
     densities.has(best.density)
-      and every other in densities { correlates_no_more(surveyed, best.density, other) }
+      and every other in densities { correlates_no_more(left, best.density, other) }
   }
 
   // Each verdict is given only for its own reason, so a pick can't be withheld either.
@@ -80,7 +87,7 @@ pub fn assess(line: Survey, densities: Densities, tolerance: Density) -> Assessm
       }
     :too_flat(minimum) => minimum.flatness.units.value() > tolerance.units
     :too_few_stations => line.stations.size < 6
-    :level_ground => height_variance(surveyed) == 0
+    :level_ground => height_variance(left) == 0
   }
 
   // Too few stations is the reason that comes first.
@@ -88,43 +95,43 @@ pub fn assess(line: Survey, densities: Densities, tolerance: Density) -> Assessm
 
   // The minimum and the flatness that are reported are the stations' own.
   claim if result.verdict is :picked(_, minimum) | :too_flat(minimum) | :no_trial_near(minimum) {
-    is_minimum(surveyed, minimum.density.units.value())
-      and is_flatness(surveyed, minimum.flatness.units.value())
+    is_minimum(left, minimum.density.units.value())
+      and is_flatness(left, minimum.flatness.units.value())
   }
 
   // A pick is never one of a wide range that would do as well: all the densities whose |r| is at
   // most 0.71, tried or not, are within twice the tolerance of each other.
   claim every a: Int, b: Int {
     if result.verdict is :picked(_, _)
-        and is_weakly_correlated(surveyed, a)
-        and is_weakly_correlated(surveyed, b) {
+        and is_weakly_correlated(left, a)
+        and is_weakly_correlated(left, b) {
       b - a <= 2 * tolerance.units
     }
   } by {
     if result.verdict is :picked(_, minimum) {
-      correlation.weak_densities_are_close(surveyed, minimum.flatness.units.value(), a, b)
+      correlation.weak_densities_are_close(left, minimum.flatness.units.value(), a, b)
     }
   }
 
   // Nor is it far from the truth: the correlation changes sign within the tolerance of it, give or
   // take the last place that's printed.
   claim if result.verdict is :picked(best, _) {
-    covariance(surveyed, best.density.units - tolerance.units - 1) > 0
-      and covariance(surveyed, best.density.units + tolerance.units + 1) < 0
+    covariance(left, best.density.units - tolerance.units - 1) > 0
+      and covariance(left, best.density.units + tolerance.units + 1) < 0
   } by {
     if result.verdict is :picked(best, minimum) {
       center = minimum.density.units.value()
       reach = tolerance.units + 1
-      correlation.covariance_from_minimum(surveyed, center, best.density.units - reach)
-      correlation.covariance_from_minimum(surveyed, center, best.density.units + reach)
+      correlation.covariance_from_minimum(left, center, best.density.units - reach)
+      correlation.covariance_from_minimum(left, center, best.density.units + reach)
     }
   }
 
   // The warning comes exactly when a density is picked and the trials miss the minimum.
-  claim result.is_bracketed == brackets_minimum(surveyed, densities)
+  claim result.is_bracketed == brackets_minimum(left, densities)
   claim (result.missed_minimum() is not none)
-    == (result.verdict is :picked(_, _) and not brackets_minimum(surveyed, densities))
-  claim if result.missed_minimum() is some(density) { is_minimum(surveyed, density.units.value()) }
+    == (result.verdict is :picked(_, _) and not brackets_minimum(left, densities))
+  claim if result.missed_minimum() is some(density) { is_minimum(left, density.units.value()) }
 
   // A survey that can't tell densities apart never gets one.
   claim if result.verdict is :picked(_, _) {
@@ -132,9 +139,9 @@ pub fn assess(line: Survey, densities: Densities, tolerance: Density) -> Assessm
       and any station in line.stations { station.elevation != line.stations[0].elevation }
   }
 
-  proof correlation.level_ground_has_no_variance(surveyed, line.stations[0].elevation.units)
+  proof correlation.level_ground_has_no_variance(left, line.stations[0].elevation.units)
 
-  curve = Curve.new(Moments.new(line))
+  curve = Curve.new(Moments.new(line), regional.or_zero(trend))
   tried = densities.map(density => Trial { density, correlation: curve.correlation(density) })
   verdict: Verdict = match curve.minimum() {
     _ if line.stations.size < min_stations => :too_few_stations
@@ -144,7 +151,13 @@ pub fn assess(line: Survey, densities: Densities, tolerance: Density) -> Assessm
     some(minimum) => :too_flat(minimum)
   }
 
-  Assessment { trials: tried, tolerance, verdict, is_bracketed: curve.is_bracketed_by(densities) }
+  Assessment {
+    trials: tried,
+    tolerance,
+    trend,
+    verdict,
+    is_bracketed: curve.is_bracketed_by(densities),
+  }
 }
 
 pub fn Assessment.picked_density(self) -> Density? {

@@ -112,10 +112,28 @@ test "a minimum below zero is pointed out" {
   expect missed(assess(rising, [0, 1000], 1000)) == "-1000"
 }
 
-test "the textbook formula finds no better trial" (readings: Readings, densities: Densities) {
+test "a given trend undoes that tilt in the readings" (
+  readings: Readings,
+  densities: Densities,
+  tolerance: Density,
+  gradient: regional.Gradient,
+) {
   line = samples.small_survey(readings)
-  picked = assess(line, densities, 10_000_000).picked_density() else {
-    expect match samples.model_minimum(line) {
+  plain = assess(line, densities, tolerance)
+  undone = assess(samples.tilted(line, gradient), densities, tolerance, :given(gradient))
+  expect undone.trials == plain.trials and undone.verdict == plain.verdict
+  expect undone.missed_minimum() == plain.missed_minimum()
+}
+
+test "the textbook formula finds no better trial" (
+  readings: Readings,
+  densities: Densities,
+  trend: Trend?,
+) {
+  line = samples.small_survey(readings)
+  removed = trend else :given(0)
+  picked = assess(line, densities, 10_000_000, trend).picked_density() else {
+    expect match samples.model_minimum(line, removed) {
       none => true
       some((minimum, _)) => densities.all(density => trials.float(density) - minimum > 1e7)
     }
@@ -124,8 +142,8 @@ test "the textbook formula finds no better trial" (readings: Readings, densities
   }
 
   expect densities.has(picked)
-  least = samples.model_correlation(line, trials.float(picked)).abs()
+  least = samples.model_correlation(line, trials.float(picked), removed).abs()
   for density in densities {
-    expect least <= samples.model_correlation(line, trials.float(density)).abs() + 1e-9
+    expect least <= samples.model_correlation(line, trials.float(density), removed).abs() + 1e-9
   }
 }
