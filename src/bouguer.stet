@@ -32,11 +32,24 @@ fn anomaly(station: Station, density: Density) -> i128 {
   free_air(station) - i128(slab_gradient(density)) * station.elevation.units
 }
 
-// Returns the anomaly at `station` less the one at `base`, to the nearest millionth of a milligal.
-pub fn relative_anomaly(station: Station, base: Station, density: Density) -> Value {
-  claim definitions.is_relative_anomaly(result, station, base, density)
+// Returns the anomaly at `station` less the one at `base`, with `gradient` removed, to the nearest
+// millionth of a milligal.
+pub fn relative_anomaly(
+  station: Station,
+  base: Station,
+  density: Density,
+  gradient: Gradient,
+) -> Value {
+  claim definitions.is_relative_anomaly(
+    result,
+    station,
+    base,
+    density,
+    definitions.slopes_of(:given(gradient)),
+  )
 
-  ticks = anomaly(station, density) - anomaly(base, density)
+  tilt = i128(regional_gradient(gradient)) * (station.distance - base.distance).units
+  ticks = anomaly(station, density) - anomaly(base, density) - tilt
   Quantity.units(Int((ticks + ticks_per_gravity_unit / 2).floor_div(ticks_per_gravity_unit)))
 }
 
@@ -50,6 +63,7 @@ expect regional_gradient(0.75) * 2_000_000_000 == 150_000_000_000_000_000
 test "the anomaly is measured from the base" {
   base = Station { distance: 0, elevation: 200, gravity: 979_800 }
   summit = Station { distance: 50, elevation: 1200, gravity: 979_601 }
-  expect relative_anomaly(summit, base, 2670) == -2.3531
-  expect relative_anomaly(base, base, 2670) == 0
+  expect relative_anomaly(summit, base, 2670, 0) == -2.3531
+  expect relative_anomaly(summit, base, 2670, 2) == -2.4531
+  expect relative_anomaly(base, base, 2670, each(0, 2)) == 0
 }

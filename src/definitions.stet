@@ -48,16 +48,19 @@ pub spec fn remainders(stations: [Station], trend: Trend) -> [Sample] {
   as_surveyed(stations).map(sample => less_slopes(sample, slopes_of(trend)))
 }
 
-// Whether `value` is the anomaly at `station` less the one at `base`, to the nearest millionth of a
-// milligal.
+// Whether `value` is the anomaly at `station` less the one at `base`, once both have lost `slopes`,
+// to the nearest millionth of a milligal.
 pub spec fn is_relative_anomaly(
   value: Quantity,
   station: Station,
   base: Station,
   density: Density,
+  slopes: Slopes,
 ) -> Bool {
-  exact = anomaly(sample_at(station), density.units) - anomaly(sample_at(base), density.units)
-  -50_000_000_000 <= value.units * 100_000_000_000 - exact <= 50_000_000_000
+  exact = anomaly(less_slopes(sample_at(station), slopes), density.units)
+    - anomaly(less_slopes(sample_at(base), slopes), density.units)
+  millionth = 100_000_000_000 * slopes.run
+  -millionth <= 2 * (value.units * millionth - exact) <= millionth
 }
 
 pub spec fn distance_sum(samples: [Sample]) -> Int { samples.sum(s => s.distance) }

@@ -4,6 +4,7 @@ import csv
 import io
 import system
 import ./plot
+import ./regional
 import ./report
 import ./survey { Survey }
 import ./trials
@@ -22,6 +23,8 @@ data Options {
   count: trials.Count,    // how many densities to try
   // the limit on flatness and on a pick's distance from the minimum, in kg/m³
   tolerance: trials.Density = 200,
+  // the regional trend to remove, in mGal/km (-100 to 100), positive if gravity rises with distance
+  trend: regional.Trend?,
 }
 
 Options is cli.Cli {
@@ -29,7 +32,8 @@ Options is cli.Cli {
   out as "-o --out FILE",
   start as "--start DENSITY",
   step as "--step DENSITY",
-  tolerance as "--tolerance DENSITY"
+  tolerance as "--tolerance DENSITY",
+  trend as "--trend NUMBER"
 }
 
 // The ways that a run can fail. Each one holds the message for the user.
@@ -69,9 +73,10 @@ fn run(options: Options) -> Bool {
   // A rejected run leaves the last plot alone.
   claim if fails Failure.bad_input(_) { io.save never called }
 
-  // What's assessed is the user's own file, range and tolerance.
-  claim before verdict.assess(line, densities, tolerance, _) {
+  // What's assessed is the user's own file, range, tolerance and trend.
+  claim before verdict.assess(line, densities, tolerance, trend) {
     tolerance == options.tolerance
+      and trend == options.trend
       and densities == trials.densities(options.start, options.step, options.count)
       and any io.read_text(path, _) returned text {
         identical(path, options.stations.path()) and survey.parse(text) == line
@@ -93,7 +98,7 @@ fn run(options: Options) -> Bool {
   }
 
   line = read_survey(options)
-  assessment = verdict.assess(line, densities, options.tolerance)
+  assessment = verdict.assess(line, densities, options.tolerance, options.trend)
   save_plot(options, plot.svg(line, assessment))
   io.write_stdout(report.text(assessment)) catch e {
     fail Failure.write_failed("the report is incomplete: {e.text()}")

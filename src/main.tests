@@ -290,6 +290,60 @@ test "whatever fails, the plot is the old one or the new one" with scenarios {
   })
 }
 
+const even_slope = """
+  distance,elevation,gravity
+  0,100,59.21
+  200,110,56.95
+  400,120,54.76
+  600,130,52.51
+  800,140,50.27
+  1000,150,48.07
+  """
+
+const three_trials = "line.csv -o plot.svg --start 2300 --step 100 --count 3"
+
+test "a given trend is removed, and six stations on an even slope are then enough" with scenarios {
+  expected = """
+    density  correlation
+       2300       0.9810
+       2400       0.1608  <- picked
+       2500      -0.9784
+
+    Picked 2400 kg/m³
+    Its correlation is 0.1608. The flatness, 20.412 kg/m³, is within the tolerance of 200 kg/m³.
+    Trend removed: -0.75 mGal/km, as given.
+
+    """
+  with_tool(() => {
+    write_file("line.csv", even_slope)
+    expect run_command("{three_trials} --trend -0.75") == CommandResult { stdout: expected }
+  })
+}
+
+test "a given trend is printed with no trailing zeros, and zero has no sign" with scenarios {
+  (typed, printed) = each(
+    ("100", "100"),
+    ("-100.000", "-100"),
+    ("+0.010", "0.01"),
+    ("-.001", "-0.001"),
+    ("-0.0", "0"),
+  )
+  with_tool(() => {
+    expect run_command("hill.csv {usual} --trend {typed}").stdout
+      .contains("\nTrend removed: {printed} mGal/km, as given.\n")
+  })
+}
+
+test "any other trend is rejected" with scenarios {
+  trend = each("linear", "100.001", "-100.001", "0.0005", "1e30", "nan", "0,8", "")
+  with_tool(() => {
+    expect run_command("hill.csv {usual} --trend={trend}") == rejected(
+      "--trend has to be a number from -100 to 100 with at most 3 decimal places (see --help)"
+    )
+    expect read_file("plot.svg") is none
+  })
+}
+
 type Few = Int where 1 <= it <= 8
 
 // Returns the numbers in a line of the report. Punctuation may follow one.
@@ -305,16 +359,19 @@ test "all that's printed for any file agrees with the textbook model" (
   step: u16,
   count: Few,
   tolerance: u16,
+  trend: regional.Trend?,
 ) with scenarios {
   // The file is in reverse order, and its columns aren't in the usual one.
   line = samples.small_survey(readings)
   rows = line.stations.reversed().map(s => "{s.gravity},{s.distance},{s.elevation}\n")
   densities = List.filled_by(count, at => F64(start) + F64(at) * (F64(step) + 1.0))
-  correlations = densities.map(density => samples.model_correlation(line, density))
+  removed = trend else :given(0)
+  correlations = densities.map(density => samples.model_correlation(line, density, removed))
   with_tool(() => {
     write_file("any.csv", "gravity,distance,elevation\n{rows.join("")}")
     range = "--start {start} --step {Int(step) + 1} --count {count}"
-    run = run_command("any.csv -o plot.svg {range} --tolerance {tolerance}")
+    option = if trend is none { "" } else { " --trend {removed}" }
+    run = run_command("any.csv -o plot.svg {range} --tolerance {tolerance}{option}")
     printed = run.stdout.lines()
     trial_rows = printed[1..count + 1]
     for at, row in trial_rows {
@@ -323,13 +380,16 @@ test "all that's printed for any file agrees with the textbook model" (
     }
 
     // The plot's heading repeats the verdict.
-    closing = printed[count + 2..]
+    var closing = printed[count + 2..].map(text => "{text}")
     picture = read_file("plot.svg") else panic("there's no plot")
-    heading = ["headline", "reason", "warning"].flat_map(class => reading.elements(picture, class))
-    expect heading.map(element => reading.words(element)).join("\n") == closing.join("\n")
+    expect reading.heading(picture)[1..].map(element => reading.words(element)) == closing
+
+    if trend is some(:given(gradient)) {
+      expect closing.remove(2) == "Trend removed: {F64(gradient)} mGal/km, as given."
+    }
 
     marked = trial_rows.filter(row => row.ends_with("<- picked")).map(row => numbers_in(row))
-    (minimum, flatness) = samples.model_minimum(line) else {
+    (minimum, flatness) = samples.model_minimum(line, removed) else {
       expect run.exit_code == 1 and marked.is_empty() and closing.size == 2
       return
     }

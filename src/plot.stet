@@ -3,8 +3,9 @@ import markup
 import ./axis { Axis, Value }
 import ./bouguer
 import ./colors
-import ./definitions { is_relative_anomaly }
+import ./definitions { is_relative_anomaly, slopes_of }
 import ./panel { Frame, Panel, Point }
+import ./regional { Trend }
 import ./report
 import ./survey { Quantity, Survey }
 import ./trials { Density }
@@ -19,19 +20,28 @@ const correlations_frame = Frame { left: 906, top: 126, right: 1086, bottom: 660
 // The percentage of a vertical axis's values that's left clear above and below them.
 const margin = 6
 
+// The baselines of the heading's lines. The most that it can have are set closer, to end in the
+// same place above the panels.
+const baselines = [32, 62, 87, 108]
+const close_baselines = [21, 49, 70, 89, 108]
+
+// A title, and then each line that the report has below its table.
 fn heading(assessment: Assessment) -> Html {
-  warning: Html = if report.warning(assessment) is some(line) {
-    "<text class='warning' x='96' y='108'>{line}</text>\n"
-  } else {
-    ""
+  var lines: List<(Text, Text)> = [
+    ("heading", "Nettleton density profiles"),
+    ("headline", report.headline(assessment)),
+    ("reason", report.reason(assessment)),
+  ]
+  if report.trend_removed(assessment) is some(words) { lines.push(("reason", words)) }
+  if report.warning(assessment) is some(words) { lines.push(("warning", words)) }
+
+  var parts = List<Html>()
+  for at, (class, words) in lines {
+    y = if lines.size <= baselines.size { baselines[at] } else { close_baselines[at] }
+    parts.push("<text class='{class}' x='96' y='{y}'>{words}</text>\n")
   }
 
-  """
-    <text class='heading' x='96' y='32'>Nettleton density profiles</text>
-    <text class='headline' x='96' y='62'>{report.headline(assessment)}</text>
-    <text class='reason' x='96' y='87'>{report.reason(assessment)}</text>
-    {warning}
-    """
+  Html.join(parts)
 }
 
 fn distance_axis(line: Survey) -> Axis {
@@ -40,27 +50,28 @@ fn distance_axis(line: Survey) -> Axis {
   Axis.covering(line.stations.map(station => Value(station.distance)), 0)
 }
 
-// Whether `points` has each station's anomaly at `density`, in order, measured from a lowest
-// station.
-spec fn is_profile(points: [Point], line: Survey, density: Density) -> Bool {
+// Whether `points` has each station's anomaly at `density` with `trend` removed, in order, measured
+// from a lowest station.
+spec fn is_profile(points: [Point], line: Survey, density: Density, trend: Trend) -> Bool {
   points.size == line.stations.size and any base in line.stations {
     every at, station in line.stations {
       base.elevation <= station.elevation
         and points[at].x == station.distance
-        and is_relative_anomaly(points[at].y, station, base, density)
+        and is_relative_anomaly(points[at].y, station, base, density, slopes_of(trend))
     }
   }
 }
 
 // Every profile is zero at the lowest station, so they fan out over the high ground. Measured from
 // sea level, they'd be so far apart that they all looked straight.
-fn profile(line: Survey, density: Density) -> List<Point> {
-  claim is_profile(result, line, density)
+fn profile(line: Survey, density: Density, trend: Trend) -> List<Point> {
+  claim is_profile(result, line, density, trend)
 
+  :given(gradient) = trend
   base = line.stations.min_by(station => station.elevation) else panic("a survey has a station")
   line.stations.map(station => Point {
     x: station.distance,
-    y: bouguer.relative_anomaly(station, base, density),
+    y: bouguer.relative_anomaly(station, base, density, gradient),
   })
 }
 
@@ -84,14 +95,21 @@ fn highlighted_line(panel: Panel, points: [Point], density: Density) -> Html {
     """
 }
 
+fn anomaly_title(assessment: Assessment) -> Text {
+  if assessment.trend is none { return "Bouguer anomaly, from the lowest station (mGal)" }
+  "Bouguer anomaly, trend removed, from the lowest station (mGal)"
+}
+
 fn profiles(line: Survey, assessment: Assessment) -> Html {
   // Only the pick is highlighted, and every line is the profile of the density in its title.
   claim before highlighted_line(_, points, density) {
-    assessment.picked_density() == density and is_profile(points, line, density)
+    assessment.picked_density() == density
+      and is_profile(points, line, density, regional.or_zero(assessment.trend))
   }
 
   claim before plain_line(_, points, density, _) {
-    assessment.picked_density() != density and is_profile(points, line, density)
+    assessment.picked_density() != density
+      and is_profile(points, line, density, regional.or_zero(assessment.trend))
   }
 
   // No trial is left out.
@@ -99,7 +117,8 @@ fn profiles(line: Survey, assessment: Assessment) -> Html {
     highlighted_line(density: trial.density) called or plain_line(density: trial.density) called
   }
 
-  curves = assessment.trials.map(trial => profile(line, trial.density))
+  trend = regional.or_zero(assessment.trend)
+  curves = assessment.trials.map(trial => profile(line, trial.density, trend))
   panel = Panel {
     frame: profiles_frame,
     x: distance_axis(line),
@@ -119,7 +138,7 @@ fn profiles(line: Survey, assessment: Assessment) -> Html {
   """
     {panel.x_grid(10, has_labels: false)}{panel.y_grid(10)}{panel.border()}
     {others}{picked}
-    {panel.y_title("Bouguer anomaly, from the lowest station (mGal)")}
+    {panel.y_title(anomaly_title(assessment))}
     """
 }
 

@@ -39,9 +39,36 @@ test "that heading fits, even with the longest figures" {
   expect assessment.verdict is :no_trial_near(_)
 
   // These words average less than 0.6 em a character, even in a wide font.
-  (class, font_size) = each(("headline", 24.0), ("reason", 14.0))
+  class = each("headline", "reason")
   [text] = elements(svg(line, assessment), class) else panic("there's one {class}")
-  expect number(text, "x") + 0.6 * font_size * F64(words(text).char_count()) <= 1120.0
+  expect number(text, "x") + 0.6 * font_size(class) * F64(words(text).char_count()) <= 1120.0
+}
+
+table font_size(class: Str) -> F64 {
+  "heading"  => 13.0
+  "headline" => 24.0
+  else       => 14.0
+}
+
+// A line reaches less than 1 em above its baseline, and 0.25 em below it.
+fn expect_heading_clears_panels(picture: Str, line_count: Int) {
+  expect reading.heading(picture).size == line_count
+
+  var bottom = 0.0
+  for text in reading.heading(picture) {
+    size = font_size(attribute(text, "class"))
+    expect number(text, "y") - size >= bottom
+    bottom = number(text, "y") + 0.25 * size
+  }
+
+  // A tick's label may stand 8 pixels above its panel.
+  expect elements(picture, "border").all(border => bottom < number(border, "y") - 8.0)
+}
+
+test "the heading's lines clear each other and the panels, with a trend and a warning" {
+  (densities, line_count): (trials.Densities, Int) = each(([2400, 2500], 4), ([2200, 2300], 5))
+  assessment = verdict.assess(samples.hill(), densities, 200, :given(0))
+  expect_heading_clears_panels(svg(samples.hill(), assessment), line_count)
 }
 
 test "the ground is drawn to scale, from left to right" {
@@ -105,8 +132,8 @@ fn is_inside(point: (F64, F64), frame: Frame) -> Bool {
     and F64(frame.top.units) / 100.0 <= y <= F64(frame.bottom.units) / 100.0
 }
 
-fn expect_all_drawn_inside(line: Survey, densities: trials.Densities) {
-  picture = svg(line, verdict.assess(line, densities, 200))
+fn expect_all_drawn_inside(line: Survey, densities: trials.Densities, trend: Trend?) {
+  picture = svg(line, verdict.assess(line, densities, 200, trend))
   curves = shapes(picture, "profile") + shapes(picture, "picked")
   expect curves.size == densities.size
   for points in curves {
@@ -121,9 +148,10 @@ fn expect_all_drawn_inside(line: Survey, densities: trials.Densities) {
 test "any survey is drawn whole, in order and inside the frames" (
   stations: List<survey.Station>,
   densities: trials.Densities,
+  trend: Trend?,
 ) {
   line = Survey.new(stations) catch _ { return }
-  expect_all_drawn_inside(line, densities)
+  expect_all_drawn_inside(line, densities, trend)
 }
 
 test "the most extreme survey is drawn inside the frames" {
@@ -133,7 +161,8 @@ test "the most extreme survey is drawn inside the frames" {
     survey.Station { distance: 0, elevation: each(far, -9_999_999.999999), gravity: 0 },
     survey.Station { distance: far, elevation: each(far, -far), gravity: each(far, -far) },
   ])
-  expect_all_drawn_inside(line, [0, 10_000_000])
+  trend: Trend? = each(none, :given(-100), :given(100))
+  expect_all_drawn_inside(line, [0, 10_000_000], trend)
 }
 
 data Scales { distance: Scale, anomaly: Scale, elevation: Scale, size: Scale, density: Scale }
@@ -175,8 +204,14 @@ fn expect_reads_as(shape: Str, x_scale: Scale, xs: [F64], y_scale: Scale, ys: [F
 }
 
 // Measures all that's drawn against the labels, and compares it with the textbook model.
-fn expect_true_picture(line: Survey, densities: trials.Densities, tolerance: Density) {
-  assessment = verdict.assess(line, densities, tolerance)
+fn expect_true_picture(
+  line: Survey,
+  densities: trials.Densities,
+  tolerance: Density,
+  trend: Trend? = none,
+) {
+  assessment = verdict.assess(line, densities, tolerance, trend)
+  removed = trend else :given(0)
   picture = svg(line, assessment)
   scales = scales_of(picture)
   expect_even_labels(picture, scales)
@@ -196,12 +231,12 @@ fn expect_true_picture(line: Survey, densities: trials.Densities, tolerance: Den
     is_picked = assessment.verdict is :picked(trial, _) and trial.density == density
     shape = if is_picked { picked.remove(0) } else { plain.remove(0) }
     expect words(shape) == "{trials.float(density)} kg/m³"
-    anomalies = samples.model_anomalies(line, trials.float(density))
+    anomalies = samples.model_anomalies(line, trials.float(density), removed)
     relative = anomalies.map(anomaly => anomaly - anomalies[lowest])
     expect_reads_as(shape, scales.distance, distances, scales.anomaly, relative)
 
     dot = if is_picked { picked_dots.remove(0) } else { dots.remove(0) }
-    size = samples.model_correlation(line, trials.float(density)).abs()
+    size = samples.model_correlation(line, trials.float(density), removed).abs()
     expect scales.size.reads(number(dot, "cx"), size)
     expect scales.density.reads(number(dot, "cy"), trials.float(density))
     expect is_picked or attribute(dot, "fill") == attribute(shape, "stroke")
@@ -237,8 +272,9 @@ test "any picture, read against its own labels, gives the survey's values" (
   readings: Readings,
   densities: trials.Densities,
   tolerance: Density,
+  trend: Trend?,
 ) {
-  expect_true_picture(samples.small_survey(readings), densities, tolerance)
+  expect_true_picture(samples.small_survey(readings), densities, tolerance, trend)
 }
 
 test "each axis's title is beside the labels that it names" {
@@ -253,6 +289,12 @@ test "each axis's title is beside the labels that it names" {
     ("|Correlation with elevation|", 996.0, 702.0),
     ("Trial density (kg/m³)", -393.0, 840.0),
   ]
+}
+
+test "with a trend, even of 0, the anomaly's title says that it's removed" {
+  assessment = verdict.assess(samples.hill(), [2400], 200, :given(each(0, 1.5)))
+  expect words(elements(svg(samples.hill(), assessment), "axis-title")[0])
+    == "Bouguer anomaly, trend removed, from the lowest station (mGal)"
 }
 
 test "the pick is drawn in heavy red, over the other profiles" {

@@ -20,6 +20,12 @@ pub fn words(element: Str) -> Text {
   inner
 }
 
+// Returns the text elements that are drawn before any panel, from the top down.
+pub fn heading(picture: Str) -> List<Text> {
+  before_panels = picture.cut_text("<line ").0
+  before_panels.lines().filter(line => line.starts_with("<text ")).map(line => "{line}")
+}
+
 pub fn points(element: Str) -> List<(F64, F64)> {
   attribute(element, "points").words().map(pair => {
     (x, some(y)) = pair.cut(',') else panic("a point has a comma")

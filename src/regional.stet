@@ -6,5 +6,16 @@ pub type Gradient = AnyGradient where -100 <= it <= 100
 
 pub type Trend = given(Gradient)
 
+pub Trend is Shown, FromText {
+  misfit = "has to be a number from -100 to 100 with at most 3 decimal places"
+
+  fn text(self) -> Text {
+    :given(gradient) = self
+    gradient.text().without_trailing_zeros()
+  }
+
+  fn read(text: Str) -> Trend? { :given(try Gradient.of(try AnyGradient.read(text))) }
+}
+
 // Without --trend, the sums are those of --trend 0.
 pub fn or_zero(trend: Trend?) -> Trend { trend else :given(0) }

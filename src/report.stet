@@ -24,6 +24,13 @@ pub fn reason(assessment: Assessment) -> Text {
   }
 }
 
+pub fn trend_removed(assessment: Assessment) -> Text? {
+  claim (result is none) == (assessment.trend is none)
+
+  trend = try assessment.trend
+  "Trend removed: {trend} mGal/km, as given."
+}
+
 pub fn warning(assessment: Assessment) -> Text? {
   claim (result is none) == (assessment.missed_minimum() is none)
 
@@ -45,6 +52,7 @@ pub fn text(assessment: Assessment) -> Text {
   }
 
   output.add("\n{headline(assessment)}\n{reason(assessment)}\n")
+  if trend_removed(assessment) is some(line) { output.add("{line}\n") }
   if warning(assessment) is some(line) { output.add("{line}\n") }
   output
 }
