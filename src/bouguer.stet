@@ -8,7 +8,7 @@ import ./regional { Gradient }
 import ./survey { Quantity, Station }
 import ./trials { Density }
 
-const ticks_per_gravity_unit = 100_000_000_000
+pub const ticks_per_gravity_unit = 100_000_000_000
 
 // Ticks for each unit of elevation.
 const free_air_gradient = 30_860_000_000
@@ -28,7 +28,7 @@ pub fn slab_gradient(density: Density) -> Int { slab_constant * density.units }
 // A regional gradient, in ticks for each unit of distance.
 pub fn regional_gradient(gradient: Gradient) -> Int { 100_000 * gradient.units }
 
-fn anomaly(station: Station, density: Density) -> i128 {
+pub fn anomaly(station: Station, density: Density) -> i128 {
   free_air(station) - i128(slab_gradient(density)) * station.elevation.units
 }
 
@@ -45,7 +45,7 @@ pub fn relative_anomaly(
     station,
     base,
     density,
-    definitions.slopes_of(:given(gradient)),
+    definitions.given_slopes(gradient),
   )
 
   tilt = i128(regional_gradient(gradient)) * (station.distance - base.distance).units

@@ -13,6 +13,7 @@ import ./definitions {
 import ./exact { Thousandths }
 import ./moments { Moments }
 import ./regional { Trend }
+import ./tilt { Tilt }
 import ./trials { Densities, Density }
 
 // The anomaly is linear in density, so these three moments of the elevation and the free-air
@@ -29,17 +30,29 @@ pub type Curve {
   claim @free_air_variance.value() == variance(@samples, 0)
   claim @free_air_covariance.value() == covariance(@samples, 0)
 
+// The elevation or the anomaly: its covariance with distance, and the rise of the line that it
+// loses.
+data Series { drift: Integer, rise: Integer }
+
+// The covariance of run × a - a.rise × distance with the same for b, given `ab`, which is that of a
+// with b, and `xx`, the variance of distance.
+fn moment_left(ab: Integer, a: Series, b: Series, run: Integer, xx: Integer) -> Integer {
+  crossed = a.rise.mul(b.drift).add(b.rise.mul(a.drift))
+  run.mul(run.mul(ab).sub(crossed)).add(a.rise.mul(b.rise).mul(xx))
+}
+
 // Returns the curve of what's left once `trend` is removed.
 pub fn Curve.new(moments: Moments, trend: Trend) -> Curve {
   claim result.samples == remainders(moments.stations, trend)
 
   Moments { xx, hh, ff, xh, xf, fh, .. } = moments
-  :given(gradient) = trend
-  rise = bouguer.regional_gradient(gradient)
+  removed = Tilt.new(moments, trend)
+  h = Series { drift: xh, rise: removed.height_rise }
+  f = Series { drift: xf, rise: removed.free_air_rise }
   Curve {
-    elevation_variance: hh,
-    free_air_variance: ff.sub(xf.mul_int(2 * rise)).add(xx.mul_int(rise).mul_int(rise)),
-    free_air_covariance: fh.sub(xh.mul_int(rise)),
+    elevation_variance: moment_left(hh, h, h, removed.run, xx),
+    free_air_variance: moment_left(ff, f, f, removed.run, xx),
+    free_air_covariance: moment_left(fh, f, h, removed.run, xx),
     samples: proof_only(remainders(moments.stations, trend)),
   }
 }
@@ -184,7 +197,8 @@ fn Curve.flatness(self) -> Thousandths {
   Thousandths { units: exact.nearest_root(@unexplained_variance(), slope.mul(slope), estimate) }
 }
 
-// Returns none if the ground is level, since every density then gives the same profile.
+// Returns none if what's left of the ground is level, since every density then gives the same
+// profile.
 pub fn Curve.minimum(self) -> Minimum? {
   claim (result is none) == (height_variance(@samples) == 0)
   claim if result is some(minimum) {

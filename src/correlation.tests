@@ -21,6 +21,12 @@ test "perfect data is uncorrelated at its own density, and fully correlated at a
   expect curve.correlation(2500.001) == -1
 }
 
+test "a fitted correlation is 0 if the anomaly or the ground is a straight line" {
+  expect curve_of(samples.tilted(samples.perfect_hill(), 3.7), :fitted).correlation(2500) == 0
+  expect curve_of(samples.survey_of([(5, 1), (7, 2), (9, 4)]), :fitted).correlation(2670) == 0
+  expect curve_of(Survey.new(samples.hill().stations[..each(1, 2)]), :fitted).correlation(2670) == 0
+}
+
 test "nothing correlates with level ground" {
   expect curve_of(samples.survey_of([(5, 1), (5, 2), (5, 4)])).correlation(2670) == 0
 }
@@ -31,7 +37,7 @@ test "the correlation matches the textbook formula" (
   trend: Trend,
 ) {
   line = samples.small_survey(readings)
-  for removed in [:given(0), trend] {
+  for removed in [:given(0), :fitted, trend] {
     expected = samples.model_correlation(line, trials.float(density), removed)
     actual = F64(curve_of(line, removed).correlation(density).units) / 1e4
     expect (actual - expected).abs() <= 0.00005 + 1e-9

@@ -1,6 +1,6 @@
 // The textbook definitions that the claims are about. None of this runs, and it shares no constant
 // or helper with the code that it checks.
-import ./regional { Trend }
+import ./regional { Gradient, Trend }
 import ./survey { Quantity, Station }
 import ./trials { Density }
 
@@ -38,14 +38,39 @@ pub spec fn less_slopes(sample: Sample, slopes: Slopes) -> Sample {
 }
 
 // A thousandth of a mGal/km is 10^-12 mGal in a millionth of a meter.
-pub spec fn slopes_of(trend: Trend) -> Slopes {
-  :given(gradient) = trend
+pub spec fn given_slopes(gradient: Gradient) -> Slopes {
   Slopes { run: 1, height_rise: 0, free_air_rise: 100_000 * gradient.units }
+}
+
+// The slopes of the least-squares lines, or level ones for a lone station. Their intercepts can
+// stay in, since a constant changes neither a correlation nor a profile that's measured from a
+// station.
+pub spec fn fitted_slopes(samples: [Sample]) -> Slopes {
+  Slopes {
+    run: max(distance_variance(samples), 1),
+    height_rise: height_drift(samples),
+    free_air_rise: anomaly_drift(samples, 0),
+  }
+}
+
+pub spec fn slopes_of(stations: [Station], trend: Trend) -> Slopes {
+  match trend {
+    :given(gradient) => given_slopes(gradient)
+    :fitted => fitted_slopes(as_surveyed(stations))
+  }
+}
+
+// Whether `gradient` is what `slopes` take off the anomaly at `density`, in the nearest thousandths
+// of a mGal/km.
+pub spec fn is_gradient(slopes: Slopes, density: Density, gradient: Int) -> Bool {
+  rise = slopes.free_air_rise - 4193 * density.units * slopes.height_rise
+  thousandth = 100_000 * slopes.run
+  -thousandth <= 2 * (gradient * thousandth - rise) <= thousandth
 }
 
 // What's left of each station's figures once `trend` is removed.
 pub spec fn remainders(stations: [Station], trend: Trend) -> [Sample] {
-  as_surveyed(stations).map(sample => less_slopes(sample, slopes_of(trend)))
+  as_surveyed(stations).map(sample => less_slopes(sample, slopes_of(stations, trend)))
 }
 
 // Whether `value` is the anomaly at `station` less the one at `base`, once both have lost `slopes`,

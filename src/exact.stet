@@ -4,7 +4,7 @@ part proofs/exact
 import big { Integer }
 import ./definitions { is_nearest_root }
 
-// A density in thousandths of a kg/m³, with no limit. Nearly level ground can put the curve's
+// Thousandths of a kg/m³ or of a mGal/km, with no limit. Nearly level ground can put the curve's
 // minimum and its flatness beyond what an Int holds.
 pub data Thousandths { units: Integer }
 

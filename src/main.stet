@@ -23,7 +23,8 @@ data Options {
   count: trials.Count,    // how many densities to try
   // the limit on flatness and on a pick's distance from the minimum, in kg/m³
   tolerance: trials.Density = 200,
-  // the regional trend to remove, in mGal/km (-100 to 100), positive if gravity rises with distance
+  // the regional trend to remove: its gradient in mGal/km (-100 to 100), positive if gravity rises
+  // with distance, or fit to find it at each density
   trend: regional.Trend?,
 }
 
@@ -33,7 +34,7 @@ Options is cli.Cli {
   start as "--start DENSITY",
   step as "--step DENSITY",
   tolerance as "--tolerance DENSITY",
-  trend as "--trend NUMBER"
+  trend as "--trend NUMBER|fit"
 }
 
 // The ways that a run can fail. Each one holds the message for the user.
@@ -99,7 +100,11 @@ fn run(options: Options) -> Bool {
 
   line = read_survey(options)
   assessment = verdict.assess(line, densities, options.tolerance, options.trend)
-  save_plot(options, plot.svg(line, assessment))
+  svg = plot.svg(line, assessment) catch _ {
+    fail Failure.bad_input("with --trend fit, a profile is too large to plot")
+  }
+
+  save_plot(options, svg)
   io.write_stdout(report.text(assessment)) catch e {
     fail Failure.write_failed("the report is incomplete: {e.text()}")
   }

@@ -320,6 +320,88 @@ test "a given trend is removed, and six stations on an even slope are then enoug
   })
 }
 
+const four_trials = "line.csv -o plot.svg --start 2300 --step 100 --count 4"
+
+test "a fitted trend is removed, and is reported at the picked density" with scenarios {
+  expected = """
+    density  correlation
+       2300       0.9275
+       2400      -0.2147  <- picked
+       2500      -0.9461
+       2600      -0.9846
+
+    Picked 2400 kg/m³
+    Its correlation is -0.2147. The flatness, 37.012 kg/m³, is within the tolerance of 200 kg/m³.
+    Trend removed: 0.802 mGal/km, fitted at the picked density.
+
+    """
+  with_tool(() => {
+    write_file("line.csv", samples.flank_file)
+    expect run_command("{four_trials} --trend fit") == CommandResult { stdout: expected }
+  })
+}
+
+// A hill of density 2400 kg/m³, on a trend of 1.5 mGal/km.
+const short_tilted_hill = """
+  distance,elevation,gravity
+  0,100,59.21
+  200,109,57.61
+  400,131,53.38
+  600,150,49.70
+  800,147,50.62
+  1000,126,55.32
+  """
+
+const nearly_even_slope = """
+  distance,elevation,gravity
+  0,100,59.21
+  200,110.2,56.91
+  400,119.9,54.78
+  600,130.1,52.49
+  800,139.8,50.32
+  1000,150,48.07
+  1200,160.1,45.78
+  """
+
+test "a fit is declined on an even slope, a nearly even one, or six stations" with scenarios {
+  (stations, correlations, headline, reason) = each(
+    (
+      "{even_slope}\n1200,160,45.81",
+      [" 0.0000", " 0.0000", " 0.0000"],
+      "the ground is an even slope",
+      "A fitted trend hides the density. Give the trend as a number.",
+    ),
+    (
+      nearly_even_slope,
+      ["-0.5628", "-0.5866", "-0.6089"],
+      "the minimum is too shallow to trust",
+      "The flatness, 2306.033 kg/m³, exceeds the tolerance of 200 kg/m³.",
+    ),
+    (
+      short_tilted_hill,
+      [" 0.9553", "-0.2972", "-0.9679"],
+      "there are too few stations",
+      "It takes at least seven to tell how sharp the minimum is.",
+    ),
+  )
+  expected = """
+    density  correlation
+       2300      {correlations[0]}
+       2400      {correlations[1]}
+       2500      {correlations[2]}
+
+    No density picked: {headline}
+    {reason}
+    Trend removed: fitted at each density.
+
+    """
+  with_tool(() => {
+    write_file("line.csv", stations)
+    expect run_command("{three_trials} --trend fit")
+      == CommandResult { exit_code: 1, stdout: expected }
+  })
+}
+
 test "a given trend is printed with no trailing zeros, and zero has no sign" with scenarios {
   (typed, printed) = each(
     ("100", "100"),
@@ -335,10 +417,10 @@ test "a given trend is printed with no trailing zeros, and zero has no sign" wit
 }
 
 test "any other trend is rejected" with scenarios {
-  trend = each("linear", "100.001", "-100.001", "0.0005", "1e30", "nan", "0,8", "")
+  trend = each("linear", "Fit", "fitted", "100.001", "-100.001", "0.0005", "1e30", "nan", "0,8", "")
   with_tool(() => {
     expect run_command("hill.csv {usual} --trend={trend}") == rejected(
-      "--trend has to be a number from -100 to 100 with at most 3 decimal places (see --help)"
+      "--trend has to be \"fit\", or a number from -100 to 100 with at most 3 decimal places (see --help)"
     )
     expect read_file("plot.svg") is none
   })
@@ -389,6 +471,16 @@ test "all that's printed for any file agrees with the textbook model" (
     }
 
     marked = trial_rows.filter(row => row.ends_with("<- picked")).map(row => numbers_in(row))
+    if trend is some(:fitted) {
+      removal = closing.remove(2)
+      if marked is [[density, _]] {
+        expect (numbers_in(removal)[0] - samples.model_gradient(line, density)).abs()
+          <= 0.0005 + 1e-9
+      } else {
+        expect removal == "Trend removed: fitted at each density."
+      }
+    }
+
     (minimum, flatness) = samples.model_minimum(line, removed) else {
       expect run.exit_code == 1 and marked.is_empty() and closing.size == 2
       return

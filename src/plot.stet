@@ -4,10 +4,12 @@ import ./axis { Axis, Value }
 import ./bouguer
 import ./colors
 import ./definitions { is_relative_anomaly, slopes_of }
+import ./moments { Moments }
 import ./panel { Frame, Panel, Point }
-import ./regional { Trend }
+import ./regional { Gradient, Trend }
 import ./report
-import ./survey { Quantity, Survey }
+import ./survey { Quantity, Station, Survey }
+import ./tilt { Tilt }
 import ./trials { Density }
 import ./verdict { Assessment, Trial }
 
@@ -57,22 +59,57 @@ spec fn is_profile(points: [Point], line: Survey, density: Density, trend: Trend
     every at, station in line.stations {
       base.elevation <= station.elevation
         and points[at].x == station.distance
-        and is_relative_anomaly(points[at].y, station, base, density, slopes_of(trend))
+        and is_relative_anomaly(
+          points[at].y,
+          station,
+          base,
+          density,
+          slopes_of(line.stations, trend),
+        )
     }
   }
 }
 
 // Every profile is zero at the lowest station, so they fan out over the high ground. Measured from
 // sea level, they'd be so far apart that they all looked straight.
-fn profile(line: Survey, density: Density, trend: Trend) -> List<Point> {
-  claim is_profile(result, line, density, trend)
+fn lowest(line: Survey) -> Station {
+  line.stations.min_by(station => station.elevation) else panic("a survey has a station")
+}
 
-  :given(gradient) = trend
-  base = line.stations.min_by(station => station.elevation) else panic("a survey has a station")
+fn given_profile(line: Survey, density: Density, gradient: Gradient) -> List<Point> {
+  claim is_profile(result, line, density, :given(gradient))
+
+  base = lowest(line)
   line.stations.map(station => Point {
     x: station.distance,
     y: bouguer.relative_anomaly(station, base, density, gradient),
   })
+}
+
+fn fitted_profile(line: Survey, density: Density, fit: Tilt) -> List<Point> {
+  proved require fit.slopes() == slopes_of(line.stations, :fitted)
+  claim if succeeds { is_profile(result, line, density, :fitted) }
+
+  base = lowest(line)
+  line.stations.map(station => Point {
+    x: station.distance,
+    y: fit.relative_anomaly(station, base, density),
+  })
+}
+
+// A Tilt could remove a given gradient too, but its big integers are much slower.
+fn each_profile(line: Survey, tried: [Trial], trend: Trend) -> List<List<Point>> {
+  claim if succeeds {
+    result.size == tried.size
+      and every at, trial in tried { is_profile(result[at], line, trial.density, trend) }
+  }
+
+  if trend is :given(gradient) {
+    return tried.map(trial => given_profile(line, trial.density, gradient))
+  }
+
+  fit = Tilt.new(Moments.new(line), trend)
+  tried.map(trial => fitted_profile(line, trial.density, fit))
 }
 
 fn profile_title(density: Density) -> Html { "<title>{trials.label(density)} kg/m³</title>" }
@@ -113,12 +150,13 @@ fn profiles(line: Survey, assessment: Assessment) -> Html {
   }
 
   // No trial is left out.
-  claim every trial in assessment.trials {
-    highlighted_line(density: trial.density) called or plain_line(density: trial.density) called
+  claim if succeeds {
+    every trial in assessment.trials {
+      highlighted_line(density: trial.density) called or plain_line(density: trial.density) called
+    }
   }
 
-  trend = regional.or_zero(assessment.trend)
-  curves = assessment.trials.map(trial => profile(line, trial.density, trend))
+  curves = each_profile(line, assessment.trials, regional.or_zero(assessment.trend))
   panel = Panel {
     frame: profiles_frame,
     x: distance_axis(line),

@@ -161,7 +161,7 @@ test "the most extreme survey is drawn inside the frames" {
     survey.Station { distance: 0, elevation: each(far, -9_999_999.999999), gravity: 0 },
     survey.Station { distance: far, elevation: each(far, -far), gravity: each(far, -far) },
   ])
-  trend: Trend? = each(none, :given(-100), :given(100))
+  trend: Trend? = each(none, :given(-100), :given(100), :fitted)
   expect_all_drawn_inside(line, [0, 10_000_000], trend)
 }
 
@@ -291,8 +291,33 @@ test "each axis's title is beside the labels that it names" {
   ]
 }
 
+test "a fitted picture reads true, with a pick or without" {
+  expect_true_picture(samples.flank(), [2300, 2400, 2500, 2600], each(0, 200), :fitted)
+}
+
+// Leaves out the lines that report a trend.
+fn without_trend_line(picture: Str) -> List<Text> {
+  picture.lines().filter(line => not line.contains(">Trend removed: ")).map(line => "{line}")
+}
+
+test "a straight gradient in the readings changes nothing in a fitted picture but its trend" (
+  readings: Readings,
+  densities: trials.Densities,
+  tolerance: Density,
+  gradient: Gradient,
+) {
+  for line in [samples.small_survey(readings), samples.flank()] {
+    tilted = samples.tilted(line, gradient)
+    plain = verdict.assess(line, densities, tolerance, :fitted)
+    moved = verdict.assess(tilted, densities, tolerance, :fitted)
+    expect moved.trials == plain.trials and moved.verdict == plain.verdict
+    expect each_profile(tilted, moved.trials, :fitted) == each_profile(line, plain.trials, :fitted)
+    expect without_trend_line(svg(tilted, moved)) == without_trend_line(svg(line, plain))
+  }
+}
+
 test "with a trend, even of 0, the anomaly's title says that it's removed" {
-  assessment = verdict.assess(samples.hill(), [2400], 200, :given(each(0, 1.5)))
+  assessment = verdict.assess(samples.hill(), [2400], 200, each(:given(0), :given(1.5), :fitted))
   expect words(elements(svg(samples.hill(), assessment), "axis-title")[0])
     == "Bouguer anomaly, trend removed, from the lowest station (mGal)"
 }

@@ -4,17 +4,20 @@
 pub type AnyGradient = Decimal(3)
 pub type Gradient = AnyGradient where -100 <= it <= 100
 
-pub type Trend = given(Gradient)
+pub type Trend = given(Gradient) | fitted
 
 pub Trend is Shown, FromText {
-  misfit = "has to be a number from -100 to 100 with at most 3 decimal places"
+  misfit = "has to be \"fit\", or a number from -100 to 100 with at most 3 decimal places"
 
   fn text(self) -> Text {
-    :given(gradient) = self
+    :given(gradient) = self else return "fit"
     gradient.text().without_trailing_zeros()
   }
 
-  fn read(text: Str) -> Trend? { :given(try Gradient.of(try AnyGradient.read(text))) }
+  fn read(text: Str) -> Trend? {
+    if text == "fit" { return :fitted }
+    :given(try Gradient.of(try AnyGradient.read(text)))
+  }
 }
 
 // Without --trend, the sums are those of --trend 0.

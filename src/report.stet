@@ -9,18 +9,21 @@ pub fn headline(assessment: Assessment) -> Text {
     :no_trial_near(_) => "No density picked: no trial is near the minimum"
     :too_few_stations => "No density picked: there are too few stations"
     :level_ground => "No density picked: the ground is level"
+    :even_slope => "No density picked: the ground is an even slope"
   }
 }
 
 pub fn reason(assessment: Assessment) -> Text {
   tolerance = "the tolerance of {trials.label(assessment.tolerance)} kg/m³"
+  fewest = if assessment.trend is some(:fitted) { "seven" } else { "six" }
   match assessment.verdict {
     :picked(trial, minimum) => "Its correlation is {trial.correlation}. The flatness, {minimum.flatness} kg/m³, is within {tolerance}."
     :too_flat(minimum) => "The flatness, {minimum.flatness} kg/m³, exceeds {tolerance}."
     :no_trial_near(minimum) =>
       "The correlation is least at {minimum.density} kg/m³, and no trial is within {tolerance}."
-    :too_few_stations => "It takes at least six to tell how sharp the minimum is."
+    :too_few_stations => "It takes at least {fewest} to tell how sharp the minimum is."
     :level_ground => "Every density gives the same profile."
+    :even_slope => "A fitted trend hides the density. Give the trend as a number."
   }
 }
 
@@ -28,7 +31,10 @@ pub fn trend_removed(assessment: Assessment) -> Text? {
   claim (result is none) == (assessment.trend is none)
 
   trend = try assessment.trend
-  "Trend removed: {trend} mGal/km, as given."
+  if trend is :given(_) { return "Trend removed: {trend} mGal/km, as given." }
+
+  gradient = assessment.fitted_gradient else return "Trend removed: fitted at each density."
+  "Trend removed: {gradient} mGal/km, fitted at the picked density."
 }
 
 pub fn warning(assessment: Assessment) -> Text? {

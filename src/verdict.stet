@@ -2,13 +2,14 @@
 import big { Integer }
 import ./correlation { Correlation, Curve, Minimum }
 import ./definitions {
-  brackets_minimum, correlates_no_more, covariance, height_variance, is_correlation, is_flatness,
-  is_minimum, is_weakly_correlated, is_within, remainders,
+  as_surveyed, brackets_minimum, correlates_no_more, covariance, height_variance, is_correlation,
+  is_flatness, is_minimum, is_weakly_correlated, is_within, remainders, is_gradient, slopes_of,
 }
 import ./exact { Thousandths }
 import ./moments { Moments }
 import ./regional { Trend }
 import ./survey { Survey }
+import ./tilt { Tilt }
 import ./trials { Densities, Density }
 
 pub data Trial { density: Density, correlation: Correlation }
@@ -17,6 +18,7 @@ pub type Verdict =
   | picked(Trial, Minimum)
   | too_few_stations
   | level_ground
+  | even_slope
   | too_flat(Minimum)
   | no_trial_near(Minimum)
 
@@ -25,11 +27,15 @@ pub data Assessment {
   tolerance: Density,
   trend: Trend?,
   verdict: Verdict,
-  is_bracketed: Bool,  // whether the trials reach the curve's minimum
+  is_bracketed: Bool,             // whether the trials reach the curve's minimum
+  fitted_gradient: Thousandths?,  // in mGal/km, if a trend was fitted and a density picked
 }
 
 // The flatness comes from the readings' own scatter, so a few that line up by luck look sharp.
-const min_stations = 6
+// Fitting a trend uses one up.
+fn min_stations(trend: Trend) -> Int {
+  if trend is :fitted { 7 } else { 6 }
+}
 
 fn is_near(density: Density, minimum: Minimum, tolerance: Density) -> Bool {
   claim result == is_within(density, minimum.density.units.value(), tolerance)
@@ -65,6 +71,9 @@ pub fn assess(
   trend: Trend? = none,
 ) -> Assessment {
   spec left = remainders(line.stations, regional.or_zero(trend))
+  spec is_fitted = trend is some(:fitted)
+  spec is_level = height_variance(as_surveyed(line.stations)) == 0
+  spec fewest = if is_fitted { 7 } else { 6 }
   claim result.trials.map(trial => trial.density) == densities
   claim result.tolerance == tolerance and result.trend == trend
   claim every trial in result.trials {
@@ -86,12 +95,16 @@ pub fn assess(
         not is_within(density, minimum.density.units.value(), tolerance)
       }
     :too_flat(minimum) => minimum.flatness.units.value() > tolerance.units
-    :too_few_stations => line.stations.size < 6
-    :level_ground => height_variance(left) == 0
+    :too_few_stations => line.stations.size < fewest
+    :level_ground => is_level
+    :even_slope => is_fitted and not is_level and height_variance(left) == 0
   }
 
-  // Too few stations is the reason that comes first.
-  claim if line.stations.size < 6 { result.verdict is :too_few_stations }
+  // Too few stations is the reason that comes first, and then the shape of the ground.
+  claim if line.stations.size < fewest { result.verdict is :too_few_stations }
+  claim if is_level or height_variance(left) == 0 {
+    result.verdict is :too_few_stations | :level_ground | :even_slope
+  }
 
   // The minimum and the flatness that are reported are the stations' own.
   claim if result.verdict is :picked(_, minimum) | :too_flat(minimum) | :no_trial_near(minimum) {
@@ -133,22 +146,40 @@ pub fn assess(
     == (result.verdict is :picked(_, _) and not brackets_minimum(left, densities))
   claim if result.missed_minimum() is some(density) { is_minimum(left, density.units.value()) }
 
+  // The trend that's reported is the one that came off the picked density's anomaly.
+  claim (result.fitted_gradient is not none) == (is_fitted and result.verdict is :picked(_, _))
+  claim if result.verdict is :picked(best, _) and result.fitted_gradient is some(gradient) {
+    is_gradient(slopes_of(line.stations, :fitted), best.density, gradient.units.value())
+  }
+
   // A survey that can't tell densities apart never gets one.
   claim if result.verdict is :picked(_, _) {
-    line.stations.size >= 6
+    line.stations.size >= fewest
       and any station in line.stations { station.elevation != line.stations[0].elevation }
   }
 
-  proof correlation.level_ground_has_no_variance(left, line.stations[0].elevation.units)
+  proof correlation.level_ground_has_no_variance(
+    as_surveyed(line.stations),
+    line.stations[0].elevation.units,
+  )
 
-  curve = Curve.new(Moments.new(line), regional.or_zero(trend))
+  removed = regional.or_zero(trend)
+  moments = Moments.new(line)
+  curve = Curve.new(moments, removed)
   tried = densities.map(density => Trial { density, correlation: curve.correlation(density) })
   verdict: Verdict = match curve.minimum() {
-    _ if line.stations.size < min_stations => :too_few_stations
-    none => :level_ground
+    _ if line.stations.size < min_stations(removed) => :too_few_stations
+    _ if moments.hh.is_zero() => :level_ground
+    none => :even_slope
     some(minimum) if minimum.flatness.units.compare(Integer.from_int(tolerance.units)) <= 0 =>
       pick(curve, minimum, densities, tolerance)
     some(minimum) => :too_flat(minimum)
+  }
+
+  fitted_gradient: Thousandths? = if removed is :fitted and verdict is :picked(best, _) {
+    Tilt.new(moments, removed).gradient(best.density)
+  } else {
+    none
   }
 
   Assessment {
@@ -157,6 +188,7 @@ pub fn assess(
     trend,
     verdict,
     is_bracketed: curve.is_bracketed_by(densities),
+    fitted_gradient,
   }
 }
 

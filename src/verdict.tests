@@ -112,6 +112,30 @@ test "a minimum below zero is pointed out" {
   expect missed(assess(rising, [0, 1000], 1000)) == "-1000"
 }
 
+test "a fitted pick takes seven stations" {
+  stations = samples.flank().stations
+  expect assess(Survey.new(stations[..7]), [2400], 200, :fitted).picked_density() == 2400
+  expect assess(Survey.new(stations[..each(1..7)]), [2400], 10_000_000, :fitted).verdict
+    == :too_few_stations
+}
+
+test "an even slope comes after too few stations and level ground, and before a shallow minimum" {
+  (count, rise, expected): (Int, survey.Measurement, Verdict) = each(
+    (6, 10, :too_few_stations),
+    (7, 0, :level_ground),
+    (7, 10, :even_slope),
+    (7, -0.000001, :even_slope),
+  )
+  line = samples.survey_of(List.filled_by(count, at => (rise * at, survey.Measurement(at % 3))))
+  expect assess(line, [2400], each(0, 10_000_000), :fitted).verdict == expected
+}
+
+test "a slope is even by its distances, and a millionth of a meter off it isn't" {
+  rows = "distance,elevation,gravity\n-70,1,5\n0,8,3\n10,9,4\n35,11.5,1\n36,11.6,2\n200,28,0\n"
+  expect assess(survey.parse("{rows}900,98,7"), [2400], 200, :fitted).verdict == :even_slope
+  expect assess(survey.parse("{rows}900,98.000001,7"), [2400], 200, :fitted).verdict is :too_flat(_)
+}
+
 test "a given trend undoes that tilt in the readings" (
   readings: Readings,
   densities: Densities,

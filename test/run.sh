@@ -51,3 +51,5 @@ expect_text err 'no such file or folder'
 expect_exit 0 "$PROGRAM" --help
 expect_text out usage
 expect_text out 'how many densities to try (1 to 10000)'
+expect_text out '--trend NUMBER|fit'
+expect_text out 'its gradient in mGal/km (-100 to 100)'
