@@ -1,7 +1,7 @@
 # Notes
 
 ## Open questions about the spec
-None.
+- **May a run be rejected if a fitted profile is too large to plot?** An axis holds ±10^12 mGal. A fitted profile beyond that gets exit code 2 and a message, and no plot is saved, since rule 5 couldn't be kept. It takes over 100,000 stations, with the greatest relief and density allowed, so no real survey meets it.
 
 ## Rules that must always hold
 1. The densities tried are the ones that I asked for: they begin at my start, and never go past my last value.

@@ -1,11 +1,12 @@
 // The range of one axis, its ticks, and where a value falls along it.
 import ./survey { Quantity }
 
-// This has room for the anomaly of the densest slab over the greatest relief.
-pub type Value = Quantity where -10_000_000_000 <= it <= 10_000_000_000
+// The anomaly of the densest slab over the greatest relief is below 10^10 mGal. Removing a fitted
+// trend can widen that, so this has about as much room as an axis's span can have in an Int.
+pub type Value = Quantity where -1_000_000_000_000 <= it <= 1_000_000_000_000
 
 // An end of an axis, which may be a margin beyond any value.
-pub type Bound = Quantity where -30_000_000_000 <= it <= 30_000_000_000
+pub type Bound = Quantity where -3_000_000_000_000 <= it <= 3_000_000_000_000
 
 pub type Pixels = Decimal(2)
 pub type Coordinate = Pixels where 0 <= it <= 10_000
@@ -39,7 +40,12 @@ pub fn Axis.covering(values: [Value], margin: Percent) -> Axis {
 
   least = values.min() else panic("there's a value")
   most = values.max() else panic("there's a value")
-  spare: Quantity = if least == most { 1 } else { ((most - least) * margin).div(100, :down) }
+  spare: Quantity = if least == most {
+    1
+  } else {
+    Quantity.units(Int(i128((most - least).units) * margin / 100))
+  }
+
   Axis { low: least - spare, high: most + spare }
 }
 

@@ -101,7 +101,9 @@ fn run(options: Options) -> Bool {
   line = read_survey(options)
   assessment = verdict.assess(line, densities, options.tolerance, options.trend)
   svg = plot.svg(line, assessment) catch _ {
-    fail Failure.bad_input("with --trend fit, a profile is too large to plot")
+    fail Failure.bad_input(
+      "with --trend fit, a profile is beyond ±10^12 mGal, which is too large to plot"
+    )
   }
 
   save_plot(options, svg)

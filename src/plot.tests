@@ -165,6 +165,20 @@ test "the most extreme survey is drawn inside the frames" {
   expect_all_drawn_inside(line, [0, 10_000_000], trend)
 }
 
+test "a fitted profile is drawn inside its frame, though it's wider than any anomaly" {
+  // A cliff in the middle sets a steep slope, and the two ends are far out along it.
+  far: Measurement = 10_000_000
+  line = Survey.new(List.filled_by(200, at => survey.Station {
+    distance: if at == 0 { -500 } else if at == 199 { 700 } else { Measurement(at) },
+    elevation: if at < 100 { -far } else { far },
+    gravity: 0,
+  }))
+
+  assessment = verdict.assess(line, [10_000_000], 200, :fitted)
+  expect each_profile(line, assessment.trials, :fitted)[0].any(point => point.y > 20_000_000_000)
+  expect_all_drawn_inside(line, [0, 10_000_000], :fitted)
+}
+
 data Scales { distance: Scale, anomaly: Scale, elevation: Scale, size: Scale, density: Scale }
 
 // The profiles have no labels for distance, so they're read against the topography's.

@@ -25,3 +25,23 @@ survey 20 > short.csv
 [ "$(sed -n 10001p out | awk '{ print $1 }')" = 2999.9 ]
 [ "$(grep -c "class='profile'" fine.svg)" = 9999 ]
 [ "$(tail -n 1 fine.svg)" = '</svg>' ]
+
+# A fit takes the same sizes.
+"$PROGRAM" long.csv -o long.svg --start 1800 --step 100 --count 13 --trend fit > out
+grep -qx 'Picked 2400 kg/m³' out
+grep -qx 'Trend removed: 0 mGal/km, fitted at the picked density.' out
+"$PROGRAM" short.csv -o fine.svg --start 2000 --step 0.1 --count 10000 --trend fit > out
+[ "$(grep -c "class='profile'" fine.svg)" = 9999 ]
+
+# A cliff of the greatest height sets a slope that takes two far stations beyond what an axis holds.
+awk 'BEGIN {
+  print "distance,elevation,gravity\n-3000000,-10000000,0\n3000000,10000000,0"
+  for (i = 0; i < 100000; i++) {
+    printf "%.4f,-10000000,0\n%.4f,10000000,0\n", -10000 - i / 10000, 10000 + i / 10000
+  }
+}' > cliff.csv
+code=0
+"$PROGRAM" cliff.csv -o cliff.svg --start 10000000 --step 1 --count 1 --trend fit 2> err || code=$?
+[ "$code" = 2 ]
+grep -q 'too large to plot' err
+[ ! -e cliff.svg ]
