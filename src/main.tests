@@ -402,6 +402,52 @@ test "a fit is declined on an even slope, a nearly even one, or six stations" wi
   })
 }
 
+test "a forgotten trend gets a warning after any other, but --trend 0 doesn't" with scenarios {
+  answer = """
+    density  correlation
+       2300       0.9752
+       2400       0.9549
+       2500       0.8966
+       2600       0.6404  <- picked
+
+    Picked 2600 kg/m³
+    Its correlation is 0.6404. The flatness, 83.951 kg/m³, is within the tolerance of 200 kg/m³.
+    """
+  outside = "Warning: the correlation is least at 2669.999 kg/m³, which is outside the trials."
+  forgotten = "Warning: with --trend fit, the correlation is least at 2391.864 kg/m³."
+  with_tool(() => {
+    write_file("line.csv", samples.flank_file)
+    expect run_command(four_trials)
+      == CommandResult { stdout: "{answer}\n{outside}\n{forgotten}\n" }
+    expect run_command("{four_trials} --trend 0")
+      == CommandResult { stdout: "{answer}\nTrend removed: 0 mGal/km, as given.\n{outside}\n" }
+  })
+}
+
+test "a shallow minimum gets the advice to fit, if a fit's would be sharp enough" with scenarios {
+  answer = """
+    density  correlation
+       2300       0.0840
+       2400      -0.0299
+       2500      -0.1427
+
+    No density picked: the minimum is too shallow to trust
+    The flatness, 875.254 kg/m³, exceeds the tolerance of 200 kg/m³.
+
+    """
+  with_tool(() => {
+    write_file("line.csv", "{short_tilted_hill}\n1200,107,59.53\n1400,101,61.11\n")
+    expect run_command(three_trials)
+      == CommandResult { exit_code: 1, stdout: "{answer}Try --trend fit.\n" }
+    expect run_command("{three_trials} --trend 0")
+      == CommandResult { exit_code: 1, stdout: "{answer}Trend removed: 0 mGal/km, as given.\n" }
+    expect run_command("{three_trials} --tolerance 1").stdout.ends_with("of 1 kg/m³.\n")
+
+    write_file("line.csv", short_tilted_hill)
+    expect run_command(three_trials).stdout.ends_with("exceeds the tolerance of 200 kg/m³.\n")
+  })
+}
+
 test "a given trend is printed with no trailing zeros, and zero has no sign" with scenarios {
   (typed, printed) = each(
     ("100", "100"),
@@ -493,6 +539,19 @@ test "all that's printed for any file agrees with the textbook model" (
     nearest = densities.min_by(density => (density - minimum).abs()) else panic("there's a trial")
     is_flat = to_three_places(flatness) > F64(tolerance)
     is_far = (nearest - to_three_places(minimum)).abs() > F64(tolerance)
+    if trend is none
+        and samples.model_minimum(line, :fitted) is some((fit_minimum, fit_flatness))
+        and to_three_places(fit_flatness) <= F64(tolerance) {
+      gap = (to_three_places(minimum) - to_three_places(fit_minimum)).abs()
+      if is_flat {
+        expect closing.pop() == "Try --trend fit."
+      } else if not is_far and gap > 50.0 and gap > to_three_places(fit_flatness) {
+        warning = closing.pop() else panic("there's a verdict")
+        expect warning.starts_with("Warning: with --trend fit, ")
+        expect (numbers_in(warning)[0] - fit_minimum).abs() <= 0.0005 + 1e-6
+      }
+    }
+
     expect (figure - if is_far and not is_flat { minimum } else { flatness }).abs() <= 0.0005 + 1e-6
     if is_flat or is_far {
       expect run.exit_code == 1 and marked.is_empty() and closing.size == 2
@@ -505,7 +564,7 @@ test "all that's printed for any file agrees with the textbook model" (
     if densities[0] <= minimum <= densities[count - 1] {
       expect closing.size == 2
     } else {
-      expect (numbers_in(closing[2])[0] - minimum).abs() <= 0.0005 + 1e-6
+      expect closing.size == 3 and (numbers_in(closing[2])[0] - minimum).abs() <= 0.0005 + 1e-6
     }
   })
 }

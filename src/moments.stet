@@ -15,6 +15,7 @@ import ./survey { Station, Survey }
 // Here x is the distance, h is the elevation and f is the free-air anomaly. Each moment is
 // multiplied by the square of the number of stations, to keep it whole.
 pub type Moments {
+  pub readonly count: Int,
   pub readonly xx: Integer,
   pub readonly hh: Integer,
   pub readonly ff: Integer,
@@ -23,7 +24,7 @@ pub type Moments {
   pub readonly fh: Integer,
   pub readonly stations: ProofOnly<List<Station>>,
 }
-  claim @stations.size >= 1
+  claim @count == @stations.size >= 1
   claim @xx.value() == distance_variance(as_surveyed(@stations))
   claim @hh.value() == height_variance(as_surveyed(@stations))
   claim @ff.value() == variance(as_surveyed(@stations), 0)
@@ -66,6 +67,7 @@ pub fn Moments.new(line: Survey) -> Moments {
 
   count = line.stations.size
   Moments {
+    count,
     xx: sum_xx.mul_int(count).sub(sum_x.mul(sum_x)),
     hh: sum_hh.mul_int(count).sub(sum_h.mul(sum_h)),
     ff: sum_ff.mul_int(count).sub(sum_f.mul(sum_f)),

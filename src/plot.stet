@@ -36,6 +36,7 @@ fn heading(assessment: Assessment) -> Html {
   ]
   if report.trend_removed(assessment) is some(words) { lines.push(("reason", words)) }
   if report.warning(assessment) is some(words) { lines.push(("warning", words)) }
+  if report.advice(assessment) is some(words) { lines.push(("warning", words)) }
 
   var parts = List<Html>()
   for at, (class, words) in lines {

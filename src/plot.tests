@@ -71,6 +71,15 @@ test "the heading's lines clear each other and the panels, with a trend and a wa
   expect_heading_clears_panels(svg(samples.hill(), assessment), line_count)
 }
 
+test "the heading ends with the advice, and clears the panels with two warnings" {
+  picture = svg(samples.flank(), verdict.assess(samples.flank(), [2500, 2600], 200))
+  expect_heading_clears_panels(picture, 5)
+  expect reading.heading(picture)[3..].map(words) == [
+    "Warning: the correlation is least at 2669.999 kg/m³, which is outside the trials.",
+    "Warning: with --trend fit, the correlation is least at 2391.864 kg/m³.",
+  ]
+}
+
 test "the ground is drawn to scale, from left to right" {
   // The axis runs from 92.8 m at y = 660 to 167.2 m at y = 506.
   expect shapes(hill_picture([2400], 200), "surface") == [

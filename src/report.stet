@@ -44,6 +44,16 @@ pub fn warning(assessment: Assessment) -> Text? {
   "Warning: the correlation is least at {density} kg/m³, which is outside the trials."
 }
 
+pub fn advice(assessment: Assessment) -> Text? {
+  claim (result is none) == (assessment.advice is none)
+
+  match try assessment.advice {
+    :fit_disagrees(density) =>
+      "Warning: with --trend fit, the correlation is least at {density} kg/m³."
+    :try_fit => "Try --trend fit."
+  }
+}
+
 // A table of the trials, and then the verdict.
 pub fn text(assessment: Assessment) -> Text {
   var width = "density".size
@@ -60,5 +70,6 @@ pub fn text(assessment: Assessment) -> Text {
   output.add("\n{headline(assessment)}\n{reason(assessment)}\n")
   if trend_removed(assessment) is some(line) { output.add("{line}\n") }
   if warning(assessment) is some(line) { output.add("{line}\n") }
+  if advice(assessment) is some(line) { output.add("{line}\n") }
   output
 }

@@ -1,5 +1,6 @@
 // Picks the trial density that correlates least with elevation, or says why none can be trusted.
 import big { Integer }
+import ./advice { Advice }
 import ./correlation { Correlation, Curve, Minimum }
 import ./definitions {
   as_surveyed, brackets_minimum, correlates_no_more, covariance, height_variance, is_correlation,
@@ -29,6 +30,7 @@ pub data Assessment {
   verdict: Verdict,
   is_bracketed: Bool,             // whether the trials reach the curve's minimum
   fitted_gradient: Thousandths?,  // in mGal/km, if a trend was fitted and a density picked
+  advice: Advice?,
 }
 
 // The flatness comes from the readings' own scatter, so a few that line up by luck look sharp.
@@ -62,6 +64,18 @@ fn pick(curve: Curve, minimum: Minimum, densities: Densities, tolerance: Density
 
   density = near[curve.find_least_correlated(near)]
   :picked(Trial { density, correlation: curve.correlation(density) }, minimum)
+}
+
+fn judge(moments: Moments, trend: Trend, densities: Densities, tolerance: Density) -> Verdict {
+  curve = Curve.new(moments, trend)
+  match curve.minimum() {
+    _ if moments.count < min_stations(trend) => :too_few_stations
+    _ if moments.hh.is_zero() => :level_ground
+    none => :even_slope
+    some(minimum) if minimum.flatness.units.compare(Integer.from_int(tolerance.units)) <= 0 =>
+      pick(curve, minimum, densities, tolerance)
+    some(minimum) => :too_flat(minimum)
+  }
 }
 
 pub fn assess(
@@ -167,15 +181,7 @@ pub fn assess(
   moments = Moments.new(line)
   curve = Curve.new(moments, removed)
   tried = densities.map(density => Trial { density, correlation: curve.correlation(density) })
-  verdict: Verdict = match curve.minimum() {
-    _ if line.stations.size < min_stations(removed) => :too_few_stations
-    _ if moments.hh.is_zero() => :level_ground
-    none => :even_slope
-    some(minimum) if minimum.flatness.units.compare(Integer.from_int(tolerance.units)) <= 0 =>
-      pick(curve, minimum, densities, tolerance)
-    some(minimum) => :too_flat(minimum)
-  }
-
+  verdict = judge(moments, removed, densities, tolerance)
   fitted_gradient: Thousandths? = if removed is :fitted and verdict is :picked(best, _) {
     Tilt.new(moments, removed).gradient(best.density)
   } else {
@@ -189,6 +195,11 @@ pub fn assess(
     verdict,
     is_bracketed: curve.is_bracketed_by(densities),
     fitted_gradient,
+    advice: if trend is none {
+      advice.compare(verdict, judge(moments, :fitted, densities, tolerance))
+    } else {
+      none
+    },
   }
 }
 
