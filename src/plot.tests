@@ -44,6 +44,23 @@ test "that heading fits, even with the longest figures" {
   expect number(text, "x") + 0.6 * font_size(class) * F64(words(text).char_count()) <= 1120.0
 }
 
+test "a fit's heading fits too, though its minimum has more digits" {
+  // The ground is within 10^-18 m of an even slope.
+  line = Survey.new(List.filled_by(7, at => survey.Station {
+    distance: Quantity.units((at - 3) * 3_333_000_000_000 + at % 2),
+    elevation: Quantity.units(at),
+    gravity: if at % 2 == 0 { -10_000_000 } else { 10_000_000 },
+  }))
+
+  picture = svg(line, verdict.assess(line, [2400], 9_999_999.999, :fitted))
+  reason = elements(picture, "reason")[0]
+  expect words(reason).contains(" at -1589792511328404483663248")
+
+  // In DejaVu Sans, which is wide, this line measures 0.53 em a character.
+  expect number(reason, "x") + 0.55 * font_size("reason") * F64(words(reason).char_count())
+    <= 1120.0
+}
+
 table font_size(class: Str) -> F64 {
   "heading"  => 13.0
   "headline" => 24.0
