@@ -1,5 +1,6 @@
 // What to tell someone who gave no --trend, if fitting one would change their answer.
 import big { Integer }
+import ./correlation { Minimum }
 import ./exact { Thousandths }
 import ./verdict { Verdict }
 
@@ -10,8 +11,20 @@ pub type Advice =
 // In thousandths of a kg/m³. Minima that are this close agree, however sharp the fit is.
 const agreement = 50_000
 
+spec fn are_apart(minimum: Minimum, fit: Minimum) -> Bool {
+  gap = minimum.density.units.value() - fit.density.units.value()
+  max(gap, -gap) > max(50 * 1000, fit.flatness.units.value())
+}
+
 // `plain` is the verdict with no trend removed, and `fitted` is the one with --trend fit.
 pub fn compare(plain: Verdict, fitted: Verdict) -> Advice? {
+  claim match (plain, fitted) {
+    (:too_flat(_), :picked(_, _) | :no_trial_near(_)) => result is some(:try_fit)
+    (:picked(_, minimum), :picked(_, fit) | :no_trial_near(fit)) if are_apart(minimum, fit) =>
+      result is some(:fit_disagrees(density)) and density == fit.density
+    else => result is none
+  }
+
   // The fit needs a minimum that can be trusted, but no trial need be near it.
   :picked(_, fit) | :no_trial_near(fit) = fitted else return none
 

@@ -1,4 +1,3 @@
-import ./correlation { Minimum }
 import ./trials { AnyDensity }
 import ./verdict { Trial }
 

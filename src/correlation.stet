@@ -1,14 +1,15 @@
 // How the Bouguer anomaly's correlation with elevation varies with density.
-part proofs/correlation
+part proofs/correlation, proofs/remainders
 
 import big { Integer }
 import extra/dual { Dual }
 import ./bouguer
 import ./definitions {
-  Sample, anomaly, anomaly_squares, anomaly_sum, as_surveyed, brackets_minimum, correlates_no_more,
-  covariance, covariance_size, height_squares, height_sum, height_variance, is_correlation,
-  is_flatness, is_minimum, is_weakly_correlated, is_within, products, remainders, unexplained,
-  variance,
+  Sample, Slopes, less_slopes, distance_sum, distance_squares, distance_height_products,
+  distance_anomaly_products, distance_variance, height_drift, anomaly_drift, anomaly,
+  anomaly_squares, anomaly_sum, as_surveyed, brackets_minimum, correlates_no_more, covariance,
+  covariance_size, height_squares, height_sum, height_variance, is_correlation, is_flatness,
+  is_minimum, is_weakly_correlated, is_within, products, remainders, unexplained, variance,
 }
 import ./exact { Thousandths }
 import ./moments { Moments }
@@ -37,6 +38,12 @@ data Series { drift: Integer, rise: Integer }
 // The covariance of run × a - a.rise × distance with the same for b, given `ab`, which is that of a
 // with b, and `xx`, the variance of distance.
 fn moment_left(ab: Integer, a: Series, b: Series, run: Integer, xx: Integer) -> Integer {
+  claim result.value()
+    == run.value() * run.value() * ab.value()
+      - run.value() * b.rise.value() * a.drift.value()
+      - run.value() * a.rise.value() * b.drift.value()
+      + a.rise.value() * b.rise.value() * xx.value()
+
   crossed = a.rise.mul(b.drift).add(b.rise.mul(a.drift))
   run.mul(run.mul(ab).sub(crossed)).add(a.rise.mul(b.rise).mul(xx))
 }
@@ -44,9 +51,11 @@ fn moment_left(ab: Integer, a: Series, b: Series, run: Integer, xx: Integer) -> 
 // Returns the curve of what's left once `trend` is removed.
 pub fn Curve.new(moments: Moments, trend: Trend) -> Curve {
   claim result.samples == remainders(moments.stations, trend)
+  claim if trend is :given(_) { height_variance(result.samples) == moments.hh.value() }
 
   Moments { xx, hh, ff, xh, xf, fh, .. } = moments
   removed = Tilt.new(moments, trend)
+  proof moments_less_slopes(as_surveyed(moments.stations), removed.slopes())
   h = Series { drift: xh, rise: removed.height_rise }
   f = Series { drift: xf, rise: removed.free_air_rise }
   Curve {

@@ -2,7 +2,9 @@
 import big { Integer }
 import ./axis { Value }
 import ./bouguer
-import ./definitions { Slopes, is_gradient, is_relative_anomaly, slopes_of }
+import ./definitions {
+  Slopes, anomaly, less_slopes, sample_at, is_gradient, is_relative_anomaly, slopes_of,
+}
 import ./exact { Thousandths }
 import ./moments { Moments }
 import ./regional { Trend }
@@ -69,7 +71,14 @@ pub fn Tilt.relative_anomaly(self, station: Station, base: Station, density: Den
   change = Integer.from_i128(bouguer.anomaly(station, density) - bouguer.anomaly(base, density))
   along = (station.distance - base.distance).units
   ticks = @run.mul(change).sub(@anomaly_rise(density).mul_int(along))
+  prove ticks.value()
+    == anomaly(less_slopes(sample_at(station), @slopes()), density.units)
+      - anomaly(less_slopes(sample_at(base), @slopes()), density.units)
+
   millionth = @run.mul_int(bouguer.ticks_per_gravity_unit)
   units = ticks.div_rounded(millionth, :half_up) else panic("the run isn't 0")
+  prove -millionth.value()
+    <= 2 * (units.value() * millionth.value() - ticks.value())
+    <= millionth.value()
   Value.of(Quantity.units(units.to_int() else fail TooLargeToPlot {})) else fail TooLargeToPlot {}
 }

@@ -1,4 +1,6 @@
 // Picks the trial density that correlates least with elevation, or says why none can be trusted.
+part proofs/verdict
+
 import big { Integer }
 import ./advice { Advice }
 import ./correlation { Correlation, Curve, Minimum }
@@ -9,7 +11,7 @@ import ./definitions {
 import ./exact { Thousandths }
 import ./moments { Moments }
 import ./regional { Trend }
-import ./survey { Survey }
+import ./survey { Station, Survey }
 import ./tilt { Tilt }
 import ./trials { Densities, Density }
 
@@ -66,7 +68,39 @@ fn pick(curve: Curve, minimum: Minimum, densities: Densities, tolerance: Density
   :picked(Trial { density, correlation: curve.correlation(density) }, minimum)
 }
 
+// Whether `verdict` is given for a true reason, and the first one, so that a pick can't be withheld
+// either.
+spec fn is_justified(
+  verdict: Verdict,
+  stations: [Station],
+  trend: Trend,
+  densities: [Density],
+  tolerance: Density,
+) -> Bool {
+  left = remainders(stations, trend)
+  if stations.size < (if trend is :fitted { 7 } else { 6 }) { return verdict is :too_few_stations }
+  if height_variance(as_surveyed(stations)) == 0 { return verdict is :level_ground }
+  if height_variance(left) == 0 { return verdict is :even_slope and trend is :fitted }
+
+  // The minimum and the flatness that are reported are those of what's left.
+  :picked(_, minimum) | :too_flat(minimum) | :no_trial_near(minimum) = verdict else return false
+  (center, flatness) = (minimum.density.units.value(), minimum.flatness.units.value())
+  if not is_minimum(left, center) or not is_flatness(left, flatness) { return false }
+  if flatness > tolerance.units { return verdict is :too_flat(_) }
+  if verdict is :picked(best, _) { return is_within(best.density, center, tolerance) }
+  verdict is :no_trial_near(_)
+    and every density in densities { not is_within(density, center, tolerance) }
+}
+
 fn judge(moments: Moments, trend: Trend, densities: Densities, tolerance: Density) -> Verdict {
+  spec left = remainders(moments.stations, trend)
+  claim is_justified(result, moments.stations, trend, densities, tolerance)
+  claim if result is :picked(best, _) {
+    densities.has(best.density)
+      and best.correlation == Curve.new(moments, trend).correlation(best.density)
+      and every other in densities { correlates_no_more(left, best.density, other) }
+  }
+
   curve = Curve.new(moments, trend)
   match curve.minimum() {
     _ if moments.count < min_stations(trend) => :too_few_stations
@@ -86,8 +120,6 @@ pub fn assess(
 ) -> Assessment {
   spec left = remainders(line.stations, regional.or_zero(trend))
   spec is_fitted = trend is some(:fitted)
-  spec is_level = height_variance(as_surveyed(line.stations)) == 0
-  spec fewest = if is_fitted { 7 } else { 6 }
   claim result.trials.map(trial => trial.density) == densities
   claim result.tolerance == tolerance and result.trend == trend
   claim every trial in result.trials {
@@ -100,31 +132,7 @@ pub fn assess(
       and every other in densities { correlates_no_more(left, best.density, other) }
   }
 
-  // Each verdict is given only for its own reason, so a pick can't be withheld either.
-  claim match result.verdict {
-    :picked(best, minimum) => minimum.flatness.units.value() <= tolerance.units
-      and is_within(best.density, minimum.density.units.value(), tolerance)
-    :no_trial_near(minimum) => minimum.flatness.units.value() <= tolerance.units
-      and every density in densities {
-        not is_within(density, minimum.density.units.value(), tolerance)
-      }
-    :too_flat(minimum) => minimum.flatness.units.value() > tolerance.units
-    :too_few_stations => line.stations.size < fewest
-    :level_ground => is_level
-    :even_slope => is_fitted and not is_level and height_variance(left) == 0
-  }
-
-  // Too few stations is the reason that comes first, and then the shape of the ground.
-  claim if line.stations.size < fewest { result.verdict is :too_few_stations }
-  claim if is_level or height_variance(left) == 0 {
-    result.verdict is :too_few_stations | :level_ground | :even_slope
-  }
-
-  // The minimum and the flatness that are reported are the stations' own.
-  claim if result.verdict is :picked(_, minimum) | :too_flat(minimum) | :no_trial_near(minimum) {
-    is_minimum(left, minimum.density.units.value())
-      and is_flatness(left, minimum.flatness.units.value())
-  }
+  claim is_justified(result.verdict, line.stations, regional.or_zero(trend), densities, tolerance)
 
   // A pick is never one of a wide range that would do as well: all the densities whose |r| is at
   // most 0.71, tried or not, are within twice the tolerance of each other.
@@ -146,12 +154,13 @@ pub fn assess(
     covariance(left, best.density.units - tolerance.units - 1) > 0
       and covariance(left, best.density.units + tolerance.units + 1) < 0
   } by {
-    if result.verdict is :picked(best, minimum) {
-      center = minimum.density.units.value()
-      reach = tolerance.units + 1
-      correlation.covariance_from_minimum(left, center, best.density.units - reach)
-      correlation.covariance_from_minimum(left, center, best.density.units + reach)
-    }
+    pick_is_near_crossing(
+      result.verdict,
+      line.stations,
+      regional.or_zero(trend),
+      densities,
+      tolerance,
+    )
   }
 
   // The warning comes exactly when a density is picked and the trials miss the minimum.
@@ -166,16 +175,20 @@ pub fn assess(
     is_gradient(slopes_of(line.stations, :fitted), best.density, gradient.units.value())
   }
 
-  // A survey that can't tell densities apart never gets one.
-  claim if result.verdict is :picked(_, _) {
-    line.stations.size >= fewest
-      and any station in line.stations { station.elevation != line.stations[0].elevation }
+  // Advice comes only without a trend, and from the verdict that a fit would get.
+  claim if trend is not none { result.advice is none }
+  claim if trend is none {
+    result.advice
+      == advice.compare(result.verdict, judge(Moments.new(line), :fitted, densities, tolerance))
   }
 
-  proof correlation.level_ground_has_no_variance(
-    as_surveyed(line.stations),
-    line.stations[0].elevation.units,
-  )
+  // A survey that can't tell densities apart never gets one.
+  claim if result.verdict is :picked(_, _) {
+    line.stations.size >= (if is_fitted { 7 } else { 6 })
+      and any station in line.stations { station.elevation != line.stations[0].elevation }
+  } by {
+    varied_ground_is_not_level(line.stations)
+  }
 
   removed = regional.or_zero(trend)
   moments = Moments.new(line)
