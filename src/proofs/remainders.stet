@@ -1,7 +1,7 @@
 // How the moments change when straight lines come off the height and the anomaly.
 part of correlation
 
-proof fn sums_less_slopes(samples: [Sample], slopes: Slopes) {
+pub proof fn sums_less_slopes(samples: [Sample], slopes: Slopes) {
   spec left = samples.map(sample => less_slopes(sample, slopes))
   spec k = slopes.run
   spec p = slopes.free_air_rise
