@@ -71,7 +71,8 @@ spec fn is_tilted(before: [Sample], after: [Sample], rise: Int, run: Int) -> Boo
   }
 }
 
-// Adding any straight gradient to the readings leaves exactly the same remainders.
+// Adding any straight gradient to the readings leaves exactly the same remainders, on the same
+// ground. verdict.same_remainders_same_verdict goes on from there.
 pub proof fn gradient_leaves_no_trace(line: Survey, tilted: Survey, rise: Int, run: Int) {
   spec before = as_surveyed(line.stations)
   spec after = as_surveyed(tilted.stations)
@@ -79,6 +80,7 @@ pub proof fn gradient_leaves_no_trace(line: Survey, tilted: Survey, rise: Int, r
   require line.stations.size >= 2, is_tilted(before, after, rise, run)
 
   claim remainders(tilted.stations, :fitted) == remainders(line.stations, :fitted)
+  claim height_variance(after) == height_variance(before)
 
   distances_vary(line)
   tilted_sums(before, after, rise, run)
@@ -154,6 +156,7 @@ proof fn tilted_sums(before: [Sample], after: [Sample], rise: Int, run: Int) {
   require is_tilted(before, after, rise, run)
   claim distance_sum(after) == distance_sum(before) and height_sum(after) == height_sum(before)
   claim distance_squares(after) == distance_squares(before)
+  claim height_squares(after) == height_squares(before)
   claim distance_height_products(after) == distance_height_products(before)
   claim run * anomaly_sum(after, 0) == run * anomaly_sum(before, 0) + rise * distance_sum(before)
   claim run * distance_anomaly_products(after, 0)

@@ -134,6 +134,9 @@ pub fn assess(
 
   claim is_justified(result.verdict, line.stations, regional.or_zero(trend), densities, tolerance)
 
+  // So what's proved of `judge` holds for this verdict.
+  claim result.verdict == judge(Moments.new(line), regional.or_zero(trend), densities, tolerance)
+
   // A pick is never one of a wide range that would do as well: all the densities whose |r| is at
   // most 0.71, tried or not, are within twice the tolerance of each other.
   claim every a: Int, b: Int {

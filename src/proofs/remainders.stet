@@ -47,3 +47,12 @@ proof fn moments_less_slopes(samples: [Sample], slopes: Slopes) {
 
   sums_less_slopes(samples, slopes)
 }
+
+pub proof fn curve_is_fixed(a: Curve, b: Curve) {
+  require a.samples == b.samples
+  claim identical(a, b)
+
+  a.elevation_variance.equals_by_value(b.elevation_variance)
+  a.free_air_variance.equals_by_value(b.free_air_variance)
+  a.free_air_covariance.equals_by_value(b.free_air_covariance)
+}
