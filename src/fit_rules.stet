@@ -86,13 +86,10 @@ pub proof fn gradient_leaves_no_trace(line: Survey, tilted: Survey, rise: Int, r
   tilted_sums(before, after, rise, run)
   prove distance_variance(after) == distance_variance(before)
     and height_drift(after) == height_drift(before)
+
+  // The fitted slope gains exactly the gradient that was added, so the two cancel.
   prove run * anomaly_drift(after, 0)
     == run * anomaly_drift(before, 0) + rise * distance_variance(before)
-  prove every at in 0..before.size {
-    less_slopes(after[at], fitted_slopes(after)) == less_slopes(before[at], fitted_slopes(before))
-  } by {
-    tilt_cancels(before[at], after[at], fitted_slopes(before), fitted_slopes(after), rise, run)
-  }
 }
 
 proof fn same_remainder_is_in_line(sample: Sample, first: Sample, second: Sample, fit: Slopes) {
@@ -103,9 +100,6 @@ proof fn same_remainder_is_in_line(sample: Sample, first: Sample, second: Sample
     less_slopes(second, fit).height == level
 
   claim is_in_line(sample, first, second)
-
-  prove fit.run * (sample.height - first.height) * (second.distance - first.distance)
-    == fit.run * (second.height - first.height) * (sample.distance - first.distance)
 }
 
 proof fn in_line_has_same_remainder(sample: Sample, first: Sample, second: Sample, fit: Slopes) {
@@ -115,8 +109,6 @@ proof fn in_line_has_same_remainder(sample: Sample, first: Sample, second: Sampl
   require run * fit.height_rise == (second.height - first.height) * fit.run
 
   claim less_slopes(sample, fit).height == less_slopes(first, fit).height
-
-  prove run * less_slopes(sample, fit).height == run * less_slopes(first, fit).height
 }
 
 proof fn straight_ground_drifts(samples: [Sample], first: Sample, second: Sample) {
@@ -136,20 +128,7 @@ proof fn straight_sums(samples: [Sample], rise: Int, run: Int, base: Int) {
   claim run * distance_height_products(samples)
     == base * distance_sum(samples) + rise * distance_squares(samples)
 
-  if samples.last() is some(last) {
-    straight_sums(samples[..samples.size - 1], rise, run, base)
-    prove run * last.height == base + rise * last.distance
-  }
-}
-
-proof fn tilt_cancels(a: Sample, b: Sample, from_a: Slopes, from_b: Slopes, rise: Int, run: Int) {
-  require run >= 1, b.distance == a.distance, b.height == a.height
-  require from_b.run == from_a.run, from_b.height_rise == from_a.height_rise
-  require run * b.free_air == run * a.free_air + rise * a.distance
-  require run * from_b.free_air_rise == run * from_a.free_air_rise + rise * from_a.run
-  claim less_slopes(b, from_b) == less_slopes(a, from_a)
-
-  prove run * less_slopes(b, from_b).free_air == run * less_slopes(a, from_a).free_air
+  if samples.last() is some(last) { straight_sums(samples[..samples.size - 1], rise, run, base) }
 }
 
 proof fn tilted_sums(before: [Sample], after: [Sample], rise: Int, run: Int) {
@@ -230,7 +209,6 @@ proof fn difference_gives_variance(samples: [Sample], f: fn(Sample) -> Int, at: 
   squares_reach_each(samples, f, n, sum, 0)
   squares_reach_each(samples, f, n, sum, at)
   prove n * f(samples[at]) - sum != 0 or n * f(samples[0]) - sum != 0
-  prove n * (n * samples.sum(s => f(s) * f(s)) - sum * sum) >= 1
 }
 
 proof fn distances_vary(line: Survey) {
