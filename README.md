@@ -23,8 +23,27 @@ The examples are made-up surveys. This one has too little relief, and is decline
 
     tmp/nettleton examples/plain.csv -o tmp/plain.svg --start 1800 --step 100 --count 13
 
-- **Stations** are CSV in UTF-8, in any order. The first line names the columns `distance` (m), `elevation` (m) and `gravity` (mGal, absolute or relative, and already corrected for drift, tide and latitude). No regional trend is removed. Other columns are ignored, and so are blank lines and rows of empty cells. A quoted cell must close on the line where it opens, so a file is rejected if it has a lone `"` as a ditto mark, or a note of two lines.
+This one has a regional trend. Without `--trend` it picks 2600, and warns that a fit disagrees.
+
+    tmp/nettleton examples/flank.csv -o tmp/flank.svg --start 2300 --step 100 --count 4 --trend fit
+
+```
+density  correlation
+   2300       0.9275
+   2400      -0.2147  <- picked
+   2500      -0.9461
+   2600      -0.9846
+
+Picked 2400 kg/m³
+Its correlation is -0.2147. The flatness, 37.012 kg/m³, is within the tolerance of 200 kg/m³.
+Trend removed: 0.802 mGal/km, fitted at the picked density.
+```
+
+- **Stations** are CSV in UTF-8, in any order. The first line names the columns `distance` (m), `elevation` (m) and `gravity` (mGal, absolute or relative, and already corrected for drift, tide and latitude). Other columns are ignored, and so are blank lines and rows of empty cells. A quoted cell must close on the line where it opens, so a file is rejected if it has a lone `"` as a ditto mark, or a note of two lines.
 - **The anomaly** is gravity + (0.3086 − 0.00004193 × density) × elevation. It's plotted relative to the lowest station, which doesn't affect the correlation.
+- **`--trend NUMBER`** takes that gradient × distance off every anomaly. It's in mGal/km, from -100 to 100 with three decimal places at most, and is positive if gravity rises with distance.
+- **`--trend fit`** takes each trial's own least-squares line off its anomaly, and the elevations' line off them, and correlates what's left. A fit needs a hill or a valley, and seven stations. On an even slope, a trend looks just like a wrong density, so give it as a number. A fit removes only a straight trend, and a curved one can still move the pick.
+- **Without `--trend`,** nothing is removed, but the report ends with advice if a fit would move the minimum or rescue a shallow one. `--trend 0` gives the same answer with no advice.
 - **`--count`** may be 10000 at most.
 - **`--tolerance`** is the greatest flatness to accept, and the furthest that a pick may be from the minimum. It's 200 kg/m³ by default. The flatness is how far the density must move from the correlation curve's minimum for |r| to reach 0.71. Noisy readings and low relief make it larger. The noise is judged from the readings themselves, so a pick takes at least six stations.
 - **The exit code** is 0 if a density was picked, 1 if none was, 2 for bad input, and 3 if the plot or the report couldn't be written. It's 102 if memory ran out. The plot is saved for both 0 and 1.
@@ -38,24 +57,31 @@ The proofs cover runs that finish, and take the claims of Stet's own libraries a
 - The stations are put in order of distance. Once the rows are read, they're rejected exactly when there are none, or two share a distance.
 
 **The verdict**
+
+With a trend, all of this is about what's left once it's removed.
 - Each trial's correlation is Pearson's r for those stations, to the nearest 0.0001. The flatness and the curve's minimum are those stations' too, to the nearest 0.001 kg/m³.
 - A picked density is one of the trials, and no other trial has a smaller absolute correlation, in exact arithmetic.
-- A picked density rests on at least six stations, and is within the tolerance of the minimum, as that's rounded.
-- No density is picked if there are fewer than six stations, if the ground is exactly level, if the flatness exceeds the tolerance, or if no trial is within the tolerance of the minimum. It declines for no other reason, and the verdict's reason is the first of these that's true.
+- A picked density rests on at least six stations, or seven with a fit, and is within the tolerance of the minimum, as that's rounded.
+- No density is picked if there are fewer stations than that, if the ground is exactly level, if a fit is asked for and the ground is exactly a straight slope, if the flatness exceeds the tolerance, or if no trial is within the tolerance of the minimum. It declines for no other reason, and the verdict's reason is the first of these that's true.
 - If a density is picked, then all the densities with an |r| of at most √½ (0.71), tried or not, are within twice the tolerance of each other.
-- There's a warning exactly when a density is picked and the curve's minimum is outside the trials.
+- The warning about a missed minimum comes exactly when a density is picked and the curve's minimum is outside the trials.
 
-Writing those numbers, that reason and that warning into the report and the plot's heading is only tested.
+**The trend**
+- A fit takes off the least-squares lines, at every density. The trend that's reported is the slope of the picked density's line, to the nearest 0.001 mGal/km.
+- With a fit and two stations or more, adding any gradient × distance to the readings leaves exactly the same remainders, which the correlations and the profiles are rounded from, and the same verdict. That goes for the readings as they're kept, to six places. That the finished pictures differ only in the reported trend is only tested.
+- Advice comes only without `--trend`, and only if a fit would pick, or would decline just because no trial is near. Then a shallow minimum always gets it, a pick gets it exactly when the two minima differ by more than 50 kg/m³ and more than the fit's flatness, and nothing else does.
+
+Writing those numbers, reasons and warnings into the report and the plot's heading is only tested.
 
 **The plot**
-- A line is made for every trial, and it's made as the highlighted one exactly when its density was picked. Its points are every station's anomaly at that density, in order, measured from the lowest station, to within half a millionth of a milligal.
+- A line is made for every trial, and it's made as the highlighted one exactly when its density was picked. Its points are every station's anomaly at that density, less the same trend that came off for the correlation, in order, measured from the lowest station, to within half a millionth of a milligal.
 - The ground's line is made from every station's distance and elevation.
 - Every value that's given coordinates is inside its axis's range, lands inside its panel, and is to scale within 0.01 pixel. Each of a panel's labels is worked out from a value that's placed on the same scale.
 
 Putting those lines, labels and coordinates together as SVG is only tested, and so is that the profiles line up with the ground below them.
 
 **The run**
-- What's assessed is the file, the range and the tolerance in the options. The plot that's saved and the report that's printed are both made from that one assessment.
+- What's assessed is the file, the range, the tolerance and the trend in the options. The plot that's saved and the report that's printed are both made from that one assessment.
 - No file but the plot is saved. It's saved only after a check that it isn't the file of stations, and never in a run that's rejected. That the check sees through links is only tested.
 
 ## What's only tested
@@ -64,10 +90,10 @@ Putting those lines, labels and coordinates together as SVG is only tested, and 
 - That a file gives the same stations whatever its other columns, their order, its spacing, its blank lines and its empty rows.
 - That the flatness's formula agrees with the curvature of r², as dual numbers measure it.
 - That a quote that's left open gets the file rejected, with its line.
-- Reading the options, the messages for bad input, the colors, that the plot's heading fits, and which of two tied trials is picked.
+- Reading the options, the messages for bad input, the colors, that the plot's heading fits and clears the panels, that a fitted profile beyond ±10^12 mGal gets the run rejected, and which of two tied trials is picked.
 - That a failed or interrupted run leaves the old plot or a whole new one.
 
 ## What's checked at run time
 Overflow and indexes are checked where they aren't proved, and the limits in package.stet keep a run to the two files that it names.
 
-The picture is built in memory, and grows with stations × trials. A million stations with 13 trials took 3 s and 450 MB, and a thousand with 10000 trials took 2 s and 540 MB.
+The picture is built in memory, and grows with stations × trials. A million stations with 13 trials took 3 s and 450 MB, and a thousand with 10000 trials took 2 s and 540 MB. With `--trend fit`, each takes about twice as long, in the same memory.

@@ -9,7 +9,7 @@
 2. **So could a line of only spaces.** examples/ridge.csv with one added should be read, since NOTES.md says that blank lines are skipped. It gave "a row has a different number of cells than the header".
 
 ### For the owner to decide, worst first
-The spec allowed each of these, so the review left them. The owner has since had 1, 2, 4 and 5 changed, and kept the rest.
+The spec allowed each of these, so the review left them. The owner has since had 1 to 5 changed, and kept the rest.
 1. **Ditto marks lose stations, with no warning.** Add a note column to ridge.csv, with `granite` in its first row and a lone `"` in the rest. Only 21 of the 41 stations are used, and the exit code is 0. In CSV, each pair of marks quotes the line break and the station between them, and Python reads it the same way.
 2. **A small survey can look sharp by luck.** The stations `0,100,50.00`, `100,100.1,49.98` and `200,100.2,49.96` have 20 cm of relief, and give "Picked 2600" with a flatness of 0. Of 500 made-up surveys with 2 m of relief and 0.03 mGal of noise, three stations gave 82 picks, and 20 of those were over 200 kg/m³ wrong with no warning. Four stations gave 10 such picks, and six gave none.
 3. **A regional trend moves the pick, with no warning.** A 1 mGal/km trend up a 100 m slope of 2400 kg/m³, 2 km long, gives "Picked 2900" with a flatness of 53.
