@@ -481,16 +481,15 @@ fn numbers_in(line: Str) -> List<F64> {
 
 fn to_three_places(value: F64) -> F64 { (value * 1000.0).round() / 1000.0 }
 
-test "all that's printed for any file agrees with the textbook model" (
-  readings: Readings,
+fn expect_textbook_report(
+  line: survey.Survey,
   start: u16,
   step: u16,
   count: Few,
   tolerance: u16,
   trend: regional.Trend?,
-) with scenarios {
+) {
   // The file is in reverse order, and its columns aren't in the usual one.
-  line = samples.small_survey(readings)
   rows = line.stations.reversed().map(s => "{s.gravity},{s.distance},{s.elevation}\n")
   densities = List.filled_by(count, at => F64(start) + F64(at) * (F64(step) + 1.0))
   removed = trend else :given(0)
@@ -542,7 +541,7 @@ test "all that's printed for any file agrees with the textbook model" (
     if trend is none
         and samples.model_minimum(line, :fitted) is some((fit_minimum, fit_flatness))
         and to_three_places(fit_flatness) <= F64(tolerance) {
-      gap = (to_three_places(minimum) - to_three_places(fit_minimum)).abs()
+      gap = to_three_places((to_three_places(minimum) - to_three_places(fit_minimum)).abs())
       if is_flat {
         expect closing.pop() == "Try --trend fit."
       } else if not is_far and gap > 50.0 and gap > to_three_places(fit_flatness) {
@@ -567,4 +566,25 @@ test "all that's printed for any file agrees with the textbook model" (
       expect closing.size == 3 and (numbers_in(closing[2])[0] - minimum).abs() <= 0.0005 + 1e-6
     }
   })
+}
+
+test "all that's printed for any file agrees with the textbook model" (
+  readings: Readings,
+  start: u16,
+  step: u16,
+  count: Few,
+  tolerance: u16,
+  trend: regional.Trend?,
+) with scenarios {
+  expect_textbook_report(samples.small_survey(readings), start, step, count, tolerance, trend)
+}
+
+type Gentle = regional.AnyGradient where -3 <= it <= 3
+
+// Random readings seldom have a minimum that's sharp enough to get advice.
+test "so does all that's printed for a hill on any gentle trend" (
+  added: Gentle,
+  trend: regional.Trend?,
+) with scenarios {
+  expect_textbook_report(samples.tilted(samples.flank(), added), 1800, 199, 8, 200, trend)
 }
