@@ -5,11 +5,11 @@ import big { Integer }
 import extra/dual { Dual }
 import ./bouguer
 import ./definitions {
-  Sample, Slopes, less_slopes, distance_sum, distance_squares, distance_height_products,
-  distance_anomaly_products, distance_variance, height_drift, anomaly_drift, anomaly,
-  anomaly_squares, anomaly_sum, as_surveyed, brackets_minimum, correlates_no_more, covariance,
-  covariance_size, height_squares, height_sum, height_variance, is_correlation, is_flatness,
-  is_minimum, is_weakly_correlated, is_within, products, remainders, unexplained, variance,
+  Sample, Slopes, anomaly, anomaly_drift, anomaly_squares, anomaly_sum, as_surveyed,
+  brackets_minimum, correlates_no_more, covariance, covariance_size, distance_anomaly_products,
+  distance_height_products, distance_squares, distance_sum, distance_variance, height_drift,
+  height_squares, height_sum, height_variance, is_correlation, is_flatness, is_minimum,
+  is_weakly_correlated, is_within, less_slopes, products, remainders, unexplained, variance,
 }
 import ./exact { Thousandths }
 import ./moments { Moments }

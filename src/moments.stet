@@ -7,7 +7,7 @@ import big { Integer }
 import ./bouguer
 import ./definitions {
   anomaly_drift, anomaly_squares, anomaly_sum, as_surveyed, covariance, distance_anomaly_products,
-  distance_squares, distance_sum, distance_variance, height_drift, distance_height_products,
+  distance_height_products, distance_squares, distance_sum, distance_variance, height_drift,
   height_squares, height_sum, height_variance, products, variance,
 }
 import ./survey { Station, Survey }

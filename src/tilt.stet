@@ -3,7 +3,7 @@ import big { Integer }
 import ./axis { Value }
 import ./bouguer
 import ./definitions {
-  Slopes, anomaly, less_slopes, sample_at, is_gradient, is_relative_anomaly, slopes_of,
+  Slopes, anomaly, is_gradient, is_relative_anomaly, less_slopes, sample_at, slopes_of,
 }
 import ./exact { Thousandths }
 import ./moments { Moments }

@@ -6,7 +6,7 @@ import ./advice { Advice }
 import ./correlation { Correlation, Curve, Minimum }
 import ./definitions {
   as_surveyed, brackets_minimum, correlates_no_more, covariance, height_variance, is_correlation,
-  is_flatness, is_minimum, is_weakly_correlated, is_within, remainders, is_gradient, slopes_of,
+  is_flatness, is_gradient, is_minimum, is_weakly_correlated, is_within, remainders, slopes_of,
 }
 import ./exact { Thousandths }
 import ./moments { Moments }
