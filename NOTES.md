@@ -1,7 +1,7 @@
 # Notes
 
 ## Open questions about the spec
-- **May a run be rejected if a fitted profile is too large to plot?** An axis holds ±10^12 mGal. A fitted profile beyond that gets exit code 2 and a message, and no plot is saved, since rule 5 couldn't be kept. It takes over 100,000 stations, with the greatest relief and density allowed, so no real survey meets it.
+None.
 
 ## Rules that must always hold
 1. The densities tried are the ones that I asked for: they begin at my start, and never go past my last value.
@@ -9,11 +9,13 @@
 3. A picked density is one of my trials, and no other trial correlates less with elevation. With a trend, that and rules 4 and 8 go by the one curve that has it removed.
 4. I'm never given a density when the minimum is flatter than my tolerance, or when the survey can't tell densities apart.
 5. With any trend or none, the profiles are the anomalies that were correlated, and every plotted value falls inside its axis.
-6. A run never overwrites my stations, and a rejected run leaves my last plot alone.
+6. A run never overwrites my stations, and a rejected run leaves my last plot and my last anomalies alone.
 7. Every line of my file below the headings, unless it's blank or all empty cells, becomes one station, or else the file is rejected.
 8. A picked density is never further from the curve's minimum than my tolerance, and never rests on fewer than six stations, or seven with `--trend fit`.
 9. A density is withheld only for the reason that the report gives.
 10. With `--trend fit`, adding a straight gradient to my readings changes no correlation, no verdict and no profile. Only the reported trend moves.
+11. The saved anomalies are the highlighted profile's values, for every station, once each. If no density is picked, their file is neither made nor changed.
+12. When a run with `--anomalies` exits with 0, I have both its plot and its anomalies, whole.
 
 ## Other rules
 - The flatness is √(2 / c), where c is the second derivative of r² against density. It's measured at the curve's own minimum, and not at the nearest trial.
@@ -29,6 +31,9 @@
 - With `--trend`, a line that says what was removed follows the verdict's two, before any warning. A fitted trend has a figure only if a density is picked. That's rounded to three places, with a half going away from zero, and zero has no sign.
 - Advice to fit a trend is given only without `--trend`, and only if a fit would have seven stations, neither level ground nor an even slope, and a flatness within the tolerance. No trial need be near the fit's minimum. It's the report's last line. A pick gets it if the two minima, as rounded, differ by more than 50 kg/m³ and by more than the fit's rounded flatness. A decline gets it only if the minimum is too shallow.
 - With a trend, profiles are still measured from the station that's lowest as surveyed, and the ground is drawn as surveyed.
+- An axis holds ±10^12 mGal. A run with a fitted profile beyond that is rejected, with exit code 2.
+- A run is rejected, whatever its verdict would be, if `--anomalies` names the stations or the plot, by any spelling or link, even if there's no plot yet. If the two only turn out to be one file once the plot is saved, as with a link to a plot that wasn't there, the plot stays and no anomalies are saved. A pick then exits with 3.
+- The plot is saved, then the anomalies, and then the report is printed. A failure stops the run there, and what's been saved stays. So a new plot can be left beside old anomalies, though never with exit code 0. If no density is picked, it doesn't matter whether the anomalies could have been written.
 - Column names may be in any case, and spaces around a name or a number are ignored. A file that names `distance`, `elevation` or `gravity` twice is rejected, and so is a row with more or fewer cells than there are columns.
 - Blank lines are skipped, even if they have spaces or tabs. So is a row whose cells are all empty, or hold only spaces or tabs, however many there are, whether or not they're in quotes, and above the headings too.
 - Text that isn't UTF-8, a quote inside an unquoted cell and a space outside a quoted one are all rejected, even in a column that isn't used.
