@@ -113,6 +113,12 @@ fn each_profile(line: Survey, tried: [Trial], trend: Trend) -> List<List<Point>>
   tried.map(trial => fitted_profile(line, trial.density, fit))
 }
 
+// Returns the points of the highlighted line, or none if no density was picked.
+pub fn picked_profile(line: Survey, assessment: Assessment) -> List<Point>? {
+  :picked(trial, _) = assessment.verdict else return none
+  each_profile(line, [trial], regional.or_zero(assessment.trend))[0]
+}
+
 fn profile_title(density: Density) -> Html { "<title>{trials.label(density)} kg/m³</title>" }
 
 fn plain_line(panel: Panel, points: [Point], density: Density, color: Str) -> Html {
