@@ -1,8 +1,9 @@
-// The command: it reads the options and the stations, saves the plot and prints the verdict.
+// The command: it reads the options and the stations, saves its files and prints the verdict.
 import cli
 import csv
 import io
 import system
+import ./anomalies
 import ./plot
 import ./regional
 import ./report
@@ -10,9 +11,9 @@ import ./survey { Survey }
 import ./trials
 import ./verdict
 
-// The plot is the only file that's written.
+// The plot and the anomalies are the only files that are written.
 claim never uses files except [files.read, io.save]
-claim never uses io.save except [save_plot]
+claim never uses io.save except [save_plot, save_anomalies]
 
 // Finds the terrain density for a gravity survey by Nettleton's method.
 data Options {
@@ -26,6 +27,9 @@ data Options {
   // the regional trend to remove: its gradient in mGal/km (-100 to 100), positive if gravity rises
   // with distance, or fit to find it at each density
   trend: regional.Trend?,
+  // where to save the picked profile, as CSV with the columns distance (m), elevation (m) and
+  // anomaly (mGal). It replaces any file that's there, but only if a density is picked
+  anomalies: cli.File?,
 }
 
 Options is cli.Cli {
@@ -34,7 +38,8 @@ Options is cli.Cli {
   start as "--start DENSITY",
   step as "--step DENSITY",
   tolerance as "--tolerance DENSITY",
-  trend as "--trend NUMBER|fit"
+  trend as "--trend NUMBER|fit",
+  anomalies as "--anomalies FILE"
 }
 
 // The ways that a run can fail. Each one holds the message for the user.
@@ -66,6 +71,22 @@ fn save_plot(options: Options, svg: Str) {
     io.save(options.out.path(), svg)
   } catch io.Error(error) {
     fail Failure.write_failed("the plot wasn't saved: {error.unquoted()}")
+  }
+}
+
+fn save_anomalies(options: Options, path: Path, rows: Str) {
+  {
+    if io.is_same_file(options.stations.path(), path) {
+      fail Failure.write_failed("the anomalies weren't saved: --anomalies is the file of stations")
+    }
+
+    if io.is_same_file(options.out.path(), path) {
+      fail Failure.write_failed("the anomalies weren't saved: --anomalies is the plot's file")
+    }
+
+    io.save(path, rows)
+  } catch io.Error(error) {
+    fail Failure.write_failed("the anomalies weren't saved: {error.unquoted()}")
   }
 }
 
@@ -107,6 +128,14 @@ fn run(options: Options) -> Bool {
   }
 
   save_plot(options, svg)
+  if options.anomalies is some(file) {
+    picked = anomalies.text(line, assessment) catch _ { panic("the same profile was just plotted") }
+    match picked {
+      some(rows) => save_anomalies(options, file.path(), rows)
+      none => Log.line("nettleton: no anomalies saved, since no density was picked")
+    }
+  }
+
   io.write_stdout(report.text(assessment)) catch e {
     fail Failure.write_failed("the report is incomplete: {e.text()}")
   }

@@ -322,22 +322,23 @@ test "a given trend is removed, and six stations on an even slope are then enoug
 
 const four_trials = "line.csv -o plot.svg --start 2300 --step 100 --count 4"
 
+const fitted_report = """
+  density  correlation
+     2300       0.9275
+     2400      -0.2147  <- picked
+     2500      -0.9461
+     2600      -0.9846
+
+  Picked 2400 kg/m³
+  Its correlation is -0.2147. The flatness, 37.012 kg/m³, is within the tolerance of 200 kg/m³.
+  Trend removed: 0.802 mGal/km, fitted at the picked density.
+
+  """
+
 test "a fitted trend is removed, and is reported at the picked density" with scenarios {
-  expected = """
-    density  correlation
-       2300       0.9275
-       2400      -0.2147  <- picked
-       2500      -0.9461
-       2600      -0.9846
-
-    Picked 2400 kg/m³
-    Its correlation is -0.2147. The flatness, 37.012 kg/m³, is within the tolerance of 200 kg/m³.
-    Trend removed: 0.802 mGal/km, fitted at the picked density.
-
-    """
   with_tool(() => {
     write_file("line.csv", samples.flank_file)
-    expect run_command("{four_trials} --trend fit") == CommandResult { stdout: expected }
+    expect run_command("{four_trials} --trend fit") == CommandResult { stdout: fitted_report }
   })
 }
 
@@ -469,6 +470,147 @@ test "any other trend is rejected" with scenarios {
       "--trend has to be \"fit\", or a number from -100 to 100 with at most 3 decimal places (see --help)"
     )
     expect read_file("plot.svg") is none
+  })
+}
+
+const fitted_anomalies = """
+  distance,elevation,anomaly
+  0,100,0
+  200,102,-0.024387
+  400,108,0.013098
+  600,121,-0.003642
+  800,143,-0.018669
+  1000,168,0.010208
+  1200,180,-0.024499
+  1400,171,0.003465
+
+  """
+
+test "the picked profile is saved, and can't be taken for a file of stations" with scenarios {
+  with_tool(() => {
+    write_file("line.csv", samples.flank_file)
+    expect run_command("{four_trials} --trend fit --anomalies out.csv")
+      == CommandResult { stdout: fitted_report }
+    expect read_file("out.csv") == fitted_anomalies
+    expect run_command("out.csv {usual}")
+      == rejected("out.csv: the first line must name a column \"gravity\"")
+  })
+}
+
+test "the anomalies have a given trend removed" with scenarios {
+  expected = """
+    density  correlation
+       2300       0.9941
+       2400      -0.0114  <- picked
+       2500      -0.9941
+       2600      -0.9985
+
+    Picked 2400 kg/m³
+    Its correlation is -0.0114. The flatness, 10.884 kg/m³, is within the tolerance of 200 kg/m³.
+    Trend removed: 0.8 mGal/km, as given.
+
+    """
+  with_tool(() => {
+    write_file("line.csv", samples.flank_file)
+    expect run_command("{four_trials} --trend 0.8 --anomalies out.csv")
+      == CommandResult { stdout: expected }
+    expect read_file("out.csv") == """
+      distance,elevation,anomaly
+      0,100,0
+      200,102,-0.024064
+      400,108,0.013744
+      600,121,-0.002672
+      800,143,-0.017376
+      1000,168,0.011824
+      1200,180,-0.02256
+      1400,171,0.005728
+
+      """
+  })
+}
+
+test "anomalies that are already there are replaced" with scenarios {
+  with_tool(() => {
+    write_file("line.csv", samples.flank_file)
+    write_file("results/out.csv", "distance,elevation,anomaly\n0,100,0\n")
+    expect run_command("{four_trials} --anomalies results/out.csv") == run_command(four_trials)
+    expect read_file("results/out.csv") == """
+      distance,elevation,anomaly
+      0,100,0
+      200,102,0.119164
+      400,108,0.266656
+      600,121,0.301222
+      800,143,0.262026
+      1000,168,0.241576
+      1200,180,0.26656
+      1400,171,0.530322
+
+      """
+  })
+}
+
+test "--anomalies changes nothing in the report or the plot" with scenarios {
+  command = "{four_trials} --tolerance {each(1, 200)}{each("", " --trend 0.8", " --trend fit")}"
+  with_tool(() => {
+    write_file("line.csv", samples.flank_file)
+    without = run_command(command)
+    picture = read_file("plot.svg") else panic("there's no plot")
+    expect without.stderr == ""
+
+    write_file("plot.svg", "the last plot")
+    run = run_command("{command} --anomalies out.csv")
+    expect run.exit_code == without.exit_code and run.stdout == without.stdout
+    expect read_file("plot.svg") == picture
+  })
+}
+
+test "with no pick, the plot is saved, and the anomalies are neither made nor changed"
+    with scenarios {
+  file = each("out.csv", "last.csv", "missing/out.csv")
+  with_tool(() => {
+    write_file("line.csv", "{short_tilted_hill}\n1200,107,59.53\n1400,101,61.11\n")
+    write_file("last.csv", "the last anomalies")
+    run = run_command("{three_trials} --anomalies {file}")
+    expect read_file("plot.svg") is some(picture) and picture.contains("No density picked")
+    expect read_file("out.csv") is none and read_file("last.csv") == "the last anomalies"
+    expect run == CommandResult {
+      exit_code: 1,
+      stdout: run_command(three_trials).stdout,
+      stderr: "nettleton: no anomalies saved, since no density was picked\n",
+    }
+  })
+}
+
+test "anomalies that can't be saved get exit code 3 and no report, after the plot" with scenarios {
+  (file, reason) = each(
+    ("missing/out.csv", "no such file or folder"),
+    ("hill.csv/out.csv", "it isn't a folder"),
+    ("results", "it's a folder"),
+  )
+  with_tool(() => {
+    write_file("line.csv", samples.flank_file)
+    write_file("results/out.csv", "")
+    expect run_command("{four_trials} --trend fit --anomalies {file}") == CommandResult {
+      exit_code: 3,
+      stderr: "nettleton: the anomalies weren't saved: {file}: {reason}\n",
+    }
+
+    expect read_file("plot.svg") is some(picture) and picture.contains("Picked 2400")
+  })
+}
+
+test "if the plot can't be saved, the anomalies are left alone" with scenarios {
+  with_tool(() => {
+    write_file("out.csv", "the last anomalies")
+    expect run_command(
+      "hill.csv -o none/plot.svg --start 2400 --step 1 --count 1 --anomalies out.csv"
+    )
+      == CommandResult {
+        exit_code: 3,
+        stderr: "nettleton: the plot wasn't saved: none/plot.svg: no such file or folder\n",
+      }
+
+    expect read_file("out.csv") == "the last anomalies"
   })
 }
 

@@ -53,3 +53,4 @@ expect_text out usage
 expect_text out 'how many densities to try (1 to 10000)'
 expect_text out '--trend NUMBER|fit'
 expect_text out 'its gradient in mGal/km (-100 to 100)'
+expect_text out '--anomalies FILE'
