@@ -74,19 +74,41 @@ fn save_plot(options: Options, svg: Str) {
   }
 }
 
+const clashes_with_stations = "--anomalies is the file of stations"
+const clashes_with_plot = "--anomalies is the same file as --out"
+
+// Rejects the run if anomalies that were saved at `path` would replace the stations or the plot.
+fn reject_clash(options: Options, path: Path) {
+  out = options.out.path()
+  {
+    if io.is_same_file(options.stations.path(), path) {
+      fail Failure.bad_input(clashes_with_stations)
+    }
+
+    // The plot may not be there yet. Two paths are one place if each is within the other.
+    if io.is_same_file(out, path) or (io.is_within(out, path) and io.is_within(path, out)) {
+      fail Failure.bad_input(clashes_with_plot)
+    }
+  } catch io.Error(_) {
+    // A path that can't be looked up mustn't stop the plot, and save_anomalies looks again.
+  }
+}
+
+fn anomalies_not_saved(reason: Str) -> Failure {
+  :write_failed("the anomalies weren't saved: {reason}")
+}
+
 fn save_anomalies(options: Options, path: Path, rows: Str) {
   {
     if io.is_same_file(options.stations.path(), path) {
-      fail Failure.write_failed("the anomalies weren't saved: --anomalies is the file of stations")
+      fail anomalies_not_saved(clashes_with_stations)
     }
 
-    if io.is_same_file(options.out.path(), path) {
-      fail Failure.write_failed("the anomalies weren't saved: --anomalies is the plot's file")
-    }
-
+    // Some names for the plot only show once it's there, as on a disk that ignores case.
+    if io.is_same_file(options.out.path(), path) { fail anomalies_not_saved(clashes_with_plot) }
     io.save(path, rows)
   } catch io.Error(error) {
-    fail Failure.write_failed("the anomalies weren't saved: {error.unquoted()}")
+    fail anomalies_not_saved(error.unquoted())
   }
 }
 
@@ -127,6 +149,7 @@ fn run(options: Options) -> Bool {
     )
   }
 
+  if options.anomalies is some(file) { reject_clash(options, file.path()) }
   save_plot(options, svg)
   if options.anomalies is some(file) {
     picked = anomalies.text(line, assessment) catch _ { panic("the same profile was just plotted") }

@@ -614,6 +614,32 @@ test "if the plot can't be saved, the anomalies are left alone" with scenarios {
   })
 }
 
+test "the anomalies never replace the stations or the plot, with a pick or without" with scenarios {
+  (file, reason) = each(
+    ("hill.csv", "--anomalies is the file of stations"),
+    ("./hill.csv", "--anomalies is the file of stations"),
+    ("plot.svg", "--anomalies is the same file as --out"),
+    ("./plot.svg", "--anomalies is the same file as --out"),
+  )
+  tolerance = each(200, 20)
+  last_plot: Text? = each(none, "the last plot")
+  with_tool(() => {
+    if last_plot is some(picture) { write_file("plot.svg", picture) }
+    expect run_command("hill.csv {usual} --tolerance {tolerance} --anomalies {file}")
+      == rejected(reason)
+    expect read_file("hill.csv") == hill and read_file("plot.svg") == last_plot
+  })
+}
+
+test "a rejected run leaves the last anomalies alone" with scenarios {
+  command = each("none.csv {usual}", "hill.csv -o hill.csv --start 2400 --step 1 --count 1")
+  with_tool(() => {
+    write_file("out.csv", "the last anomalies")
+    expect run_command("{command} --anomalies out.csv").exit_code == 2
+    expect read_file("out.csv") == "the last anomalies"
+  })
+}
+
 type Few = Int where 1 <= it <= 8
 
 // Returns the numbers in a line of the report. Punctuation may follow one.

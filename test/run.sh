@@ -39,6 +39,48 @@ cmp line.csv before.csv
 expect_exit 2 "$PROGRAM" link.svg -o line.csv --start 2200 --step 100 --count 4
 cmp line.csv before.csv
 
+with_anomalies() {
+  "$PROGRAM" line.csv -o "$1" --start 2200 --step 100 --count 4 --anomalies "$2"
+}
+
+expect_exit 0 with_anomalies plot.svg anomalies.csv
+expect_text anomalies.csv '100,120,0.0755'
+
+# The anomalies replace neither the stations nor the plot, under any other name.
+cp plot.svg before.svg
+ln line.csv hard.csv
+ln -s plot.svg to-plot.csv
+for name in link.svg hard.csv to-plot.csv "$PWD/plot.svg"; do
+  expect_exit 2 with_anomalies plot.svg "$name"
+  cmp line.csv before.csv
+  cmp plot.svg before.svg
+done
+
+# Nor do they replace a plot that isn't there yet.
+ln -s . here
+expect_exit 2 with_anomalies new.svg here/new.svg
+[ ! -e new.svg ]
+
+# A link that leads nowhere is only seen through once the plot is saved.
+ln -s first.svg to-first.csv
+expect_exit 3 with_anomalies first.svg to-first.csv
+expect_text err "the anomalies weren't saved: --anomalies is the same file as --out"
+cmp first.svg before.svg
+ln -s second.csv to-second.svg
+expect_exit 3 with_anomalies to-second.svg second.csv
+cmp second.csv before.svg
+
+# The plot is still saved if the anomalies' path can't even be looked up.
+ln -s loop.csv loop.csv
+expect_exit 3 with_anomalies third.svg loop.csv
+expect_text err "the anomalies weren't saved: loop.csv"
+[ ! -s out ]
+cmp third.svg before.svg
+
+# A plot that's sent to a pipe, which has no full path, doesn't stop the anomalies.
+with_anomalies /dev/fd/1 piped.csv | cat > out
+cmp piped.csv anomalies.csv
+
 # A report that can't be written isn't taken for a verdict.
 if [ -w /dev/full ]; then
   expect_exit 3 sh -c '"$@" > /dev/full' - "$PROGRAM" line.csv -o plot.svg --start 2200 --step 100 --count 4
