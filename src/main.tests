@@ -640,6 +640,27 @@ test "a rejected run leaves the last anomalies alone" with scenarios {
   })
 }
 
+test "whatever fails, each file is old or whole, and exit code 0 means both are new"
+    with scenarios {
+  command = "{four_trials} --trend fit"
+  with_tool(() => {
+    write_file("line.csv", samples.flank_file)
+    _ = run_command(command)
+    whole_plot = read_file("plot.svg") else panic("there's no plot")
+    write_file("plot.svg", "the last plot")
+    write_file("out.csv", "the last anomalies")
+
+    run = simulate(() => run_command("{command} --anomalies out.csv"))
+    scenarios.power_loss()
+    has_plot = read_file("plot.svg") == whole_plot
+    has_anomalies = read_file("out.csv") == fitted_anomalies
+    expect has_plot or read_file("plot.svg") == "the last plot"
+    expect has_anomalies or read_file("out.csv") == "the last anomalies"
+    expect has_plot or not has_anomalies
+    if run.exit_code == 0 or run.stdout != "" { expect has_plot and has_anomalies }
+  })
+}
+
 type Few = Int where 1 <= it <= 8
 
 // Returns the numbers in a line of the report. Punctuation may follow one.

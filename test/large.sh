@@ -33,6 +33,13 @@ grep -qx 'Trend removed: 0 mGal/km, fitted at the picked density.' out
 "$PROGRAM" short.csv -o fine.svg --start 2000 --step 0.1 --count 10000 --trend fit > out
 [ "$(grep -c "class='profile'" fine.svg)" = 9999 ]
 
+# Every station's anomaly is saved, once and in order, and only the noise is left in it.
+for trend in 0 fit; do
+  "$PROGRAM" long.csv -o long.svg --start 2400 --step 1 --count 1 --trend $trend --anomalies $trend.csv > out
+  awk -F, 'NR > 1 && ($1 != NR - 1 || $3 < -0.041 || $3 > 0.041) { exit 1 }' $trend.csv
+  [ "$(wc -l < $trend.csv)" -eq 200001 ]
+done
+
 # A cliff of the greatest height sets a slope that takes two far stations beyond what an axis holds.
 awk 'BEGIN {
   print "distance,elevation,gravity\n-3000000,-10000000,0\n3000000,10000000,0"
