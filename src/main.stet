@@ -98,7 +98,22 @@ fn anomalies_not_saved(reason: Str) -> Failure {
   :write_failed("the anomalies weren't saved: {reason}")
 }
 
+// Whether a check has found that these are two files.
+spec fn are_apart(one: Path, other: Path) -> Bool {
+  any io.is_same_file(first, second) returned false {
+    identical(first, one) and identical(second, other)
+  }
+}
+
 fn save_anomalies(options: Options, path: Path, rows: Str) {
+  // The anomalies never replace the stations or the plot.
+  claim before io.save(target, contents, _) {
+    identical(target, path)
+      and contents == rows
+      and are_apart(options.stations.path(), target)
+      and are_apart(options.out.path(), target)
+  }
+
   {
     if io.is_same_file(options.stations.path(), path) {
       fail anomalies_not_saved(clashes_with_stations)
@@ -114,7 +129,7 @@ fn save_anomalies(options: Options, path: Path, rows: Str) {
 
 // Returns true if a density was picked.
 fn run(options: Options) -> Bool {
-  // A rejected run leaves the last plot alone.
+  // A rejected run leaves the last plot and the last anomalies alone.
   claim if fails Failure.bad_input(_) { io.save never called }
 
   // What's assessed is the user's own file, range, tolerance and trend.
@@ -136,6 +151,33 @@ fn run(options: Options) -> Bool {
         and io.printed() == report.text(assessment)
     }
   }
+
+  // Anomalies are saved only where they were asked for, for a pick, and after its plot.
+  claim before save_anomalies(_, path, rows) {
+    options.anomalies is some(file)
+      and identical(path, file.path())
+      and save_plot returned _
+      and any verdict.assess(line, _, _, _) returned assessment {
+        assessment.verdict is :picked(_, _) and anomalies.text(line, assessment) == rows
+      }
+  }
+
+  // Exit code 0 means that both files were saved, each in its own place.
+  claim if succeeds and result and options.anomalies is some(file) {
+    any verdict.assess(line, _, _, _) returned assessment {
+      (any io.save(path, contents, _) returned _ {
+        identical(path, options.out.path()) and contents == plot.svg(line, assessment)
+      })
+        and any io.save(path, contents, _) returned _ {
+          identical(path, file.path())
+            and anomalies.text(line, assessment) is some(rows)
+            and contents == rows
+        }
+    }
+  }
+
+  // Nothing is printed if a save failed.
+  claim before io.write_stdout(_) { io.save never failed }
 
   densities = trials.densities(options.start, options.step, options.count) catch _ {
     fail Failure.bad_input("the last trial density is above 10,000,000 kg/m³")

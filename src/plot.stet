@@ -55,7 +55,7 @@ fn distance_axis(line: Survey) -> Axis {
 
 // Whether `points` has each station's anomaly at `density` with `trend` removed, in order, measured
 // from a lowest station.
-spec fn is_profile(points: [Point], line: Survey, density: Density, trend: Trend) -> Bool {
+pub spec fn is_profile(points: [Point], line: Survey, density: Density, trend: Trend) -> Bool {
   points.size == line.stations.size and any base in line.stations {
     every at, station in line.stations {
       base.elevation <= station.elevation
@@ -105,6 +105,17 @@ fn each_profile(line: Survey, tried: [Trial], trend: Trend) -> List<List<Point>>
       and every at, trial in tried { is_profile(result[at], line, trial.density, trend) }
   }
 
+  // No trial's profile depends on the others, so it's the same if it's worked out alone.
+  claim if succeeds {
+    every at, trial in tried {
+      match trend {
+        :given(gradient) => given_profile(line, trial.density, gradient) == result[at]
+        :fitted =>
+          fitted_profile(line, trial.density, Tilt.new(Moments.new(line), trend)) == result[at]
+      }
+    }
+  }
+
   if trend is :given(gradient) {
     return tried.map(trial => given_profile(line, trial.density, gradient))
   }
@@ -115,6 +126,11 @@ fn each_profile(line: Survey, tried: [Trial], trend: Trend) -> List<List<Point>>
 
 // Returns the points of the highlighted line, or none if no density was picked.
 pub fn picked_profile(line: Survey, assessment: Assessment) -> List<Point>? {
+  claim if succeeds { (result is none) == (assessment.picked_density() is none) }
+  claim if succeeds and result is some(points) and assessment.picked_density() is some(density) {
+    is_profile(points, line, density, regional.or_zero(assessment.trend))
+  }
+
   :picked(trial, _) = assessment.verdict else return none
   each_profile(line, [trial], regional.or_zero(assessment.trend))[0]
 }
@@ -154,6 +170,11 @@ fn profiles(line: Survey, assessment: Assessment) -> Html {
   claim before plain_line(_, points, density, _) {
     assessment.picked_density() != density
       and is_profile(points, line, density, regional.or_zero(assessment.trend))
+  }
+
+  // The anomalies that are saved are those of the highlighted line.
+  claim before highlighted_line(_, points, _) {
+    if picked_profile(line, assessment) returns saved { saved == some(points) }
   }
 
   // No trial is left out.
