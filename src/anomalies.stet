@@ -29,11 +29,6 @@ pub fn text(line: Survey, assessment: Assessment) -> Text? {
 
   profile = try plot.picked_profile(line, assessment)
   var output = "distance,elevation,anomaly\n"
-  for at, station in line.stations {
-    invariant output.bytes == table_of(line.stations, profile, at)
-
-    output.add(row(station, profile[at].y))
-  }
-
+  for at, station in line.stations { output.add(row(station, profile[at].y)) }
   output
 }

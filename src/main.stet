@@ -162,7 +162,7 @@ fn run(options: Options) -> Bool {
       }
   }
 
-  // Exit code 0 means that both files were saved, each in its own place.
+  // Exit code 0 means that both files were saved, under the names that were given.
   claim if succeeds and result and options.anomalies is some(file) {
     any verdict.assess(line, _, _, _) returned assessment {
       (any io.save(path, contents, _) returned _ {

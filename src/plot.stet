@@ -55,7 +55,7 @@ fn distance_axis(line: Survey) -> Axis {
 
 // Whether `points` has each station's anomaly at `density` with `trend` removed, in order, measured
 // from a lowest station.
-pub spec fn is_profile(points: [Point], line: Survey, density: Density, trend: Trend) -> Bool {
+spec fn is_profile(points: [Point], line: Survey, density: Density, trend: Trend) -> Bool {
   points.size == line.stations.size and any base in line.stations {
     every at, station in line.stations {
       base.elevation <= station.elevation
