@@ -39,14 +39,29 @@ Its correlation is -0.2147. The flatness, 37.012 kg/m³, is within the tolerance
 Trend removed: 0.802 mGal/km, fitted at the picked density.
 ```
 
+Add `--anomalies tmp/anomalies.csv` to that run, and it also saves the picked profile as numbers:
+
+```
+distance,elevation,anomaly
+0,100,0
+200,102,-0.024387
+400,108,0.013098
+600,121,-0.003642
+800,143,-0.018669
+1000,168,0.010208
+1200,180,-0.024499
+1400,171,0.003465
+```
+
 - **Stations** are CSV in UTF-8, in any order. The first line names the columns `distance` (m), `elevation` (m) and `gravity` (mGal, absolute or relative, and already corrected for drift, tide and latitude). Other columns are ignored, and so are blank lines and rows of empty cells. A quoted cell must close on the line where it opens, so a file is rejected if it has a lone `"` as a ditto mark, or a note of two lines.
 - **The anomaly** is gravity + (0.3086 − 0.00004193 × density) × elevation. It's plotted relative to the lowest station, which doesn't affect the correlation.
 - **`--trend NUMBER`** takes that gradient × distance off every anomaly. It's in mGal/km, from -100 to 100 with three decimal places at most, and is positive if gravity rises with distance.
 - **`--trend fit`** takes each trial's own least-squares line off its anomaly, and the elevations' line off them, and correlates what's left. A fit needs a hill or a valley, and seven stations. On an even slope, a trend looks just like a wrong density, so give it as a number. A fit removes only a straight trend, and a curved one can still move the pick.
 - **Without `--trend`,** nothing is removed, but the report ends with advice if a fit would move the minimum or rescue a shallow one. `--trend 0` gives the same answer with no advice.
+- **`--anomalies FILE`** saves a line for each station, in order of distance, with its distance and elevation as read, and the highlighted profile's value in mGal: at the picked density, with any trend removed, and measured from the lowest station. Numbers are rounded to six places, with no trailing zeros. A file that's already there is replaced without asking, but FILE can't be the stations or the plot. If no density is picked, FILE is neither made nor changed, and standard error says "no anomalies saved". The plot is saved first, and if the anomalies then can't be, there's no report.
 - **`--count`** may be 10000 at most.
 - **`--tolerance`** is the greatest flatness to accept, and the furthest that a pick may be from the minimum. It's 200 kg/m³ by default. The flatness is how far the density must move from the correlation curve's minimum for |r| to reach 0.71. Noisy readings and low relief make it larger. The noise is judged from the readings themselves, so a pick takes at least six stations.
-- **The exit code** is 0 if a density was picked, 1 if none was, 2 for bad input, and 3 if the plot or the report couldn't be written. It's 102 if memory ran out. The plot is saved for both 0 and 1.
+- **The exit code** is 0 if a density was picked, 1 if none was, 2 for bad input, and 3 if the plot, the anomalies or the report couldn't be written. It's 102 if memory ran out. The plot is saved for both 0 and 1. With `--anomalies`, 0 means that both files were saved whole.
 
 ## What's proved
 The proofs cover runs that finish, and take the claims of Stet's own libraries as given. The textbook formulas that they're about are in src/definitions.stet.
@@ -80,9 +95,13 @@ Writing those numbers, reasons and warnings into the report and the plot's headi
 
 Putting those lines, labels and coordinates together as SVG is only tested, and so is that the profiles line up with the ground below them.
 
+**The anomalies**
+- They're the very points that the highlighted line is made from. Their text is the headings, and then one row for each station, in order, made from that station and its point. How a row spells its three numbers is only tested.
+
 **The run**
-- What's assessed is the file, the range, the tolerance and the trend in the options. The plot that's saved and the report that's printed are both made from that one assessment.
-- No file but the plot is saved. It's saved only after a check that it isn't the file of stations, and never in a run that's rejected. That the check sees through links is only tested.
+- What's assessed is the file, the range, the tolerance and the trend in the options. The plot and the anomalies that are saved, and the report that's printed, are all made from that one assessment.
+- No file but the plot and the anomalies is saved, and neither is in a run that's rejected. Each is saved only after a check that it isn't the file of stations, and the anomalies after one that they aren't the plot. That the checks see through links is only tested, and so is that the last is made once the plot is there.
+- The anomalies are saved only if they were asked for, a density is picked and the plot has been saved. If they were asked for, a run that ends with a pick has saved both files in full. No report is printed once a save has failed.
 
 ## What's only tested
 - The finished SVG. On generated surveys, every line and dot is measured against the axes' labels and compared with a plain model. That's the only check of what the correlation panel shows.
@@ -91,9 +110,10 @@ Putting those lines, labels and coordinates together as SVG is only tested, and 
 - That the flatness's formula agrees with the curvature of r², as dual numbers measure it.
 - That a quote that's left open gets the file rejected, with its line.
 - Reading the options, the messages for bad input, the colors, that the plot's heading fits and clears the panels, that a fitted profile beyond ±10^12 mGal gets the run rejected, and which of two tied trials is picked.
-- That a failed or interrupted run leaves the old plot or a whole new one.
+- That a failed or interrupted run leaves the old plot or a whole new one, and the same for the anomalies.
+- That a run is rejected if `--anomalies` names the stations or the plot.
 
 ## What's checked at run time
-Overflow and indexes are checked where they aren't proved, and the limits in package.stet keep a run to the two files that it names.
+Overflow and indexes are checked where they aren't proved, and the limits in package.stet keep a run to the files that it names.
 
-The picture is built in memory, and grows with stations × trials. A million stations with 13 trials took 3 s and 450 MB, and a thousand with 10000 trials took 2 s and 540 MB. With `--trend fit`, each takes about twice as long, in the same memory.
+The picture is built in memory, and grows with stations × trials. A million stations with 13 trials took 3 s and 450 MB, and a thousand with 10000 trials took 2 s and 540 MB. With `--trend fit`, each takes about twice as long, in the same memory. Saving a million stations' anomalies adds under a second.
