@@ -17,3 +17,19 @@ The spec allowed each of these, so the review left them. The owner has since had
 5. **`--count` has no limit but memory.** A million trials on ridge.csv took 6 s and 1.6 GB, and made an 840 MB plot. Ten billion ended at once with "The program ran out of memory" and exit code 102.
 6. **Only strict UTF-8 CSV is read.** A `°` saved as Windows-1252, a bare quote as in `45°12'30"N`, or a space before a quoted cell gets the file refused, even in an unused column. Each message says why.
 7. **The plot can't go to a named pipe or `>(command)`.** That exits with 3 and says why. `-o /dev/stdout` works, but the report follows the plot.
+
+## 2027-01-07: second review, after `--trend` and `--anomalies`
+
+**No bug found.**
+
+**Tried.** 6,000 generated runs, with no trend, a given one and a fit, and with values up to the limits. Each report and exit code agreed with a new model in exact fractions, and so did the anomalies of the 1,110 picks. The 23 given cases. Odd line endings, byte-order marks, odd numbers, a file given twice or cut short, and the program's own output as its input. `--anomalies` as the stations or the plot by several spellings, and as a link, a folder, a pipe, a device and standard output. A write that fails halfway, closed outputs, and two runs at once. A million stations and 10000 trials, each with a fit and without, in 6 s and 540 MB at most. Four plots in a browser.
+
+### For the owner to decide, worst first
+The spec and the tickets allow each of these. The surveys are made up, on rock of 2400 kg/m³, and were run with `--start 1800 --step 100 --count 13`.
+1. **A forgotten trend gets no warning where a fit can't check it.** The first six stations of examples/flank.csv give "Picked 2700", with exit code 0 and no warning, though the first seven get one. A 1 mGal/km trend up a 100 m slope, 2 km long, gives "Picked 2900" with no warning, whether the slope is even or has 2 m bumps. So a report with no warning may mean that a fit agrees, or that a fit couldn't tell. Should it say which?
+2. **A curved trend moves the pick, with a fit or without.** README.md says so, but the report can't. Stations 200 m apart, with elevations 100, 109, 131, 150, 147, 126, 107 and 101, and gravity 59.20, 57.72, 53.41, 49.59, 50.21, 54.45, 58.14 and 59.00, have a 0.8 mGal bulge under the hill. Both ways give "Picked 2700", with a flatness of about 149 and no warning.
+3. **The fewest stations can still look sharp by luck.** Of 500 surveys with up to 5 m of relief and 0.03 mGal of noise, six stations gave 23 picks, and 6 of those were over 200 kg/m³ wrong. Seven with a fit gave 38 picks, with 7 that wrong, and eight with a fit gave 23, with 2.
+4. **A plot can sit beside another run's anomalies, and nothing in the CSV shows it.** A decline leaves the old anomalies beside the new plot, as the ticket asks, and says so. But it also happens when two runs save to the same two names at once, and then both exit with 0. Running flank.csv and ridge.csv together left one's plot and the other's anomalies in 62 of 100 tries. Each file was whole.
+5. **If two stations tie for lowest, the anomalies are measured from the first by distance.** Neither README.md nor NOTES.md says which. With both ends of a line at 100 m, the first was saved as 0 and the last as 0.1, so a spreadsheet that measures from the last is 0.1 mGal off in every row.
+6. **A file that's cut short can be read with no warning,** since its last line needs no line feed. flank.csv less its last two bytes reads 45.57 as 45.5. With `--trend fit` it still picks 2400, but the last anomaly is -0.025701 where it was 0.003465.
+7. **The anomalies can't go to a named pipe or `>(command)`,** like the plot. That exits with 3 and says why. `--anomalies /dev/stdout` works, but the report follows the rows. `--anomalies out.csv > out.csv` saves the rows and loses the report, with exit code 0.
