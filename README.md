@@ -64,11 +64,13 @@ distance,elevation,anomaly
 - **The exit code** is 0 if a density was picked, 1 if none was, 2 for bad input, and 3 if the plot, the anomalies or the report couldn't be written. It's 102 if memory ran out. The plot is saved for both 0 and 1. With `--anomalies`, 0 means that both files were saved whole.
 
 ## What's proved
-The proofs cover runs that finish, and take the claims of Stet's own libraries as given. The textbook formulas that they're about are in src/definitions.stet.
+The proofs cover runs that finish, and take the claims of Stet's own libraries as given. The textbook formulas that they're about are in src/definitions.stet. A pick is proved to follow from your readings, but noise or a trend can still put it far from the rock's true density.
+
+It's only tested that a well-formed file is accepted, and that a fit of an ordinary size isn't rejected as too large to plot.
 
 **The input**
 - The trials are exactly start, start + step and so on, `count` of them, and none is past the last. Given a valid start, step and count, the range is refused only if it ends above 10,000,000 kg/m³.
-- If a file is accepted, each line below the headings becomes one station, with the numbers under its `distance`, `elevation` and `gravity` headings, and there are no other stations. Only blank lines are skipped, and rows whose cells hold nothing but spaces and tabs. The library's conversion of a cell to a number is only tested, and so is that a well-formed file is accepted.
+- If a file is accepted, each line below the headings becomes one station, with the numbers under its `distance`, `elevation` and `gravity` headings, and there are no other stations. Only blank lines are skipped, and rows whose cells hold nothing but spaces and tabs. Turning a cell's text into a number is only tested.
 - The stations are put in order of distance. Once the rows are read, they're rejected exactly when there are none, or two share a distance.
 
 **The verdict**
@@ -76,32 +78,39 @@ The proofs cover runs that finish, and take the claims of Stet's own libraries a
 With a trend, all of this is about what's left once it's removed.
 - Each trial's correlation is Pearson's r for those stations, to the nearest 0.0001. The flatness and the curve's minimum are those stations' too, to the nearest 0.001 kg/m³.
 - A picked density is one of the trials, and no other trial has a smaller absolute correlation, in exact arithmetic.
-- A picked density rests on at least six stations, or seven with a fit, and is within the tolerance of the minimum, as that's rounded.
+- A picked density rests on at least six stations, or seven with a fit, and is within the tolerance of the rounded minimum.
 - No density is picked if there are fewer stations than that, if the ground is exactly level, if a fit is asked for and the ground is exactly a straight slope, if the flatness exceeds the tolerance, or if no trial is within the tolerance of the minimum. It declines for no other reason, and the verdict's reason is the first of these that's true.
 - If a density is picked, then all the densities with an |r| of at most √½ (0.71), tried or not, are within twice the tolerance of each other.
 - The warning about a missed minimum comes exactly when a density is picked and the curve's minimum is outside the trials.
 
 **The trend**
 - A fit takes off the least-squares lines, at every density. The trend that's reported is the slope of the picked density's line, to the nearest 0.001 mGal/km.
-- With a fit and two stations or more, adding any gradient × distance to the readings leaves exactly the same remainders, which the correlations and the profiles are rounded from, and the same verdict. That goes for the readings as they're kept, to six places. That the finished pictures differ only in the reported trend is only tested.
-- Advice comes only without `--trend`, and only if a fit would pick, or would decline just because no trial is near. Then a shallow minimum always gets it, a pick gets it exactly when the two minima differ by more than 50 kg/m³ and more than the fit's flatness, and nothing else does.
+- With a fit and two stations or more, adding a straight gradient to the readings changes neither the verdict nor the exact values behind the correlations and the profiles. The tilted readings must need no more than the six decimal places that are kept. That the finished plots differ only in the reported trend is only tested.
+- Advice to fit a trend comes only without `--trend`, and only if a fit would have enough stations and a flatness within the tolerance. Then it's given in just two cases: the minimum is too shallow, or a density is picked and the fit moves the minimum by more than both 50 kg/m³ and the fit's flatness. So a report with no advice doesn't mean that there's no trend.
 
 Writing those numbers, reasons and warnings into the report and the plot's heading is only tested.
 
 **The plot**
-- A line is made for every trial, and it's made as the highlighted one exactly when its density was picked. Its points are every station's anomaly at that density, less the same trend that came off for the correlation, in order, measured from the lowest station, to within half a millionth of a milligal.
+- Every trial gets a line, which is highlighted exactly when its density was picked.
+- A line's points are every station's anomaly at that density, in order, to the nearest millionth of a milligal. They have the same trend removed as the correlation has, and are measured from the lowest station, or from one of them if several tie.
 - The ground's line is made from every station's distance and elevation.
 - Every value that's given coordinates is inside its axis's range, lands inside its panel, and is to scale within 0.01 pixel. Each of a panel's labels is worked out from a value that's placed on the same scale.
 
 Putting those lines, labels and coordinates together as SVG is only tested, and so is that the profiles line up with the ground below them.
 
 **The anomalies**
-- They're the very points that the highlighted line is made from. Their text is the headings, and then one row for each station, in order, made from that station and its point. How a row spells its three numbers is only tested.
+- The file has the headings, and then one row for each station, in order. Each row is made from that station and its value on the highlighted line.
+
+Writing a row is only tested: that it has the right three numbers, in the right columns, as plain decimals.
 
 **The run**
 - What's assessed is the file, the range, the tolerance and the trend in the options. The plot and the anomalies that are saved, and the report that's printed, are all made from that one assessment.
-- No file but the plot and the anomalies is saved, and neither is in a run that's rejected. Each is saved only after a check that it isn't the file of stations, and the anomalies after one that they aren't the plot. That the checks see through links is only tested, and so is that the last is made once the plot is there.
-- The anomalies are saved only if they were asked for, a density is picked and the plot has been saved. If they were asked for, a run that ends with a pick has saved both files in full. No report is printed once a save has failed.
+- Only the plot and the anomalies are ever saved, and a rejected run saves neither.
+- Neither is saved without a check that it isn't the file of stations, and the anomalies are also checked not to be the plot. That the checks catch a link, or a plot that's new in this run, is only tested.
+- The anomalies are saved only if they were asked for, a density is picked and the plot has been saved.
+- With `--anomalies`, a run that picks a density and ends with no error has saved both files in full.
+
+The exit code is only tested, and so is that a run that can't save its files prints no report.
 
 ## What's only tested
 - The finished SVG. On generated surveys, every line and dot is measured against the axes' labels and compared with a plain model. That's the only check of what the correlation panel shows.
