@@ -33,3 +33,23 @@ The spec and the tickets allow each of these. The surveys are made up, on rock o
 5. **If two stations tie for lowest, the anomalies are measured from the first by distance.** Neither README.md nor NOTES.md says which. With both ends of a line at 100 m, the first was saved as 0 and the last as 0.1, so a spreadsheet that measures from the last is 0.1 mGal off in every row.
 6. **A file that's cut short can be read with no warning,** since its last line needs no line feed. flank.csv less its last two bytes reads 45.57 as 45.5. With `--trend fit` it still picks 2400, but the last anomaly is -0.025701 where it was 0.003465.
 7. **The anomalies can't go to a named pipe or `>(command)`,** like the plot. That exits with 3 and says why. `--anomalies /dev/stdout` works, but the report follows the rows. `--anomalies out.csv > out.csv` saves the rows and loses the report, with exit code 0.
+
+## 2027-01-07: third review, where the second didn't look
+
+**No bug found.**
+
+**Tried.**
+- **The picture.** 1,500 generated plots, with map coordinates, ground below sea level, fine steps and each kind of trend. Read against its own labels, each agreed with a model in exact fractions, and its key and heading agreed with the report. In a browser, no text was cut off or overlapped in 500 of them, and a plot of 100,000 stations was drawn whole.
+- **The same line, surveyed another way.** Each of those surveys again, backwards, shuffled and on other datums. The report never changed, but for the trend's sign.
+- **Mistakes in the field.** Feet, kilometers, other units of gravity, swapped columns and a free-air correction made twice. A 0, -999 or -9999 for each elevation and reading of the three examples in turn, which was always declined.
+- **Files and options.** 240 runs sent one of four signals, a full disk at each sync and rename, and the stations replaced during 100 runs. No file was left in part, and exit code 0 always came with both. Stations from a pipe, odd and very long file names, control characters in notes, and repeated or misspelled options.
+
+### For the owner to decide, worst first
+The spec and the tickets allow each of these. The surveys are made up, and were run with `--start 1800 --step 100 --count 13` unless it says otherwise.
+1. **One station can decide the pick, and its error doesn't show in the flatness.** Take stations 100 m apart, with elevations 100, 100.1, 100, 110, 100.1, 100, 99.9 and 100, and gravity 59.20, 59.19, 59.21, 57.12, 59.17, 59.20, 59.23 and 59.19. They give "Picked 2400", with a flatness of 55. Misread the one on the knoll as 57.32, and it's "Picked 2900", with a flatness of 58, no warning and exit code 0. A fit picks the same. Without that station, the flatness is 2960. Should a pick have to survive the loss of any one station?
+2. **A given trend is never checked against a fit.** examples/flank.csv is on rock of 2400, with a trend of 0.8. The wrong sign, `--trend -0.8`, gives "Picked 2900". The right trend with the distances in kilometers gives "Picked 2700", and says that 0.8 mGal/km was removed. Both exit with 0 and have no warning, though leaving `--trend` out gets one.
+3. **A forgotten trend gets no advice if it moves the minimum away from the trials.** flank.csv with `--start 2200 --step 50 --count 6` says that the correlation is least at 2669.999 and no trial is near, so the range looks wrong. But the range is right: with `--trend fit`, it picks 2400.
+4. **A row that's commented out with `#` is still used,** if the first column holds names, as in ridge.csv. `#S3,200,135,42.74` counted as one of six stations, and was saved among the anomalies. The report doesn't say how many stations it used.
+5. **The plot or the anomalies can replace another line's stations.** Only this run's are protected. If a file name is forgotten, as in `-o line?.csv` with line1.csv and line2.csv in the folder, line1.csv becomes the plot of line2.csv, with exit code 0. `--anomalies` does the same. Should it refuse to replace a file that has a `gravity` column?
+6. **Stations × trials has no limit but memory.** 5,000 stations with 10000 trials and a fit took 15 s and 2.6 GB, and made a 700 MB plot.
+7. **Without a fit, an anomaly's last half goes up, and not away from zero.** So 0.0066325 is saved as 0.006633, but -0.0018725 as -0.001872, where a spreadsheet's ROUND gives -0.001873. Such halves are common at 2500 kg/m³ with elevations to 0.1 m. Neither README.md nor NOTES.md gives the rule.
