@@ -631,6 +631,33 @@ test "the anomalies never replace the stations or the plot, with a pick or witho
   })
 }
 
+const named_stations = """
+  station,distance,elevation,gravity
+  S1,0,100,59.21
+  S2,100,110,57.11
+  S3,200,135,51.94
+  S4,300,160,46.71
+  S5,400,150,48.82
+  S6,500,125,53.99
+  S7,600,105,58.17
+  S8,700,101,58.98
+
+  """
+
+test "another line's stations aren't replaced, by the plot or the anomalies" with scenarios {
+  (files, option) = each(
+    ("-o line1.csv line2.csv", "--out"),
+    ("line2.csv -o plot.svg --anomalies line1.csv", "--anomalies"),
+  )
+  with_tool(() => {
+    write_file("line1.csv", samples.flank_file)
+    write_file("line2.csv", named_stations)
+    run = run_command("{files} --start 2300 --step 100 --count 3")
+    expect read_file("line1.csv") == samples.flank_file and read_file("plot.svg") is none
+    expect run == rejected("line1.csv holds stations, so {option} can't replace it")
+  })
+}
+
 test "a rejected run leaves the last anomalies alone" with scenarios {
   command = each("none.csv {usual}", "hill.csv -o hill.csv --start 2400 --step 1 --count 1")
   with_tool(() => {
