@@ -658,6 +658,63 @@ test "another line's stations aren't replaced, by the plot or the anomalies" wit
   })
 }
 
+table Heading | cell: Str       | is_gravity: Bool {
+  distance    | "distance"      | false
+  elevation   | "elevation"     | false
+  empty       | ""              | false
+  near_miss   | "gravity error" | false
+  in_a_note   | `"a,gravity,b"` | false
+  gravity     | "gravity"       | true
+  capitals    | " GRAVITY\t"    | true
+  quoted      | `"Gravity"`     | true
+}
+
+table EmptyLine | text: Str {
+  blank         | ""
+  spaces        | " \t"
+  cells         | `"", ,`
+}
+
+// A file that's already where an output is to go. Its rows are any bytes at all.
+data OldFile {
+  has_bom: Bool,
+  has_crlf: Bool,
+  above: List<EmptyLine>,
+  headings: List<Heading>,
+  rows: List<u8>?,
+}
+
+// The last heading keeps the line from being empty.
+fn OldFile.contents(self) -> List<u8> {
+  ending = if @has_crlf { "\r\n" } else { "\n" }
+  bom = if @has_bom { "\u{feff}" } else { "" }
+  above = @above.map(line => "{line.text}{ending}").join("")
+  headings = (@headings.map(heading => heading.cell) + ["note"]).join(",")
+  rows = @rows else return concat([bom, above, headings])
+  concat([bom, above, headings, ending, rows])
+}
+
+test "an old file is kept exactly when it has a gravity column, with a pick or without" (
+  old_file: OldFile,
+  is_for_plot: Bool,
+  is_picked: Bool,
+) with scenarios {
+  (target, other) = if is_for_plot { ("plot.svg", "out.csv") } else { ("out.csv", "plot.svg") }
+  tolerance = if is_picked { 200 } else { 20 }
+  with_tool(() => {
+    write_file(target, old_file.contents())
+    run = run_command("hill.csv {usual} --tolerance {tolerance} --anomalies out.csv")
+    is_kept = scenarios.read_file_bytes(target) == old_file.contents()
+    if old_file.headings.any(heading => heading.is_gravity) {
+      expect is_kept and read_file(other) is none
+      expect run.exit_code == 2 and run.stderr.contains("{target} holds stations")
+    } else {
+      expect is_kept == not (is_for_plot or is_picked)
+      expect run.exit_code == if is_picked { 0 } else { 1 }
+    }
+  })
+}
+
 test "a rejected run leaves the last anomalies alone" with scenarios {
   command = each("none.csv {usual}", "hill.csv -o hill.csv --start 2400 --step 1 --count 1")
   with_tool(() => {
