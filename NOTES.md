@@ -1,7 +1,7 @@
 # Notes
 
 ## Open questions about the spec
-None.
+- Is a file still one of stations if its line of headings would itself be rejected, for a stray quote, a lone CR or text that isn't UTF-8? For now it's protected, if `gravity` stands between that line's commas, with or without quotes. A file with a title above its headings, with semicolons for commas, or in UTF-16 has no `gravity` heading as stations are read, so it's replaced.
 
 ## Rules that must always hold
 1. The densities tried are the ones that I asked for: they begin at my start, and never go past my last value.
@@ -9,7 +9,7 @@ None.
 3. A picked density is one of my trials, and no other trial correlates less with elevation. With a trend, that and rules 4 and 8 go by the one curve that has it removed.
 4. I'm never given a density when the minimum is flatter than my tolerance, or when the survey can't tell densities apart.
 5. With any trend or none, the profiles are the anomalies that were correlated, and every plotted value falls inside its axis.
-6. A run never overwrites my stations, and a rejected run leaves my last plot and my last anomalies alone.
+6. A run never replaces a file of stations, whether it's this line's or another's, and a rejected run leaves my last plot and my last anomalies alone.
 7. Every line of my file below the headings, unless it's blank or all empty cells, becomes one station, or else the file is rejected.
 8. A picked density is never further from the curve's minimum than my tolerance, and never rests on fewer than six stations, or seven with `--trend fit`.
 9. A density is withheld only for the reason that the report gives.
@@ -33,6 +33,7 @@ None.
 - With a trend, profiles are still measured from the station that's lowest as surveyed, and the ground is drawn as surveyed.
 - An axis holds ±10^12 mGal. A run with a fitted profile beyond that is rejected, with exit code 2.
 - A run is rejected, whatever its verdict would be, if `--anomalies` names the stations or the plot, by any spelling or link, even if there's no plot yet. If the two only turn out to be one file once the plot is saved, as with a link to a plot that wasn't there, the plot stays and no anomalies are saved. A pick then exits with 3.
+- An ordinary file that's there but can't be read might hold stations, so it isn't replaced. That counts as a failure to save it, with exit code 3. So do stations that only appear at `--anomalies` once the plot is saved.
 - The plot is saved, then the anomalies, and then the report is printed. A failure stops the run there, and what's been saved stays. So a new plot can be left beside old anomalies, though never with exit code 0. If no density is picked, it doesn't matter whether the anomalies could have been written.
 - Column names may be in any case, and spaces around a name or a number are ignored. A file that names `distance`, `elevation` or `gravity` twice is rejected, and so is a row with more or fewer cells than there are columns.
 - Blank lines are skipped, even if they have spaces or tabs. So is a row whose cells are all empty, or hold only spaces or tabs, however many there are, whether or not they're in quotes, and above the headings too.

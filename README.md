@@ -58,7 +58,8 @@ distance,elevation,anomaly
 - **`--trend NUMBER`** takes that gradient × distance off every anomaly. It's in mGal/km, from -100 to 100 with three decimal places at most, and is positive if gravity rises with distance.
 - **`--trend fit`** takes each trial's own least-squares line off its anomaly, and the elevations' line off them, and correlates what's left. A fit needs a hill or a valley, and seven stations. On an even slope, a trend looks just like a wrong density, so give it as a number. A fit removes only a straight trend, and a curved one can still move the pick.
 - **Without `--trend`,** nothing is removed, but the report ends with advice if a fit would move the minimum or rescue a shallow one. `--trend 0` gives the same answer with no advice.
-- **`--anomalies FILE`** saves a line for each station, in order of distance, with its distance and elevation as read, and the highlighted profile's value in mGal: at the picked density, with any trend removed, and measured from the lowest station. Numbers are rounded to six places, with no trailing zeros. A file that's already there is replaced without asking, but FILE can't be the stations or the plot. If no density is picked, FILE is neither made nor changed, and standard error says "no anomalies saved". The plot is saved first, and if the anomalies then can't be, there's no report.
+- **`--anomalies FILE`** saves a line for each station, in order of distance, with its distance and elevation as read, and the highlighted profile's value in mGal: at the picked density, with any trend removed, and measured from the lowest station. Numbers are rounded to six places, with no trailing zeros. FILE can't be the plot. If no density is picked, FILE is neither made nor changed, and standard error says "no anomalies saved". The plot is saved first, and if the anomalies then can't be, there's no report.
+- **A file that's already there** is replaced without asking, unless it holds stations. If `--out` or `--anomalies` names an ordinary file whose headings include `gravity`, the run is rejected and saves nothing, whatever that file's rows are like.
 - **`--count`** may be 10000 at most.
 - **`--tolerance`** is the greatest flatness to accept, and the furthest that a pick may be from the minimum. It's 200 kg/m³ by default. The flatness is how far the density must move from the correlation curve's minimum for |r| to reach 0.71. Noisy readings and low relief make it larger. The noise is judged from the readings themselves, so a pick takes at least six stations.
 - **The exit code** is 0 if a density was picked, 1 if none was, 2 for bad input, and 3 if the plot, the anomalies or the report couldn't be written. It's 102 if memory ran out. The plot is saved for both 0 and 1. With `--anomalies`, 0 means that both files were saved whole.
@@ -106,7 +107,7 @@ Writing a row is only tested: that it has the right three numbers, in the right 
 **The run**
 - What's assessed is the file, the range, the tolerance and the trend in the options. The plot and the anomalies that are saved, and the report that's printed, are all made from that one assessment.
 - Only the plot and the anomalies are ever saved, and a rejected run saves neither.
-- Neither is saved without a check that it isn't the file of stations, and the anomalies are also checked not to be the plot. That the checks catch a link, or a plot that's new in this run, is only tested.
+- Neither is saved without a check that the file it replaces holds no stations, and isn't the one that this run read. The anomalies are also checked not to be the plot. That the checks find a `gravity` heading, and catch a link or a plot that's new in this run, is only tested.
 - The anomalies are saved only if they were asked for, a density is picked and the plot has been saved.
 - With `--anomalies`, a run that picks a density and ends with no error has saved both files in full.
 
@@ -120,7 +121,7 @@ The exit code is only tested, and so is that a run that can't save its files pri
 - That a quote that's left open gets the file rejected, with its line.
 - Reading the options, the messages for bad input, the colors, that the plot's heading fits and clears the panels, that a fitted profile beyond ±10^12 mGal gets the run rejected, and which of two tied trials is picked.
 - That a failed or interrupted run leaves the old plot or a whole new one, and the same for the anomalies.
-- That a run is rejected if `--anomalies` names the stations or the plot.
+- That a run is rejected if `--out` or `--anomalies` names a file of stations, or if they name the same file, and that any other file is replaced.
 
 ## What's checked at run time
 Overflow and indexes are checked where they aren't proved, and the limits in package.stet keep a run to the files that it names.

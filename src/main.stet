@@ -15,6 +15,11 @@ import ./verdict
 claim never uses files except [files.read, io.save]
 claim never uses io.save except [save_plot, save_anomalies]
 
+// No file is replaced unless the latest look at it found no stations.
+claim before io.save(path, _, _) {
+  last holds_stations(checked) returned false and identical(checked, path)
+}
+
 // Finds the terrain density for a gravity survey by Nettleton's method.
 data Options {
   stations: cli.File,     // CSV with the columns distance (m), elevation (m) and gravity (mGal)
@@ -28,7 +33,7 @@ data Options {
   // with distance, or fit to find it at each density
   trend: regional.Trend?,
   // where to save the picked profile, as CSV with the columns distance (m), elevation (m) and
-  // anomaly (mGal). It replaces any file that's there, but only if a density is picked
+  // anomaly (mGal). It replaces any file but one of stations, and only if a density is picked
   anomalies: cli.File?,
 }
 
@@ -55,6 +60,23 @@ fn read_survey(options: Options) -> Survey {
   }
 }
 
+// Whether `path` is an ordinary file whose headings include a gravity column. It's read no further
+// than those, since an old plot may be huge, and a pipe or a device isn't read at all.
+fn holds_stations(path: Path) -> Bool {
+  if io.stat(path)?.kind is not some(:file) { return false }
+
+  var input = io.reader(path)
+  while input.read_line() is some(line) {
+    if survey.names_gravity(line.utf8_lossy()) is some(answer) { return answer }
+  }
+
+  false
+}
+
+fn would_lose_stations(option: Str, path: Path) -> Text {
+  "{path.display()} holds stations, so {option} can't replace it"
+}
+
 fn save_plot(options: Options, svg: Str) {
   // The plot never replaces the stations.
   claim before io.save(path, contents, _) {
@@ -63,12 +85,14 @@ fn save_plot(options: Options, svg: Str) {
     }
   }
 
+  out = options.out.path()
   {
-    if io.is_same_file(options.stations.path(), options.out.path()) {
+    if holds_stations(out) { fail Failure.bad_input(would_lose_stations("--out", out)) }
+    if io.is_same_file(options.stations.path(), out) {
       fail Failure.bad_input("--out is the file of stations")
     }
 
-    io.save(options.out.path(), svg)
+    io.save(out, svg)
   } catch io.Error(error) {
     fail Failure.write_failed("the plot wasn't saved: {error.unquoted()}")
   }
@@ -77,8 +101,14 @@ fn save_plot(options: Options, svg: Str) {
 const clashes_with_stations = "--anomalies is the file of stations"
 const clashes_with_plot = "--anomalies is the same file as --out"
 
-// Rejects the run if anomalies that were saved at `path` would replace the stations or the plot.
+// Rejects the run if anomalies that were saved at `path` would replace stations or the plot. A path
+// that can't be looked up or read mustn't stop the plot, and save_anomalies looks again.
 fn reject_clash(options: Options, path: Path) {
+  is_survey = holds_stations(path) catch io.Error(_) { false }
+  if is_survey {
+    fail Failure.bad_input(would_lose_stations("--anomalies", path))
+  }
+
   out = options.out.path()
   {
     if io.is_same_file(options.stations.path(), path) {
@@ -89,9 +119,7 @@ fn reject_clash(options: Options, path: Path) {
     if io.is_same_file(out, path) or (io.is_within(out, path) and io.is_within(path, out)) {
       fail Failure.bad_input(clashes_with_plot)
     }
-  } catch io.Error(_) {
-    // A path that can't be looked up mustn't stop the plot, and save_anomalies looks again.
-  }
+  } catch io.Error(_) {}
 }
 
 fn anomalies_not_saved(reason: Str) -> Failure {
@@ -115,6 +143,10 @@ fn save_anomalies(options: Options, path: Path, rows: Str) {
   }
 
   {
+    if holds_stations(path) {
+      fail anomalies_not_saved(would_lose_stations("--anomalies", path))
+    }
+
     if io.is_same_file(options.stations.path(), path) {
       fail anomalies_not_saved(clashes_with_stations)
     }

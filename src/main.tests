@@ -268,7 +268,7 @@ test "the plot is saved, whether or not a density is picked" with scenarios {
 test "the plot never replaces the stations" with scenarios {
   with_tool(() => {
     expect run_command("hill.csv -o ./hill.csv --start 2200 --step 100 --count 4")
-      == rejected("--out is the file of stations")
+      == rejected("./hill.csv holds stations, so --out can't replace it")
     expect read_file("hill.csv") == hill
   })
 }
@@ -616,8 +616,8 @@ test "if the plot can't be saved, the anomalies are left alone" with scenarios {
 
 test "the anomalies never replace the stations or the plot, with a pick or without" with scenarios {
   (file, reason) = each(
-    ("hill.csv", "--anomalies is the file of stations"),
-    ("./hill.csv", "--anomalies is the file of stations"),
+    ("hill.csv", "hill.csv holds stations, so --anomalies can't replace it"),
+    ("./hill.csv", "./hill.csv holds stations, so --anomalies can't replace it"),
     ("plot.svg", "--anomalies is the same file as --out"),
     ("./plot.svg", "--anomalies is the same file as --out"),
   )
@@ -712,6 +712,52 @@ test "an old file is kept exactly when it has a gravity column, with a pick or w
       expect is_kept == not (is_for_plot or is_picked)
       expect run.exit_code == if is_picked { 0 } else { 1 }
     }
+  })
+}
+
+test "stations are kept even if their headings would be rejected" with scenarios {
+  contents = each(
+    concat(["gravity,dip ", [0xb0], "\n1,2\n"]),
+    concat(["gravity,by the 6\" pipe\n1,2\n"]),
+    concat(["distance, \"gravity\"\n1,2\n"]),
+    concat(["gravity,\"a note\nof two lines\"\n1,2\n"]),
+    concat(["distance,gravity\r1,2\r"]),
+  )
+  with_tool(() => {
+    write_file("plot.svg", contents)
+    expect run_command("hill.csv {usual}")
+      == rejected("plot.svg holds stations, so --out can't replace it")
+    expect scenarios.read_file_bytes("plot.svg") == contents
+  })
+}
+
+test "a file that only mentions gravity is replaced" with scenarios {
+  contents = each("", "\n,,\n", "notes\ngravity\n", "#gravity,a\n", "<svg id=\"gravity\"/>\n")
+  with_tool(() => {
+    write_file("plot.svg", contents)
+    expect run_command("hill.csv {usual}").exit_code == 0
+    expect read_file("plot.svg") is some(picture) and picture.contains("Picked 2400")
+  })
+}
+
+test "a file that can't be read might hold stations, so it isn't replaced" with scenarios {
+  (file, output) = each(("plot.svg", "plot wasn't"), ("out.csv", "anomalies weren't"))
+  with_tool(() => {
+    write_file(file, named_stations)
+    scenarios.main_host().edit_disk(disk => disk.denied = [file])
+    run = run_command("hill.csv {usual} --anomalies out.csv")
+    scenarios.main_host().edit_disk(disk => disk.denied = [])
+    expect run.exit_code == 3 and run.stderr.contains("the {output} saved: {file}: ")
+    expect read_file(file) == named_stations
+  })
+}
+
+test "whatever fails, another line's stations are kept" with scenarios {
+  file = each("plot.svg", "out.csv")
+  with_tool(() => {
+    write_file(file, named_stations)
+    run = simulate(() => run_command("hill.csv {usual} --anomalies out.csv"))
+    expect run.exit_code != 0 and read_file(file) == named_stations
   })
 }
 

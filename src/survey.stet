@@ -113,13 +113,15 @@ spec fn Layout.fits(self, headings: [List<u8>]) -> Bool {
     and is_only_heading(headings, @gravity, "gravity")
 }
 
+fn column_name(heading: Str) -> Text { heading.trim().lower_ascii() }
+
 fn find_column(headings: [Text], column: Column) -> Int {
   // No other heading can get a file refused.
   claim succeeds
     == any at in 0..headings.size { is_only_heading(bytes_of(headings), at, column.name) }
   claim if succeeds { is_only_heading(bytes_of(headings), result, column.name) }
 
-  names = headings.map(heading => heading.trim().lower_ascii())
+  names = headings.map(heading => column_name(heading))
   at = names.find(column.name) else fail Problem.missing_column(column)
   if names[at + 1..].has(column.name) { fail Problem.repeated_column(column) }
   at
@@ -172,6 +174,18 @@ fn read_row(text: Str, line: Size) -> List<Text>? {
   has_cells = reader.next() catch error { fail csv.ParseError { ..error, line } }
   if not has_cells or text.trim().is_empty() or reader.row.all(is_empty_cell) { return none }
   reader.row
+}
+
+// Whether a file with `line` for its headings has a gravity column, or none if the line is skipped.
+pub fn names_gravity(line: Str) -> Bool? {
+  row = read_row(line, 1) catch _ {
+    // A stray quote or a lone CR gets a survey rejected, but it's still somebody's survey.
+    cells = line.split_in(ascii_set(",\r"))
+    return cells.any(cell => column_name(cell.trim().trim_chars("\"")) == Column.gravity.name)
+  }
+
+  headings = try row
+  headings.any(heading => column_name(heading) == Column.gravity.name)
 }
 
 // Returns a station for each row, in the file's order.

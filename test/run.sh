@@ -81,6 +81,32 @@ cmp third.svg before.svg
 with_anomalies /dev/fd/1 piped.csv | cat > out
 cmp piped.csv anomalies.csv
 
+# Another line's stations are kept too, by any name.
+cp line.csv other.csv
+ln -s other.csv to-other
+expect_exit 2 with_anomalies to-other anomalies.csv
+expect_text err 'to-other holds stations'
+expect_exit 2 with_anomalies plot.svg to-other
+expect_text err 'to-other holds stations'
+cmp other.csv before.csv
+
+# Looking for stations doesn't stop a plot from going to standard output, as a file or a pipe.
+expect_exit 0 with_anomalies /dev/stdout anomalies.csv
+expect_text out '</svg>'
+expect_text out 'Picked 2500 kg/m³'
+with_anomalies /dev/stdout anomalies.csv | cat > piped
+cmp piped out
+
+# Nor does it wait for a named pipe.
+mkfifo fifo
+expect_exit 3 with_anomalies fifo anomalies.csv
+
+# Stations that come from a pipe have no headings to look at, but it isn't written to.
+cat line.csv | expect_exit 2 "$PROGRAM" /dev/stdin -o /dev/stdin --start 2200 --step 100 --count 4
+expect_text err '--out is the file of stations'
+cat line.csv | expect_exit 2 "$PROGRAM" /dev/stdin -o plot.svg --start 2200 --step 100 --count 4 --anomalies /dev/stdin
+expect_text err '--anomalies is the file of stations'
+
 # A report that can't be written isn't taken for a verdict.
 if [ -w /dev/full ]; then
   expect_exit 3 sh -c '"$@" > /dev/full' - "$PROGRAM" line.csv -o plot.svg --start 2200 --step 100 --count 4
