@@ -449,6 +449,47 @@ test "a shallow minimum gets the advice to fit, if a fit's would be sharp enough
   })
 }
 
+// A hillside of density 2400 kg/m³, on a trend of 1 mGal/km.
+const tilted_even_slope = """
+  distance,elevation,gravity
+  0,100,59.22
+  200,110,57.31
+  400,120,55.45
+  600,130,53.57
+  800,140,51.66
+  1000,150,49.82
+  1200,160,47.92
+  1400,170,46.06
+  1600,180,44.15
+  1800,190,42.30
+  2000,200,40.40
+  """
+
+const unchecked = "Warning: a fit can't check this pick for a regional trend."
+
+test "a pick that a fit can't check gets a warning, but not with any --trend" with scenarios {
+  command = "line.csv -o plot.svg --start 2700 --step 100 --count 4"
+  answer = """
+    density  correlation
+       2700       0.9983
+       2800       0.9909
+       2900      -0.9169  <- picked
+       3000      -0.9965
+
+    Picked 2900 kg/m³
+    Its correlation is -0.9169. The flatness, 10.353 kg/m³, is within the tolerance of 200 kg/m³.
+    """
+  with_tool(() => {
+    write_file("line.csv", tilted_even_slope)
+    expect run_command(command) == CommandResult { stdout: "{answer}\n{unchecked}\n" }
+    expect run_command("{command} --trend 0")
+      == CommandResult { stdout: "{answer}\nTrend removed: 0 mGal/km, as given.\n" }
+
+    run = run_command("{command} --trend 0.1")
+    expect run.exit_code == 0 and run.stdout.ends_with("Trend removed: 0.1 mGal/km, as given.\n")
+  })
+}
+
 test "a given trend is printed with no trailing zeros, and zero has no sign" with scenarios {
   (typed, printed) = each(
     ("100", "100"),
