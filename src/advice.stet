@@ -11,7 +11,7 @@ pub type Advice =
 // In thousandths of a kg/m³. Minima that are this close agree, however sharp the fit is.
 const agreement = 50_000
 
-spec fn are_apart(minimum: Minimum, fit: Minimum) -> Bool {
+pub spec fn are_apart(minimum: Minimum, fit: Minimum) -> Bool {
   gap = minimum.density.units.value() - fit.density.units.value()
   max(gap, -gap) > max(50 * 1000, fit.flatness.units.value())
 }

@@ -112,6 +112,17 @@ fn judge(moments: Moments, trend: Trend, densities: Densities, tolerance: Densit
   }
 }
 
+// Whether a fit is usable, and has this minimum.
+spec fn is_usable_fit(fit: Minimum, stations: [Station], tolerance: Density) -> Bool {
+  left = remainders(stations, :fitted)
+  stations.size >= 7
+    and height_variance(as_surveyed(stations)) != 0
+    and height_variance(left) != 0
+    and is_minimum(left, fit.density.units.value())
+    and is_flatness(left, fit.flatness.units.value())
+    and fit.flatness.units.value() <= tolerance.units
+}
+
 pub fn assess(
   line: Survey,
   densities: Densities,
@@ -120,6 +131,7 @@ pub fn assess(
 ) -> Assessment {
   spec left = remainders(line.stations, regional.or_zero(trend))
   spec is_fitted = trend is some(:fitted)
+  spec fitted = judge(Moments.new(line), :fitted, densities, tolerance)
   claim result.trials.map(trial => trial.density) == densities
   claim result.tolerance == tolerance and result.trend == trend
   claim every trial in result.trials {
@@ -183,6 +195,15 @@ pub fn assess(
   claim if trend is none {
     result.advice
       == advice.compare(result.verdict, judge(Moments.new(line), :fitted, densities, tolerance))
+  }
+
+  // Without a trend, a pick that has no warning was checked by a usable fit, which agreed.
+  claim if trend is none
+      and result.verdict is :picked(_, minimum)
+      and result.advice is none | some(:try_fit) {
+    fitted is :picked(_, fit) | :no_trial_near(fit)
+      and is_usable_fit(fit, line.stations, tolerance)
+      and not advice.are_apart(minimum, fit)
   }
 
   // A survey that can't tell densities apart never gets one.
