@@ -1,4 +1,5 @@
-// What to tell someone who gave no --trend, if fitting one would change their answer.
+// What to tell someone who gave no --trend, if fitting one would change their answer, or
+// can't check it.
 import big { Integer }
 import ./correlation { Minimum }
 import ./exact { Thousandths }
@@ -6,6 +7,7 @@ import ./verdict { Verdict }
 
 pub type Advice =
   | fit_disagrees(Thousandths)  // holds the fit's minimum
+  | fit_cannot_check
   | try_fit
 
 // In thousandths of a kg/m³. Minima that are this close agree, however sharp the fit is.
@@ -22,11 +24,15 @@ pub fn compare(plain: Verdict, fitted: Verdict) -> Advice? {
     (:too_flat(_), :picked(_, _) | :no_trial_near(_)) => result is some(:try_fit)
     (:picked(_, minimum), :picked(_, fit) | :no_trial_near(fit)) if are_apart(minimum, fit) =>
       result is some(:fit_disagrees(density)) and density == fit.density
+    (:picked(_, _), :too_few_stations | :level_ground | :even_slope | :too_flat(_)) =>
+      result is some(:fit_cannot_check)
     else => result is none
   }
 
-  // The fit needs a minimum that can be trusted, but no trial need be near it.
-  :picked(_, fit) | :no_trial_near(fit) = fitted else return none
+  // A usable fit has a minimum that can be trusted, but no trial need be near it.
+  :picked(_, fit) | :no_trial_near(fit) = fitted else {
+    return if plain is :picked(_, _) { :fit_cannot_check } else { none }
+  }
 
   match plain {
     :picked(_, minimum) => {

@@ -29,9 +29,11 @@ test "a fit counts though no trial is near its minimum" {
   expect compare(:too_flat(minimum(2400, 300)), fitted) == :try_fit
 }
 
-test "a fit that's declined for any other reason isn't advised" {
+test "a fit that's declined for any other reason can't check a pick, and isn't advised" {
   fitted: Verdict = each(:too_few_stations, :level_ground, :even_slope, :too_flat(minimum(0, 300)))
-  expect compare(each(picked(2400, 30), :too_flat(minimum(2400, 300))), fitted) is none
+  expect compare(picked(2400, 30), fitted) == :fit_cannot_check
+  expect compare(each(:too_flat(minimum(2400, 300)), :no_trial_near(minimum(0, 30))), fitted)
+    is none
 }
 
 expect compare(:no_trial_near(minimum(3000, 30)), picked(2400, 30)) is none

@@ -16,6 +16,8 @@ const hill = """
 
 const usual = "-o plot.svg --start 2200 --step 100 --count 4"
 
+const unchecked = "Warning: a fit can't check this pick for a regional trend."
+
 fn with_tool(scene: fn()) {
   scenarios.run(main, autostart: false, files: [("hill.csv", hill)], scene)
 }
@@ -34,6 +36,7 @@ test "the trials are listed, and the best is picked" with scenarios {
 
     Picked 2400 kg/m³
     Its correlation is 0.0447. The flatness, 22.71 kg/m³, is within the tolerance of 200 kg/m³.
+    {unchecked}
 
     """
   with_tool(() => {
@@ -136,6 +139,7 @@ test "six are enough, among quoted notes and empty rows" with scenarios {
 
     Picked 2400 kg/m³
     Its correlation is 0.1509. The flatness, 23.812 kg/m³, is within the tolerance of 200 kg/m³.
+    {unchecked}
 
     """
   with_tool(() => {
@@ -181,6 +185,7 @@ test "a minimum outside the trials gets a warning if it's within the tolerance" 
     Picked 2300 kg/m³
     Its correlation is 0.9746. The flatness, 23.812 kg/m³, is within the tolerance of 103.636 kg/m³.
     Warning: the correlation is least at 2403.636 kg/m³, which is outside the trials.
+    {unchecked}
 
     """
   with_tool(() => {
@@ -464,8 +469,6 @@ const tilted_even_slope = """
   1800,190,42.30
   2000,200,40.40
   """
-
-const unchecked = "Warning: a fit can't check this pick for a regional trend."
 
 test "a pick that a fit can't check gets a warning, but not with any --trend" with scenarios {
   command = "line.csv -o plot.svg --start 2700 --step 100 --count 4"
@@ -909,6 +912,8 @@ fn expect_textbook_report(
         expect warning.starts_with("Warning: with --trend fit, ")
         expect (numbers_in(warning)[0] - fit_minimum).abs() <= 0.0005 + 1e-6
       }
+    } else if trend is none and not is_flat and not is_far {
+      expect closing.pop() == unchecked
     }
 
     expect (figure - if is_far and not is_flat { minimum } else { flatness }).abs() <= 0.0005 + 1e-6
@@ -947,4 +952,9 @@ test "so does all that's printed for a hill on any gentle trend" (
   trend: regional.Trend?,
 ) with scenarios {
   expect_textbook_report(samples.tilted(samples.flank(), added), 1800, 199, 8, 200, trend)
+}
+
+test "and for a pick that a fit can't check, for each of its reasons" with scenarios {
+  line = survey.parse(each(six_stations, tilted_even_slope, nearly_even_slope))
+  expect_textbook_report(line, 1800, 199, 8, 200, each(none, :given(0), :given(0.1)))
 }

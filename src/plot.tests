@@ -8,7 +8,8 @@ fn hill_picture(densities: trials.Densities, tolerance: trials.Density) -> Text 
 
 test "the heading gives the verdict" {
   expect hill_picture([2300, 2400, 2500], 200).contains(">Picked 2400 kg/m³<")
-  expect not hill_picture([2300, 2400, 2500], 200).contains("Warning")
+  expect elements(hill_picture([2300, 2400, 2500], 200), "warning").map(words)
+    == ["Warning: a fit can't check this pick for a regional trend."]
   expect hill_picture([2200, 2300], 200).contains("which is outside the trials")
   expect hill_picture([2400], 20)
     .contains(">No density picked: the minimum is too shallow to trust<")

@@ -17,7 +17,7 @@ pub fn number(element: Str, name: Str) -> F64 { to_number(attribute(element, nam
 // Returns the words of a text element, or of a shape's title.
 pub fn words(element: Str) -> Text {
   (_, some(inner)) = element.cut_text("</").0.cut_last('>') else panic("{element} has no words")
-  inner
+  inner.replace("&#39;", "'")
 }
 
 // Returns the text elements that are drawn before any panel, from the top down.

@@ -50,6 +50,7 @@ pub fn advice(assessment: Assessment) -> Text? {
   match try assessment.advice {
     :fit_disagrees(density) =>
       "Warning: with --trend fit, the correlation is least at {density} kg/m³."
+    :fit_cannot_check => "Warning: a fit can't check this pick for a regional trend."
     :try_fit => "Try --trend fit."
   }
 }
