@@ -420,11 +420,10 @@ test "a forgotten trend gets a warning after any other, but --trend 0 doesn't" w
     Its correlation is 0.6404. The flatness, 83.951 kg/m³, is within the tolerance of 200 kg/m³.
     """
   outside = "Warning: the correlation is least at 2669.999 kg/m³, which is outside the trials."
-  forgotten = "Warning: with --trend fit, the correlation is least at 2391.864 kg/m³."
   with_tool(() => {
     write_file("line.csv", samples.flank_file)
     expect run_command(four_trials)
-      == CommandResult { stdout: "{answer}\n{outside}\n{forgotten}\n" }
+      == CommandResult { stdout: "{answer}\n{outside}\n{fit_disagrees}\n" }
     expect run_command("{four_trials} --trend 0")
       == CommandResult { stdout: "{answer}\nTrend removed: 0 mGal/km, as given.\n{outside}\n" }
   })
@@ -451,6 +450,39 @@ test "a shallow minimum gets the advice to fit, if a fit's would be sharp enough
 
     write_file("line.csv", short_tilted_hill)
     expect run_command(three_trials).stdout.ends_with("exceeds the tolerance of 200 kg/m³.\n")
+  })
+}
+
+const fit_disagrees = "Warning: with --trend fit, the correlation is least at 2391.864 kg/m³."
+
+test "a trend with the wrong sign gets a warning, after any other" with scenarios {
+  expected = """
+    density  correlation
+       2500       0.9367
+       2600       0.9002
+       2700       0.8250
+       2800       0.6485  <- picked
+
+    Picked 2800 kg/m³
+    Its correlation is 0.6485. The flatness, 164.497 kg/m³, is within the tolerance of 200 kg/m³.
+    Trend removed: -0.8 mGal/km, as given.
+    Warning: the correlation is least at 2940.121 kg/m³, which is outside the trials.
+    {fit_disagrees}
+
+    """
+  with_tool(() => {
+    write_file("line.csv", samples.flank_file)
+    expect run_command("line.csv -o plot.svg --start 2500 --step 100 --count 4 --trend -0.8")
+      == CommandResult { stdout: expected }
+  })
+}
+
+test "a given trend that leaves the minimum shallow gets the advice to fit" with scenarios {
+  with_tool(() => {
+    write_file("line.csv", samples.flank_file)
+    run = run_command("{four_trials} --trend -2")
+    expect run.exit_code == 1 and run.stdout.contains("too shallow to trust")
+    expect run.stdout.ends_with("Trend removed: -2 mGal/km, as given.\nTry --trend fit.\n")
   })
 }
 
