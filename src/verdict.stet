@@ -131,6 +131,7 @@ pub fn assess(
 ) -> Assessment {
   spec left = remainders(line.stations, regional.or_zero(trend))
   spec is_fitted = trend is some(:fitted)
+  spec is_trend_in_doubt = trend is none or (trend is some(:given(gradient)) and gradient != 0)
   spec fitted = judge(Moments.new(line), :fitted, densities, tolerance)
   claim result.trials.map(trial => trial.density) == densities
   claim result.tolerance == tolerance and result.trend == trend
@@ -204,6 +205,17 @@ pub fn assess(
     fitted is :picked(_, fit) | :no_trial_near(fit)
       and is_usable_fit(fit, line.stations, tolerance)
       and not advice.are_apart(minimum, fit)
+  }
+
+  // Unless the user has ruled a trend out with 0, or is fitting it, they hear of a usable fit that
+  // would change their answer.
+  claim if is_trend_in_doubt and fitted is :picked(_, fit) | :no_trial_near(fit) {
+    match result.verdict {
+      :picked(_, minimum) if advice.are_apart(minimum, fit) =>
+        result.advice is some(:fit_disagrees(density)) and density == fit.density
+      :too_flat(_) => result.advice is some(:try_fit)
+      else => true
+    }
   }
 
   // A survey that can't tell densities apart never gets one.
