@@ -17,6 +17,7 @@
 11. The saved anomalies are the highlighted profile's values, for every station, once each. If no density is picked, their file is neither made nor changed.
 12. When a run with `--anomalies` exits with 0, I have both its plot and its anomalies, whole.
 13. Without `--trend`, a pick that has no warning about a trend was checked by a usable fit, which agreed.
+14. Advice never changes a verdict, an exit code, a profile or the saved anomalies.
 
 ## Other rules
 - The flatness is √(2 / c), where c is the second derivative of r² against density. It's measured at the curve's own minimum, and not at the nearest trial.
@@ -31,7 +32,7 @@
 - A trend's number is written like a density, so `+0.8`, `8e-1` and `0.8000` are all 0.8. The word `fit` is in lower case.
 - With `--trend`, a line that says what was removed follows the verdict's two, before any warning. A fitted trend has a figure only if a density is picked. That's rounded to three places, with a half going away from zero, and zero has no sign.
 - A fit is usable if it would have seven stations, neither level ground nor an even slope, and a flatness within the tolerance. No trial need be near its minimum. It disagrees if its minimum and the run's, as rounded, differ by more than 50 kg/m³ and by more than the fit's rounded flatness.
-- Advice is given only without `--trend`, and is the report's last line. A pick gets a warning if a usable fit disagrees, or if no fit is usable. A decline gets advice only if the minimum is too shallow, and a fit is usable.
+- Advice is given without `--trend`, or with a given trend other than 0, which is removed from the run's minimum. It's the last line of the report and of the plot's heading. A pick gets a warning if a usable fit disagrees, or if there's no `--trend` and no fit is usable. A decline gets advice only if the minimum is too shallow, and a fit is usable.
 - With a trend, profiles are still measured from the station that's lowest as surveyed, and the ground is drawn as surveyed.
 - An axis holds ±10^12 mGal. A run with a fitted profile beyond that is rejected, with exit code 2.
 - A run is rejected, whatever its verdict would be, if `--anomalies` names the stations or the plot, by any spelling or link, even if there's no plot yet. If the two only turn out to be one file once the plot is saved, as with a link to a plot that wasn't there, the plot stays and no anomalies are saved. A pick then exits with 3.

@@ -55,7 +55,7 @@ distance,elevation,anomaly
 
 - **Stations** are CSV in UTF-8, in any order. The first line names the columns `distance` (m), `elevation` (m) and `gravity` (mGal, absolute or relative, and already corrected for drift, tide and latitude). Other columns are ignored, and so are blank lines and rows of empty cells. A quoted cell must close on the line where it opens, so a file is rejected if it has a lone `"` as a ditto mark, or a note of two lines.
 - **The anomaly** is gravity + (0.3086 − 0.00004193 × density) × elevation. It's plotted relative to the lowest station, which doesn't affect the correlation.
-- **`--trend NUMBER`** takes that gradient × distance off every anomaly. It's in mGal/km, from -100 to 100 with three decimal places at most, and is positive if gravity rises with distance.
+- **`--trend NUMBER`** takes that gradient × distance off every anomaly. It's in mGal/km, from -100 to 100 with three decimal places at most, and is positive if gravity rises with distance. Unless it's 0, the report ends with advice if a fit would move the minimum or rescue a shallow one.
 - **`--trend fit`** takes each trial's own least-squares line off its anomaly, and the elevations' line off them, and correlates what's left. A fit needs a hill or a valley, and seven stations. On an even slope, a trend looks just like a wrong density, so give it as a number. A fit removes only a straight trend, and a curved one can still move the pick.
 - **Without `--trend`,** nothing is removed, but the report ends with advice if a fit would move the minimum or rescue a shallow one, or can't check the pick. `--trend 0` gives the same answer with no advice.
 - **`--anomalies FILE`** saves a line for each station, in order of distance, with its distance and elevation as read, and the highlighted profile's value in mGal: at the picked density, with any trend removed, and measured from the lowest station. Numbers are rounded to six places, with no trailing zeros. FILE can't be the plot. If no density is picked, FILE is neither made nor changed, and standard error says "no anomalies saved". The plot is saved first, and if the anomalies then can't be, there's no report.
@@ -87,7 +87,7 @@ With a trend, all of this is about what's left once it's removed.
 **The trend**
 - A fit takes off the least-squares lines, at every density. The trend that's reported is the slope of the picked density's line, to the nearest 0.001 mGal/km.
 - With a fit and two stations or more, adding a straight gradient to the readings changes neither the verdict nor the exact values behind the correlations and the profiles. The tilted readings must need no more than the six decimal places that are kept. That the finished plots differ only in the reported trend is only tested.
-- Advice to fit a trend comes only without `--trend`, and only if a fit would have enough stations and a flatness within the tolerance. Then it's given in just two cases: the minimum is too shallow, or a density is picked and the fit moves the minimum by more than both 50 kg/m³ and the fit's flatness.
+- Advice to fit a trend comes only without `--trend` or with a given trend other than 0, and only if a fit would have enough stations and a flatness within the tolerance. Then it's given in just two cases: the minimum is too shallow, or a density is picked and the fit moves the minimum by more than both 50 kg/m³ and the fit's flatness.
 - Without `--trend`, a pick gets the warning that a fit can't check it exactly when there's no such fit. So a pick with no warning about a trend was checked by a fit, which agreed.
 
 Writing those numbers, reasons and warnings into the report and the plot's heading is only tested.

@@ -1,8 +1,8 @@
-// What to tell someone who gave no --trend, if fitting one would change their answer, or
-// can't check it.
+// What to tell someone if fitting a trend would change their answer, or can't check it.
 import big { Integer }
 import ./correlation { Minimum }
 import ./exact { Thousandths }
+import ./regional { Trend }
 import ./verdict { Verdict }
 
 pub type Advice =
@@ -18,23 +18,26 @@ pub spec fn are_apart(minimum: Minimum, fit: Minimum) -> Bool {
   max(gap, -gap) > max(50 * 1000, fit.flatness.units.value())
 }
 
-// `plain` is the verdict with no trend removed, and `fitted` is the one with --trend fit.
-pub fn compare(plain: Verdict, fitted: Verdict) -> Advice? {
-  claim match (plain, fitted) {
+// --trend 0 says that there's no trend, and --trend fit is the fit itself.
+pub fn is_wanted(trend: Trend?) -> Bool { trend != :given(0) and trend != :fitted }
+
+// `own` is the run's verdict, with any `trend` removed, and `fitted` is the one with --trend fit.
+pub fn compare(own: Verdict, fitted: Verdict, trend: Trend? = none) -> Advice? {
+  claim match (own, fitted) {
     (:too_flat(_), :picked(_, _) | :no_trial_near(_)) => result is some(:try_fit)
     (:picked(_, minimum), :picked(_, fit) | :no_trial_near(fit)) if are_apart(minimum, fit) =>
       result is some(:fit_disagrees(density)) and density == fit.density
-    (:picked(_, _), :too_few_stations | :level_ground | :even_slope | :too_flat(_)) =>
-      result is some(:fit_cannot_check)
+    (:picked(_, _), :too_few_stations | :level_ground | :even_slope | :too_flat(_))
+      if trend is none => result is some(:fit_cannot_check)
     else => result is none
   }
 
   // A usable fit has a minimum that can be trusted, but no trial need be near it.
   :picked(_, fit) | :no_trial_near(fit) = fitted else {
-    return if plain is :picked(_, _) { :fit_cannot_check } else { none }
+    return if own is :picked(_, _) and trend is none { :fit_cannot_check } else { none }
   }
 
-  match plain {
+  match own {
     :picked(_, minimum) => {
       gap = minimum.density.units.sub(fit.density.units).abs()
       disagrees =

@@ -933,7 +933,7 @@ fn expect_textbook_report(
     nearest = densities.min_by(density => (density - minimum).abs()) else panic("there's a trial")
     is_flat = to_three_places(flatness) > F64(tolerance)
     is_far = (nearest - to_three_places(minimum)).abs() > F64(tolerance)
-    if trend is none
+    if (trend is none or (trend is some(:given(gradient)) and gradient != 0))
         and samples.model_minimum(line, :fitted) is some((fit_minimum, fit_flatness))
         and to_three_places(fit_flatness) <= F64(tolerance) {
       gap = to_three_places((to_three_places(minimum) - to_three_places(fit_minimum)).abs())
@@ -984,6 +984,10 @@ test "so does all that's printed for a hill on any gentle trend" (
   trend: regional.Trend?,
 ) with scenarios {
   expect_textbook_report(samples.tilted(samples.flank(), added), 1800, 199, 8, 200, trend)
+}
+
+test "and for that hill, with any gentle trend given" (given: Gentle) with scenarios {
+  expect_textbook_report(samples.flank(), 1800, 199, 8, 200, :given(given))
 }
 
 test "and for a pick that a fit can't check, for each of its reasons" with scenarios {

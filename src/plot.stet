@@ -22,10 +22,13 @@ const correlations_frame = Frame { left: 906, top: 126, right: 1086, bottom: 660
 // The percentage of a vertical axis's values that's left clear above and below them.
 const margin = 6
 
-// The baselines of the heading's lines. The most that it can have are set closer, to end in the
-// same place above the panels.
-const baselines = [32, 62, 87, 108]
-const close_baselines = [21, 49, 70, 89, 108]
+// The baselines of a heading of `line_count` lines. A long one is set closer, so that it clears the
+// panels and they never move.
+table baselines(line_count: Int) -> List<F64> {
+  6    => [14.0, 41.5, 61.5, 79.0, 96.5, 114.0]
+  5    => [21.0, 49.0, 70.0, 89.0, 108.0]
+  else => [32.0, 62.0, 87.0, 108.0]
+}
 
 // A title, and then each line that the report has below its table.
 fn heading(assessment: Assessment) -> Html {
@@ -40,7 +43,7 @@ fn heading(assessment: Assessment) -> Html {
 
   var parts = List<Html>()
   for at, (class, words) in lines {
-    y = if lines.size <= baselines.size { baselines[at] } else { close_baselines[at] }
+    y = baselines(lines.size)[at]
     parts.push("<text class='{class}' x='96' y='{y}'>{words}</text>\n")
   }
 

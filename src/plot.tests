@@ -98,6 +98,26 @@ test "the heading ends with the advice, and clears the panels with two warnings"
   ]
 }
 
+test "it clears them with a given trend as well, which makes the longest heading" {
+  picture = svg(samples.flank(), verdict.assess(samples.flank(), [2700, 2800], 200, :given(-0.8)))
+  expect_heading_clears_panels(picture, 6)
+  expect reading.heading(picture)[3..].map(words) == [
+    "Trend removed: -0.8 mGal/km, as given.",
+    "Warning: the correlation is least at 2940.121 kg/m³, which is outside the trials.",
+    "Warning: with --trend fit, the correlation is least at 2391.864 kg/m³.",
+  ]
+}
+
+test "advice changes nothing in the picture but its heading" (added: Gradient, trend: Trend?) {
+  line = samples.tilted(samples.flank(), added)
+  assessment = verdict.assess(line, [2700, 2800], 200, trend)
+  picture = svg(line, assessment)
+  expect_heading_clears_panels(picture, report.text(assessment).lines().size - 3)
+
+  without = svg(line, Assessment { ..assessment, advice: none })
+  expect picture.cut_text("<line ").1 == without.cut_text("<line ").1
+}
+
 test "the ground is drawn to scale, from left to right" {
   // The axis runs from 92.8 m at y = 660 to 167.2 m at y = 506.
   expect shapes(hill_picture([2400], 200), "surface") == [

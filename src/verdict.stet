@@ -191,11 +191,10 @@ pub fn assess(
     is_gradient(slopes_of(line.stations, :fitted), best.density, gradient.units.value())
   }
 
-  // Advice comes only without a trend, and from the verdict that a fit would get.
-  claim if trend is not none { result.advice is none }
-  claim if trend is none {
-    result.advice
-      == advice.compare(result.verdict, judge(Moments.new(line), :fitted, densities, tolerance))
+  // Advice never comes with a trend of 0 or a fit, and goes by the verdict that a fit would get.
+  claim if not is_trend_in_doubt { result.advice is none }
+  claim if is_trend_in_doubt {
+    result.advice == advice.compare(result.verdict, fitted, trend)
   }
 
   // Without a trend, a pick that has no warning was checked by a usable fit, which agreed.
@@ -244,8 +243,8 @@ pub fn assess(
     verdict,
     is_bracketed: curve.is_bracketed_by(densities),
     fitted_gradient,
-    advice: if trend is none {
-      advice.compare(verdict, judge(moments, :fitted, densities, tolerance))
+    advice: if advice.is_wanted(trend) {
+      advice.compare(verdict, judge(moments, :fitted, densities, tolerance), trend)
     } else {
       none
     },
