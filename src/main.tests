@@ -720,6 +720,33 @@ const named_stations = """
 
   """
 
+test "a row that's commented out gets the file rejected" with scenarios {
+  with_tool(() => {
+    write_file("line.csv", named_stations.replace("S3,200,135,51.94", "#S3,200,135,52.24"))
+    expect run_command(three_trials) == rejected(
+      "line.csv: line 4: it begins with #, so delete the row, or quote the name if it's a station's"
+    )
+    expect read_file("plot.svg") is none
+  })
+}
+
+test "a # in the headings, or in a quoted name, is only text" with scenarios {
+  expected = """
+    density  correlation
+       2300       0.9901
+       2400       0.1095  <- picked
+       2500      -0.9895
+
+    Picked 2400 kg/m³
+    Its correlation is 0.1095. The flatness, 14.397 kg/m³, is within the tolerance of 200 kg/m³.
+
+    """
+  with_tool(() => {
+    write_file("line.csv", "#" + named_stations.replace("S3", `"#3"`))
+    expect run_command(three_trials) == CommandResult { stdout: expected }
+  })
+}
+
 test "another line's stations aren't replaced, by the plot or the anomalies" with scenarios {
   (files, option) = each(
     ("-o line1.csv line2.csv", "--out"),
