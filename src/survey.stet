@@ -75,6 +75,20 @@ spec fn rows_in(lines: [Str]) -> List<List<List<u8>>> {
   lines.filter(line => is_row(line)).map(line => csv.cells_of(line, ','))
 }
 
+// Whether the first thing on a line, after any spaces or tabs, is a #.
+spec fn is_commented_out(line: [u8]) -> Bool {
+  any at, byte in line {
+    byte == '#' and every before in line[..at] { before is ' ' | '\t' }
+  }
+}
+
+// Whether none of the lines below the headings is commented out.
+spec fn has_no_comments(lines: [Str]) -> Bool {
+  every at, line in lines {
+    if is_commented_out(line) { rows_in(lines[..at]).is_empty() }
+  }
+}
+
 spec fn bytes_of(cells: [Text]) -> List<List<u8>> { cells.map(cell => cell.bytes) }
 
 // Whether the heading at `position` is `name`, and no other is.
@@ -195,6 +209,9 @@ fn read_stations(text: Str) -> List<Station> {
   claim if succeeds {
     every at in 1..cells.size { is_from_row(result[at - 1], cells[0], cells[at]) }
   }
+
+  // A reading that the user has struck out is never used.
+  claim if succeeds { has_no_comments(text.lines()) }
 
   lines = text.lines()
   var layout: Layout? = none, stations = List<Station>()
