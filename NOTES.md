@@ -10,7 +10,7 @@
 4. I'm never given a density when the minimum is flatter than my tolerance, or when the survey can't tell densities apart.
 5. With any trend or none, the profiles are the anomalies that were correlated, and every plotted value falls inside its axis.
 6. A run never replaces a file of stations, whether it's this line's or another's, and a rejected run leaves my last plot and my last anomalies alone.
-7. Every line of my file below the headings, unless it's blank or all empty cells, becomes one station, or else the file is rejected.
+7. Every line of my file below the headings, unless it's blank or all empty cells, becomes one station, or else the file is rejected. One that begins with `#`, after any spaces or tabs, always gets it rejected.
 8. A picked density is never further from the curve's minimum than my tolerance, and never rests on fewer than six stations, or seven with `--trend fit`.
 9. A density is withheld only for the reason that the report gives.
 10. With `--trend fit`, adding a straight gradient to my readings changes no correlation, no verdict and no profile. Only the reported trend moves.

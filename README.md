@@ -53,7 +53,7 @@ distance,elevation,anomaly
 1400,171,0.003465
 ```
 
-- **Stations** are CSV in UTF-8, in any order. The first line names the columns `distance` (m), `elevation` (m) and `gravity` (mGal, absolute or relative, and already corrected for drift, tide and latitude). Other columns are ignored, and so are blank lines and rows of empty cells. A quoted cell must close on the line where it opens, so a file is rejected if it has a lone `"` as a ditto mark, or a note of two lines.
+- **Stations** are CSV in UTF-8, in any order. The first line names the columns `distance` (m), `elevation` (m) and `gravity` (mGal, absolute or relative, and already corrected for drift, tide and latitude). Other columns are ignored, and so are blank lines and rows of empty cells. A quoted cell must close on the line where it opens, so a file is rejected if it has a lone `"` as a ditto mark, or a note of two lines. There are no comments: a file is rejected if a line below the headings begins with `#`, after any spaces or tabs. Delete that row, or quote the name, as in `"#3"`.
 - **The anomaly** is gravity + (0.3086 − 0.00004193 × density) × elevation. It's plotted relative to the lowest station, which doesn't affect the correlation.
 - **`--trend NUMBER`** takes that gradient × distance off every anomaly. It's in mGal/km, from -100 to 100 with three decimal places at most, and is positive if gravity rises with distance. Unless it's 0, the report ends with advice if a fit would move the minimum or rescue a shallow one.
 - **`--trend fit`** takes each trial's own least-squares line off its anomaly, and the elevations' line off them, and correlates what's left. A fit needs a hill or a valley, and seven stations. On an even slope, a trend looks just like a wrong density, so give it as a number. A fit removes only a straight trend, and a curved one can still move the pick.
@@ -72,6 +72,7 @@ It's only tested that a well-formed file is accepted, and that a fit of an ordin
 **The input**
 - The trials are exactly start, start + step and so on, `count` of them, and none is past the last. Given a valid start, step and count, the range is refused only if it ends above 10,000,000 kg/m³.
 - If a file is accepted, each line below the headings becomes one station, with the numbers under its `distance`, `elevation` and `gravity` headings, and there are no other stations. Only blank lines are skipped, and rows whose cells hold nothing but spaces and tabs. Turning a cell's text into a number is only tested.
+- No file is accepted if a line below its headings begins with `#`, after any spaces or tabs.
 - The stations are put in order of distance. Once the rows are read, they're rejected exactly when there are none, or two share a distance.
 
 **The verdict**

@@ -26,6 +26,7 @@ pub type Problem =
   | repeated_column(Column)
   | not_a_number(line: Int, Column)
   | out_of_range(line: Int, Column)
+  | commented_out(line: Int)
   | no_stations
   | same_distance(Measurement)
 
@@ -35,6 +36,8 @@ pub fn Problem.message(self) -> Text {
     :repeated_column(column) => "two columns are named \"{column.name}\""
     :not_a_number(line, column) => "line {line}: the {column.name} isn't a number"
     :out_of_range(line, column) => "line {line}: the {column.name} is beyond ±10,000,000"
+    :commented_out(line) =>
+      "line {line}: it begins with #, so delete the row, or quote the name if it's a station's"
     :no_stations => "there are no stations"
     :same_distance(distance) =>
       "two stations are at distance {distance.text().without_trailing_zeros()} m"
@@ -202,6 +205,12 @@ pub fn names_gravity(line: Str) -> Bool? {
   headings.any(heading => column_name(heading) == Column.gravity.name)
 }
 
+fn begins_with_hash(line: Str) -> Bool {
+  claim result == is_commented_out(line)
+
+  line.bytes.first_where(byte => byte is not ' ' | '\t') == '#'
+}
+
 // Returns a station for each row, in the file's order.
 fn read_stations(text: Str) -> List<Station> {
   spec cells = rows_in(text.lines())
@@ -221,6 +230,9 @@ fn read_stations(text: Str) -> List<Station> {
     invariant done.size == if layout is none { 0 } else { stations.size + 1 }
     invariant if layout is some(columns) { columns.fits(done[0]) } else { stations.is_empty() }
     invariant every row, station in stations { is_from_row(station, done[0], done[row + 1]) }
+
+    // It could be a comment or a station's name, and either guess might change the pick.
+    if layout is not none and begins_with_hash(line) { fail Problem.commented_out(at + 1) }
 
     row = read_row(line, at + 1) else continue
     match layout {

@@ -36,8 +36,19 @@ test "a bad cell is named" {
 }
 
 test "no row is dropped, whatever its values and whatever is around it" {
-  text = "note,{header}\n#,0,0,0\n\n\"a, b\",1,0,0\n,2,0,0\r\nlast,-1,0,0"
+  text = "note,{header}\n\"#\",0,0,0\n\n\"a, b\",1,0,0\n,2,0,0\r\nlast,-1,0,0"
   expect parse(text).stations.map(station => station.distance) == [-1, 0, 1, 2]
+}
+
+test "a line below the headings can't begin with #, whatever follows it" {
+  line = each("", " ", "\t \t") + each("#", "#a,1,1,1", "#,,,", "# by the 6\" pipe")
+  expect parse("\nname,{header}a,0,0,0\n\n{line}\nb,2,0,0") fails Problem.commented_out(5)
+  expect parse("{header}{line}") fails Problem.commented_out(2)
+}
+
+test "any other # is only text" {
+  text = " \n#name,note,{header}\"#3\",#,0,0,0\na#,# b,1,0,0\n,#,2,0,0"
+  expect parse(text).stations.map(station => station.distance) == [0, 1, 2]
 }
 
 test "a note of two lines is rejected, in the headings too" {
