@@ -486,6 +486,32 @@ test "a given trend that leaves the minimum shallow gets the advice to fit" with
   })
 }
 
+test "if a trend has moved the minimum away from the trials, the report says so" with scenarios {
+  command = "line.csv -o plot.svg --start 2200 --step 50 --count 6"
+  answer = """
+    density  correlation
+       2200       0.9844
+       2250       0.9806
+       2300       0.9752
+       2350       0.9673
+       2400       0.9549
+       2450       0.9343
+
+    No density picked: no trial is near the minimum
+    The correlation is least at 2669.999 kg/m³, and no trial is within the tolerance of 200 kg/m³.
+    """
+  with_tool(() => {
+    write_file("line.csv", samples.flank_file)
+    expect run_command(command)
+      == CommandResult { exit_code: 1, stdout: "{answer}\n{fit_disagrees}\n" }
+    expect run_command("{command} --trend 0")
+      == CommandResult { exit_code: 1, stdout: "{answer}\nTrend removed: 0 mGal/km, as given.\n" }
+
+    run = run_command("{command} --trend -0.8")
+    expect run.exit_code == 1 and run.stdout.ends_with("-0.8 mGal/km, as given.\n{fit_disagrees}\n")
+  })
+}
+
 // A hillside of density 2400 kg/m³, on a trend of 1 mGal/km.
 const tilted_even_slope = """
   distance,elevation,gravity
