@@ -207,13 +207,16 @@ pub fn assess(
   }
 
   // Unless the user has ruled a trend out with 0, or is fitting it, they hear of a usable fit that
-  // would change their answer.
+  // would change their answer. No minimum that it contradicts is reported without a warning.
   claim if is_trend_in_doubt and fitted is :picked(_, fit) | :no_trial_near(fit) {
     match result.verdict {
-      :picked(_, minimum) if advice.are_apart(minimum, fit) =>
+      :picked(_, minimum) | :no_trial_near(minimum) => if advice.are_apart(minimum, fit) {
         result.advice is some(:fit_disagrees(density)) and density == fit.density
+      } else {
+        result.advice is none
+      }
       :too_flat(_) => result.advice is some(:try_fit)
-      else => true
+      :too_few_stations | :level_ground | :even_slope => result.advice is none
     }
   }
 
