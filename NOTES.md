@@ -32,7 +32,7 @@
 - A trend's number is written like a density, so `+0.8`, `8e-1` and `0.8000` are all 0.8. The word `fit` is in lower case.
 - With `--trend`, a line that says what was removed follows the verdict's two, before any warning. A fitted trend has a figure only if a density is picked. That's rounded to three places, with a half going away from zero, and zero has no sign.
 - A fit is usable if it would have seven stations, neither level ground nor an even slope, and a flatness within the tolerance. No trial need be near its minimum. It disagrees if its minimum and the run's, as rounded, differ by more than 50 kg/m³ and by more than the fit's rounded flatness.
-- Advice is given without `--trend`, or with a given trend other than 0, which is removed from the run's minimum. It's the last line of the report and of the plot's heading. A pick gets a warning if a usable fit disagrees, or if there's no `--trend` and no fit is usable. A decline gets advice only if the minimum is too shallow, and a fit is usable.
+- Advice is given without `--trend`, or with a given trend other than 0, which is removed from the run's minimum. It's the last line of the report and of the plot's heading. If a usable fit disagrees, a pick gets a warning, and so does a minimum that no trial is near. A minimum that's too shallow gets "Try --trend fit." if a fit is usable. If none is, the only advice is the warning that a fit can't check a pick, and only without `--trend`.
 - With a trend, profiles are still measured from the station that's lowest as surveyed, and the ground is drawn as surveyed.
 - An axis holds ±10^12 mGal. A run with a fitted profile beyond that is rejected, with exit code 2.
 - A run is rejected, whatever its verdict would be, if `--anomalies` names the stations or the plot, by any spelling or link, even if there's no plot yet. If the two only turn out to be one file once the plot is saved, as with a link to a plot that wasn't there, the plot stays and no anomalies are saved. A pick then exits with 3.

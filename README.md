@@ -88,7 +88,7 @@ With a trend, all of this is about what's left once it's removed.
 **The trend**
 - A fit takes off the least-squares lines, at every density. The trend that's reported is the slope of the picked density's line, to the nearest 0.001 mGal/km.
 - With a fit and two stations or more, adding a straight gradient to the readings changes neither the verdict nor the exact values behind the correlations and the profiles. The tilted readings must need no more than the six decimal places that are kept. That the finished plots differ only in the reported trend is only tested.
-- Advice to fit a trend comes only without `--trend` or with a given trend other than 0, and only if a fit would have enough stations and a flatness within the tolerance. Then it's given in just two cases: the minimum is too shallow, or a density is picked and the fit moves the minimum by more than both 50 kg/m³ and the fit's flatness.
+- Advice to fit a trend comes only without `--trend` or with a given trend other than 0, and only if a fit would have enough stations and a flatness within the tolerance. Then it's given in just two cases: the minimum is too shallow, or it's sharp enough, whether or not a trial is near it, and the fit moves it by more than both 50 kg/m³ and the fit's flatness.
 - Without `--trend`, a pick gets the warning that a fit can't check it exactly when there's no such fit. So a pick with no warning about a trend was checked by a fit, which agreed.
 
 Writing those numbers, reasons and warnings into the report and the plot's heading is only tested.

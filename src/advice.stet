@@ -25,8 +25,9 @@ pub fn is_wanted(trend: Trend?) -> Bool { trend != :given(0) and trend != :fitte
 pub fn compare(own: Verdict, fitted: Verdict, trend: Trend? = none) -> Advice? {
   claim match (own, fitted) {
     (:too_flat(_), :picked(_, _) | :no_trial_near(_)) => result is some(:try_fit)
-    (:picked(_, minimum), :picked(_, fit) | :no_trial_near(fit)) if are_apart(minimum, fit) =>
-      result is some(:fit_disagrees(density)) and density == fit.density
+    (:picked(_, minimum) | :no_trial_near(minimum), :picked(_, fit) | :no_trial_near(fit))
+      if are_apart(minimum, fit) =>
+        result is some(:fit_disagrees(density)) and density == fit.density
     (:picked(_, _), :too_few_stations | :level_ground | :even_slope | :too_flat(_))
       if trend is none => result is some(:fit_cannot_check)
     else => result is none
@@ -38,13 +39,13 @@ pub fn compare(own: Verdict, fitted: Verdict, trend: Trend? = none) -> Advice? {
   }
 
   match own {
-    :picked(_, minimum) => {
+    :picked(_, minimum) | :no_trial_near(minimum) => {
       gap = minimum.density.units.sub(fit.density.units).abs()
       disagrees =
         gap.compare(Integer.from_int(agreement)) > 0 and gap.compare(fit.flatness.units) > 0
       if disagrees { :fit_disagrees(fit.density) } else { none }
     }
     :too_flat(_) => :try_fit
-    :no_trial_near(_) | :too_few_stations | :level_ground | :even_slope => none
+    :too_few_stations | :level_ground | :even_slope => none
   }
 }

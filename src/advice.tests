@@ -16,11 +16,11 @@ fn picked(density: AnyDensity, flatness: AnyDensity) -> Verdict {
 test "the minima must differ by more than 50, and by more than the fit's flatness" {
   (flatness, most): (AnyDensity, AnyDensity) = each((0, 50), (50, 50), (72.5, 72.5))
   side = each(-1, 1)
-  plain = picked(2400, 150)
-  expect compare(plain, picked(2400 + most * side, flatness)) is none
+  own = each(picked(2400, 150), :no_trial_near(minimum(2400, 150)))
+  expect compare(own, picked(2400 + most * side, flatness)) is none
 
   beyond = 2400 + (most + 0.001) * side
-  expect compare(plain, picked(beyond, flatness)) == :fit_disagrees(thousandths(beyond))
+  expect compare(own, picked(beyond, flatness)) == :fit_disagrees(thousandths(beyond))
 }
 
 test "a fit counts though no trial is near its minimum" {
@@ -35,5 +35,3 @@ test "a fit that's declined for any other reason can't check a pick, and isn't a
   expect compare(each(:too_flat(minimum(2400, 300)), :no_trial_near(minimum(0, 30))), fitted)
     is none
 }
-
-expect compare(:no_trial_near(minimum(3000, 30)), picked(2400, 30)) is none

@@ -992,7 +992,7 @@ fn expect_textbook_report(
       gap = to_three_places((to_three_places(minimum) - to_three_places(fit_minimum)).abs())
       if is_flat {
         expect closing.pop() == "Try --trend fit."
-      } else if not is_far and gap > 50.0 and gap > to_three_places(fit_flatness) {
+      } else if gap > 50.0 and gap > to_three_places(fit_flatness) {
         warning = closing.pop() else panic("there's a verdict")
         expect warning.starts_with("Warning: with --trend fit, ")
         expect (numbers_in(warning)[0] - fit_minimum).abs() <= 0.0005 + 1e-6
@@ -1039,8 +1039,11 @@ test "so does all that's printed for a hill on any gentle trend" (
   expect_textbook_report(samples.tilted(samples.flank(), added), 1800, 199, 8, 200, trend)
 }
 
-test "and for that hill, with any gentle trend given" (given: Gentle) with scenarios {
-  expect_textbook_report(samples.flank(), 1800, 199, 8, 200, :given(given))
+test "and for that hill, with any gentle trend given, and trials that may stop short" (
+  given: Gentle,
+  count: Few,
+) with scenarios {
+  expect_textbook_report(samples.flank(), 1800, 199, count, 200, :given(given))
 }
 
 test "and for a pick that a fit can't check, for each of its reasons" with scenarios {
