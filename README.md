@@ -62,6 +62,7 @@ distance,elevation,anomaly
 - **A file that's already there** is replaced without asking, unless it holds stations. If `--out` or `--anomalies` names an ordinary file whose headings include `gravity`, the run is rejected and saves nothing, whatever that file's rows are like.
 - **`--count`** may be 10000 at most.
 - **`--tolerance`** is the greatest flatness to accept, and the furthest that a pick may be from the minimum. It's 200 kg/m³ by default. The flatness is how far the density must move from the correlation curve's minimum for |r| to reach 0.71. Noisy readings and low relief make it larger. The noise is judged from the readings themselves, so a pick takes at least six stations.
+- **One station can decide the pick.** If it holds nearly all of the relief, a misreading there moves the pick, and hardly shows in the flatness.
 - **The exit code** is 0 if a density was picked, 1 if none was, 2 for bad input, and 3 if the plot, the anomalies or the report couldn't be written. It's 102 if memory ran out. The plot is saved for both 0 and 1. With `--anomalies`, 0 means that both files were saved whole.
 
 ## What's proved
@@ -89,7 +90,8 @@ With a trend, all of this is about what's left once it's removed.
 - A fit takes off the least-squares lines, at every density. The trend that's reported is the slope of the picked density's line, to the nearest 0.001 mGal/km.
 - With a fit and two stations or more, adding a straight gradient to the readings changes neither the verdict nor the exact values behind the correlations and the profiles. The tilted readings must need no more than the six decimal places that are kept. That the finished plots differ only in the reported trend is only tested.
 - Advice to fit a trend comes only without `--trend` or with a given trend other than 0, and only if a fit would have enough stations and a flatness within the tolerance. Then it's given in just two cases: the minimum is too shallow, or it's sharp enough, whether or not a trial is near it, and the fit moves it by more than both 50 kg/m³ and the fit's flatness.
-- Without `--trend`, a pick gets the warning that a fit can't check it exactly when there's no such fit. So a pick with no warning about a trend was checked by a fit, which agreed.
+- Without `--trend`, a pick gets the warning that a fit can't check it exactly when there's no such fit. So a pick with no warning about a trend was checked by a fit, which agreed. That doesn't rule out a curved trend, and a given trend that a fit can't check gets no warning.
+- The verdict, the profiles and the saved anomalies follow from the readings and the options alone, whatever the advice.
 
 Writing those numbers, reasons and warnings into the report and the plot's heading is only tested.
 

@@ -25,7 +25,7 @@ The spec allowed each of these, so the review left them. The owner has since had
 **Tried.** 6,000 generated runs, with no trend, a given one and a fit, and with values up to the limits. Each report and exit code agreed with a new model in exact fractions, and so did the anomalies of the 1,110 picks. The 23 given cases. Odd line endings, byte-order marks, odd numbers, a file given twice or cut short, and the program's own output as its input. `--anomalies` as the stations or the plot by several spellings, and as a link, a folder, a pipe, a device and standard output. A write that fails halfway, closed outputs, and two runs at once. A million stations and 10000 trials, each with a fit and without, in 6 s and 540 MB at most. Four plots in a browser.
 
 ### For the owner to decide, worst first
-The spec and the tickets allow each of these. The surveys are made up, on rock of 2400 kg/m³, and were run with `--start 1800 --step 100 --count 13`.
+The spec and the tickets allowed each of these, and the owner has since had 1 changed. The surveys are made up, on rock of 2400 kg/m³, and were run with `--start 1800 --step 100 --count 13`.
 1. **A forgotten trend gets no warning where a fit can't check it.** The first six stations of examples/flank.csv give "Picked 2700", with exit code 0 and no warning, though the first seven get one. A 1 mGal/km trend up a 100 m slope, 2 km long, gives "Picked 2900" with no warning, whether the slope is even or has 2 m bumps. So a report with no warning may mean that a fit agrees, or that a fit couldn't tell. Should it say which?
 2. **A curved trend moves the pick, with a fit or without.** README.md says so, but the report can't. Stations 200 m apart, with elevations 100, 109, 131, 150, 147, 126, 107 and 101, and gravity 59.20, 57.72, 53.41, 49.59, 50.21, 54.45, 58.14 and 59.00, have a 0.8 mGal bulge under the hill. Both ways give "Picked 2700", with a flatness of about 149 and no warning.
 3. **The fewest stations can still look sharp by luck.** Of 500 surveys with up to 5 m of relief and 0.03 mGal of noise, six stations gave 23 picks, and 6 of those were over 200 kg/m³ wrong. Seven with a fit gave 38 picks, with 7 that wrong, and eight with a fit gave 23, with 2.
@@ -45,7 +45,7 @@ The spec and the tickets allow each of these. The surveys are made up, on rock o
 - **Files and options.** 240 runs sent one of four signals, a full disk at each sync and rename, and the stations replaced during 100 runs. No file was left in part, and exit code 0 always came with both. Stations from a pipe, odd and very long file names, control characters in notes, and repeated or misspelled options.
 
 ### For the owner to decide, worst first
-The spec and the tickets allow each of these. The surveys are made up, and were run with `--start 1800 --step 100 --count 13` unless it says otherwise.
+The spec and the tickets allowed each of these. The owner has since had 2 to 5 changed, and 1 put in README.md. The surveys are made up, and were run with `--start 1800 --step 100 --count 13` unless it says otherwise.
 1. **One station can decide the pick, and its error doesn't show in the flatness.** Take stations 100 m apart, with elevations 100, 100.1, 100, 110, 100.1, 100, 99.9 and 100, and gravity 59.20, 59.19, 59.21, 57.12, 59.17, 59.20, 59.23 and 59.19. They give "Picked 2400", with a flatness of 55. Misread the one on the knoll as 57.32, and it's "Picked 2900", with a flatness of 58, no warning and exit code 0. A fit picks the same. Without that station, the flatness is 2960. Should a pick have to survive the loss of any one station?
 2. **A given trend is never checked against a fit.** examples/flank.csv is on rock of 2400, with a trend of 0.8. The wrong sign, `--trend -0.8`, gives "Picked 2900". The right trend with the distances in kilometers gives "Picked 2700", and says that 0.8 mGal/km was removed. Both exit with 0 and have no warning, though leaving `--trend` out gets one.
 3. **A forgotten trend gets no advice if it moves the minimum away from the trials.** flank.csv with `--start 2200 --step 50 --count 6` says that the correlation is least at 2669.999 and no trial is near, so the range looks wrong. But the range is right: with `--trend fit`, it picks 2400.
