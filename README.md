@@ -59,7 +59,7 @@ distance,elevation,anomaly
 - **`--trend fit`** takes each trial's own least-squares line off its anomaly, and the elevations' line off them, and correlates what's left. A fit needs a hill or a valley, and seven stations. On an even slope, a trend looks just like a wrong density, so give it as a number. A fit removes only a straight trend, and a curved one can still move the pick.
 - **Without `--trend`,** nothing is removed, but the report ends with advice if a fit would move the minimum or rescue a shallow one, or can't check the pick. `--trend 0` gives the same answer with no advice.
 - **`--anomalies FILE`** saves a line for each station, in order of distance, with its distance and elevation as read, and the highlighted profile's value in mGal: at the picked density, with any trend removed, and measured from the lowest station. Numbers are rounded to six places, with no trailing zeros. FILE can't be the plot. If no density is picked, FILE is neither made nor changed, and standard error says "no anomalies saved". The plot is saved first, and if the anomalies then can't be, there's no report.
-- **A file that's already there** is replaced without asking, unless it holds stations. If `--out` or `--anomalies` names an ordinary file whose headings include `gravity`, the run is rejected and saves nothing, whatever that file's rows are like.
+- **A file that's already there** is replaced without asking, unless it holds stations. If `--out` or `--anomalies` names an ordinary file whose headings include `gravity`, the run is rejected and saves nothing, whatever that file's rows are like. A file of stations that has a title above its headings, has semicolons for commas or is in UTF-16 isn't recognized, and is replaced.
 - **`--count`** may be 10000 at most.
 - **`--tolerance`** is the greatest flatness to accept, and the furthest that a pick may be from the minimum. It's 200 kg/m³ by default. The flatness is how far the density must move from the correlation curve's minimum for |r| to reach 0.71. Noisy readings and low relief make it larger. The noise is judged from the readings themselves, so a pick takes at least six stations.
 - **One station can decide the pick.** If it holds nearly all of the relief, a misreading there moves the pick, and hardly shows in the flatness.
