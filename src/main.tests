@@ -1,25 +1,15 @@
 // These tests run the real main on a simulated machine.
 import server/scenarios { CommandResult, check_all_or_nothing, read_file, run_command, write_file }
 import ./reading
+import ./sample_files
 import ./samples { Readings }
-
-// A hill of density 2400 kg/m³, with a few hundredths of a milligal of noise.
-const hill = """
-  distance,elevation,gravity
-  0,100,50.02
-  100,120,45.82
-  200,160,37.52
-  300,130,43.79
-  400,105,48.94
-  500,123,45.218
-  """
 
 const usual = "-o plot.svg --start 2200 --step 100 --count 4"
 
 const unchecked = "Warning: a fit can't check this pick for a regional trend."
 
 fn with_tool(scene: fn()) {
-  scenarios.run(main, autostart: false, files: [("hill.csv", hill)], scene)
+  scenarios.run(main, autostart: false, files: [("hill.csv", sample_files.hill)], scene)
 }
 
 fn rejected(message: Str) -> CommandResult {
@@ -86,15 +76,6 @@ test "a survey that says nothing about density is declined" with scenarios {
   })
 }
 
-const five_stations = """
-  distance,elevation,gravity
-  0,100,50.01
-  100,112,47.48
-  200,135,42.74
-  300,150,39.59
-  400,128,44.20
-  """
-
 test "five stations are too few, however sharp their minimum looks" with scenarios {
   expected = """
     density  correlation
@@ -109,7 +90,7 @@ test "five stations are too few, however sharp their minimum looks" with scenari
 
     """
   with_tool(() => {
-    write_file("line.csv", five_stations)
+    write_file("line.csv", sample_files.five_stations)
     expect run_command("line.csv -o plot.svg --start 2200 --step 100 --count 5")
       == CommandResult { exit_code: 1, stdout: expected }
   })
@@ -149,8 +130,6 @@ test "six are enough, among quoted notes and empty rows" with scenarios {
   })
 }
 
-const six_stations = "{five_stations}\n500,106,48.74\n"
-
 fn no_trial_near(tolerance: Str) -> Text {
   """
     No density picked: no trial is near the minimum
@@ -168,7 +147,7 @@ test "densities in g/cm³ by mistake are declined, and so is too coarse a step" 
     ("--start 1000 --step 2000 --count 2", "   1000       0.9999\n   3000      -0.9992\n"),
   )
   with_tool(() => {
-    write_file("line.csv", six_stations)
+    write_file("line.csv", sample_files.six_stations)
     expect run_command("line.csv -o plot.svg {range}") == CommandResult {
       exit_code: 1,
       stdout: "density  correlation\n{rows}\n{no_trial_near("200")}",
@@ -189,7 +168,7 @@ test "a minimum outside the trials gets a warning if it's within the tolerance" 
 
     """
   with_tool(() => {
-    write_file("line.csv", six_stations)
+    write_file("line.csv", sample_files.six_stations)
     expect run_command("{command} 103.636") == CommandResult { stdout: expected }
     expect run_command("{command} 103.635")
       == CommandResult { exit_code: 1, stdout: "{rows}\n\n{no_trial_near("103.635")}" }
@@ -198,12 +177,15 @@ test "a minimum outside the trials gets a warning if it's within the tolerance" 
 
 test "a bad file is rejected with the reason" with scenarios {
   (contents, reason) = each(
-    ("{hill}\n200,1,1", "two stations are at distance 200 m"),
-    ("{hill}\n600,1,x", "line 8: the gravity isn't a number"),
-    ("{hill}\n5e9,1,1", "line 8: the distance is beyond ±10,000,000"),
-    ("{hill}\n600,1", "a row has a different number of cells than the header, on line 8"),
+    ("{sample_files.hill}\n200,1,1", "two stations are at distance 200 m"),
+    ("{sample_files.hill}\n600,1,x", "line 8: the gravity isn't a number"),
+    ("{sample_files.hill}\n5e9,1,1", "line 8: the distance is beyond ±10,000,000"),
+    (
+      "{sample_files.hill}\n600,1",
+      "a row has a different number of cells than the header, on line 8",
+    ),
     ("0,1,2\n3,4,5", "the first line must name a column \"distance\""),
-    ("gravity,{hill}", "two columns are named \"gravity\""),
+    ("gravity,{sample_files.hill}", "two columns are named \"gravity\""),
     ("", "there are no stations"),
   )
   with_tool(() => {
@@ -274,7 +256,7 @@ test "the plot never replaces the stations" with scenarios {
   with_tool(() => {
     expect run_command("hill.csv -o ./hill.csv --start 2200 --step 100 --count 4")
       == rejected("./hill.csv holds stations, so --out can't replace it")
-    expect read_file("hill.csv") == hill
+    expect read_file("hill.csv") == sample_files.hill
   })
 }
 
@@ -295,16 +277,6 @@ test "whatever fails, the plot is the old one or the new one" with scenarios {
   })
 }
 
-const even_slope = """
-  distance,elevation,gravity
-  0,100,59.21
-  200,110,56.95
-  400,120,54.76
-  600,130,52.51
-  800,140,50.27
-  1000,150,48.07
-  """
-
 const three_trials = "line.csv -o plot.svg --start 2300 --step 100 --count 3"
 
 test "a given trend is removed, and six stations on an even slope are then enough" with scenarios {
@@ -320,7 +292,7 @@ test "a given trend is removed, and six stations on an even slope are then enoug
 
     """
   with_tool(() => {
-    write_file("line.csv", even_slope)
+    write_file("line.csv", sample_files.even_slope)
     expect run_command("{three_trials} --trend -0.75") == CommandResult { stdout: expected }
   })
 }
@@ -342,49 +314,27 @@ const fitted_report = """
 
 test "a fitted trend is removed, and is reported at the picked density" with scenarios {
   with_tool(() => {
-    write_file("line.csv", samples.flank_file)
+    write_file("line.csv", sample_files.flank)
     expect run_command("{four_trials} --trend fit") == CommandResult { stdout: fitted_report }
   })
 }
 
-// A hill of density 2400 kg/m³, on a trend of 1.5 mGal/km.
-const short_tilted_hill = """
-  distance,elevation,gravity
-  0,100,59.21
-  200,109,57.61
-  400,131,53.38
-  600,150,49.70
-  800,147,50.62
-  1000,126,55.32
-  """
-
-const nearly_even_slope = """
-  distance,elevation,gravity
-  0,100,59.21
-  200,110.2,56.91
-  400,119.9,54.78
-  600,130.1,52.49
-  800,139.8,50.32
-  1000,150,48.07
-  1200,160.1,45.78
-  """
-
 test "a fit is declined on an even slope, a nearly even one, or six stations" with scenarios {
   (stations, correlations, headline, reason) = each(
     (
-      "{even_slope}\n1200,160,45.81",
+      "{sample_files.even_slope}\n1200,160,45.81",
       [" 0.0000", " 0.0000", " 0.0000"],
       "the ground is an even slope",
       "A fitted trend hides the density. Give the trend as a number.",
     ),
     (
-      nearly_even_slope,
+      sample_files.nearly_even_slope,
       ["-0.5628", "-0.5866", "-0.6089"],
       "the minimum is too shallow to trust",
       "The flatness, 2306.033 kg/m³, exceeds the tolerance of 200 kg/m³.",
     ),
     (
-      short_tilted_hill,
+      sample_files.short_tilted_hill,
       [" 0.9553", "-0.2972", "-0.9679"],
       "there are too few stations",
       "It takes at least seven to tell how sharp the minimum is.",
@@ -421,7 +371,7 @@ test "a forgotten trend gets a warning after any other, but --trend 0 doesn't" w
     """
   outside = "Warning: the correlation is least at 2669.999 kg/m³, which is outside the trials."
   with_tool(() => {
-    write_file("line.csv", samples.flank_file)
+    write_file("line.csv", sample_files.flank)
     expect run_command(four_trials)
       == CommandResult { stdout: "{answer}\n{outside}\n{fit_disagrees}\n" }
     expect run_command("{four_trials} --trend 0")
@@ -441,14 +391,14 @@ test "a shallow minimum gets the advice to fit, if a fit's would be sharp enough
 
     """
   with_tool(() => {
-    write_file("line.csv", "{short_tilted_hill}\n1200,107,59.53\n1400,101,61.11\n")
+    write_file("line.csv", sample_files.tilted_hill)
     expect run_command(three_trials)
       == CommandResult { exit_code: 1, stdout: "{answer}Try --trend fit.\n" }
     expect run_command("{three_trials} --trend 0")
       == CommandResult { exit_code: 1, stdout: "{answer}Trend removed: 0 mGal/km, as given.\n" }
     expect run_command("{three_trials} --tolerance 1").stdout.ends_with("of 1 kg/m³.\n")
 
-    write_file("line.csv", short_tilted_hill)
+    write_file("line.csv", sample_files.short_tilted_hill)
     expect run_command(three_trials).stdout.ends_with("exceeds the tolerance of 200 kg/m³.\n")
   })
 }
@@ -471,7 +421,7 @@ test "a trend with the wrong sign gets a warning, after any other" with scenario
 
     """
   with_tool(() => {
-    write_file("line.csv", samples.flank_file)
+    write_file("line.csv", sample_files.flank)
     expect run_command("line.csv -o plot.svg --start 2500 --step 100 --count 4 --trend -0.8")
       == CommandResult { stdout: expected }
   })
@@ -479,7 +429,7 @@ test "a trend with the wrong sign gets a warning, after any other" with scenario
 
 test "a given trend that leaves the minimum shallow gets the advice to fit" with scenarios {
   with_tool(() => {
-    write_file("line.csv", samples.flank_file)
+    write_file("line.csv", sample_files.flank)
     run = run_command("{four_trials} --trend -2")
     expect run.exit_code == 1 and run.stdout.contains("too shallow to trust")
     expect run.stdout.ends_with("Trend removed: -2 mGal/km, as given.\nTry --trend fit.\n")
@@ -501,7 +451,7 @@ test "if a trend has moved the minimum away from the trials, the report says so"
     The correlation is least at 2669.999 kg/m³, and no trial is within the tolerance of 200 kg/m³.
     """
   with_tool(() => {
-    write_file("line.csv", samples.flank_file)
+    write_file("line.csv", sample_files.flank)
     expect run_command(command)
       == CommandResult { exit_code: 1, stdout: "{answer}\n{fit_disagrees}\n" }
     expect run_command("{command} --trend 0")
@@ -511,22 +461,6 @@ test "if a trend has moved the minimum away from the trials, the report says so"
     expect run.exit_code == 1 and run.stdout.ends_with("-0.8 mGal/km, as given.\n{fit_disagrees}\n")
   })
 }
-
-// A hillside of density 2400 kg/m³, on a trend of 1 mGal/km.
-const tilted_even_slope = """
-  distance,elevation,gravity
-  0,100,59.22
-  200,110,57.31
-  400,120,55.45
-  600,130,53.57
-  800,140,51.66
-  1000,150,49.82
-  1200,160,47.92
-  1400,170,46.06
-  1600,180,44.15
-  1800,190,42.30
-  2000,200,40.40
-  """
 
 test "a pick that a fit can't check gets a warning, but not with any --trend" with scenarios {
   command = "line.csv -o plot.svg --start 2700 --step 100 --count 4"
@@ -541,7 +475,7 @@ test "a pick that a fit can't check gets a warning, but not with any --trend" wi
     Its correlation is -0.9169. The flatness, 10.353 kg/m³, is within the tolerance of 200 kg/m³.
     """
   with_tool(() => {
-    write_file("line.csv", tilted_even_slope)
+    write_file("line.csv", sample_files.tilted_even_slope)
     expect run_command(command) == CommandResult { stdout: "{answer}\n{unchecked}\n" }
     expect run_command("{command} --trend 0")
       == CommandResult { stdout: "{answer}\nTrend removed: 0 mGal/km, as given.\n" }
@@ -590,7 +524,7 @@ const fitted_anomalies = """
 
 test "the picked profile is saved, and can't be taken for a file of stations" with scenarios {
   with_tool(() => {
-    write_file("line.csv", samples.flank_file)
+    write_file("line.csv", sample_files.flank)
     expect run_command("{four_trials} --trend fit --anomalies out.csv")
       == CommandResult { stdout: fitted_report }
     expect read_file("out.csv") == fitted_anomalies
@@ -613,7 +547,7 @@ test "the anomalies have a given trend removed" with scenarios {
 
     """
   with_tool(() => {
-    write_file("line.csv", samples.flank_file)
+    write_file("line.csv", sample_files.flank)
     expect run_command("{four_trials} --trend 0.8 --anomalies out.csv")
       == CommandResult { stdout: expected }
     expect read_file("out.csv") == """
@@ -633,7 +567,7 @@ test "the anomalies have a given trend removed" with scenarios {
 
 test "anomalies that are already there are replaced" with scenarios {
   with_tool(() => {
-    write_file("line.csv", samples.flank_file)
+    write_file("line.csv", sample_files.flank)
     write_file("results/out.csv", "distance,elevation,anomaly\n0,100,0\n")
     expect run_command("{four_trials} --anomalies results/out.csv") == run_command(four_trials)
     expect read_file("results/out.csv") == """
@@ -654,7 +588,7 @@ test "anomalies that are already there are replaced" with scenarios {
 test "--anomalies changes nothing in the report or the plot" with scenarios {
   command = "{four_trials} --tolerance {each(1, 200)}{each("", " --trend 0.8", " --trend fit")}"
   with_tool(() => {
-    write_file("line.csv", samples.flank_file)
+    write_file("line.csv", sample_files.flank)
     without = run_command(command)
     picture = read_file("plot.svg") else panic("there's no plot")
     expect without.stderr == ""
@@ -670,7 +604,7 @@ test "with no pick, the plot is saved, and the anomalies are neither made nor ch
     with scenarios {
   file = each("out.csv", "last.csv", "missing/out.csv")
   with_tool(() => {
-    write_file("line.csv", "{short_tilted_hill}\n1200,107,59.53\n1400,101,61.11\n")
+    write_file("line.csv", sample_files.tilted_hill)
     write_file("last.csv", "the last anomalies")
     run = run_command("{three_trials} --anomalies {file}")
     expect read_file("plot.svg") is some(picture) and picture.contains("No density picked")
@@ -690,7 +624,7 @@ test "anomalies that can't be saved get exit code 3 and no report, after the plo
     ("results", "it's a folder"),
   )
   with_tool(() => {
-    write_file("line.csv", samples.flank_file)
+    write_file("line.csv", sample_files.flank)
     write_file("results/out.csv", "")
     expect run_command("{four_trials} --trend fit --anomalies {file}") == CommandResult {
       exit_code: 3,
@@ -729,26 +663,16 @@ test "the anomalies never replace the stations or the plot, with a pick or witho
     if last_plot is some(picture) { write_file("plot.svg", picture) }
     expect run_command("hill.csv {usual} --tolerance {tolerance} --anomalies {file}")
       == rejected(reason)
-    expect read_file("hill.csv") == hill and read_file("plot.svg") == last_plot
+    expect read_file("hill.csv") == sample_files.hill and read_file("plot.svg") == last_plot
   })
 }
 
-const named_stations = """
-  station,distance,elevation,gravity
-  S1,0,100,59.21
-  S2,100,110,57.11
-  S3,200,135,51.94
-  S4,300,160,46.71
-  S5,400,150,48.82
-  S6,500,125,53.99
-  S7,600,105,58.17
-  S8,700,101,58.98
-
-  """
-
 test "a row that's commented out gets the file rejected" with scenarios {
   with_tool(() => {
-    write_file("line.csv", named_stations.replace("S3,200,135,51.94", "#S3,200,135,52.24"))
+    write_file(
+      "line.csv",
+      sample_files.named_stations.replace("S3,200,135,51.94", "#S3,200,135,52.24"),
+    )
     expect run_command(three_trials) == rejected(
       "line.csv: line 4: it begins with #, so delete the row, or quote the name if it's a station's"
     )
@@ -768,7 +692,7 @@ test "a # in the headings, or in a quoted name, is only text" with scenarios {
 
     """
   with_tool(() => {
-    write_file("line.csv", "#" + named_stations.replace("S3", `"#3"`))
+    write_file("line.csv", "#" + sample_files.named_stations.replace("S3", `"#3"`))
     expect run_command(three_trials) == CommandResult { stdout: expected }
   })
 }
@@ -779,10 +703,10 @@ test "another line's stations aren't replaced, by the plot or the anomalies" wit
     ("line2.csv -o plot.svg --anomalies line1.csv", "--anomalies"),
   )
   with_tool(() => {
-    write_file("line1.csv", samples.flank_file)
-    write_file("line2.csv", named_stations)
+    write_file("line1.csv", sample_files.flank)
+    write_file("line2.csv", sample_files.named_stations)
     run = run_command("{files} --start 2300 --step 100 --count 3")
-    expect read_file("line1.csv") == samples.flank_file and read_file("plot.svg") is none
+    expect read_file("line1.csv") == sample_files.flank and read_file("plot.svg") is none
     expect run == rejected("line1.csv holds stations, so {option} can't replace it")
   })
 }
@@ -872,21 +796,21 @@ test "a file that only mentions gravity is replaced" with scenarios {
 test "a file that can't be read might hold stations, so it isn't replaced" with scenarios {
   (file, output) = each(("plot.svg", "plot wasn't"), ("out.csv", "anomalies weren't"))
   with_tool(() => {
-    write_file(file, named_stations)
+    write_file(file, sample_files.named_stations)
     scenarios.main_host().edit_disk(disk => disk.denied = [file])
     run = run_command("hill.csv {usual} --anomalies out.csv")
     scenarios.main_host().edit_disk(disk => disk.denied = [])
     expect run.exit_code == 3 and run.stderr.contains("the {output} saved: {file}: ")
-    expect read_file(file) == named_stations
+    expect read_file(file) == sample_files.named_stations
   })
 }
 
 test "whatever fails, another line's stations are kept" with scenarios {
   file = each("plot.svg", "out.csv")
   with_tool(() => {
-    write_file(file, named_stations)
+    write_file(file, sample_files.named_stations)
     run = simulate(() => run_command("hill.csv {usual} --anomalies out.csv"))
-    expect run.exit_code != 0 and read_file(file) == named_stations
+    expect run.exit_code != 0 and read_file(file) == sample_files.named_stations
   })
 }
 
@@ -903,7 +827,7 @@ test "whatever fails, each file is old or whole, and exit code 0 means both are 
     with scenarios {
   command = "{four_trials} --trend fit"
   with_tool(() => {
-    write_file("line.csv", samples.flank_file)
+    write_file("line.csv", sample_files.flank)
     _ = run_command(command)
     whole_plot = read_file("plot.svg") else panic("there's no plot")
     write_file("plot.svg", "the last plot")
@@ -1047,6 +971,8 @@ test "and for that hill, with any gentle trend given, and trials that may stop s
 }
 
 test "and for a pick that a fit can't check, for each of its reasons" with scenarios {
-  line = survey.parse(each(six_stations, tilted_even_slope, nearly_even_slope))
+  line = survey.parse(
+    each(sample_files.six_stations, sample_files.tilted_even_slope, sample_files.nearly_even_slope)
+  )
   expect_textbook_report(line, 1800, 199, 8, 200, each(none, :given(0), :given(0.1)))
 }

@@ -1,5 +1,6 @@
 // Surveys for the tests, and a textbook model of the sums in plain floats.
 import ./regional { Gradient, Trend }
+import ./sample_files
 import ./survey { Quantity, Measurement, Station, Survey }
 
 // Places (elevation, gravity) pairs 100 m apart.
@@ -12,10 +13,13 @@ pub fn survey_of(readings: [(Measurement, Measurement)]) -> Survey {
   Survey.new(stations) catch _ { panic("a sample has stations") }
 }
 
-// A hill of density 2400 kg/m³, with a few hundredths of a milligal of noise.
-pub fn hill() -> Survey {
-  survey_of([(100, 50.02), (120, 45.82), (160, 37.52), (130, 43.79), (105, 48.94), (123, 45.218)])
+fn parsed(file: Str) -> Survey {
+  survey.parse(file) catch _ { panic("it's a survey") }
 }
+
+pub fn hill() -> Survey { parsed(sample_files.hill) }
+
+pub fn flank() -> Survey { parsed(sample_files.flank) }
 
 // A hill of exactly 2500 kg/m³, with no noise, and with gravity given in full.
 pub fn perfect_hill() -> Survey {
@@ -28,23 +32,6 @@ pub fn perfect_hill() -> Survey {
     (1060, 979_787.7735),
   ])
 }
-
-// A hill of density 2400 kg/m³ that's mostly one flank, on a trend of 0.8 mGal/km.
-pub fn flank() -> Survey {
-  survey.parse(flank_file) catch _ { panic("it's a survey") }
-}
-
-pub const flank_file = """
-  distance,elevation,gravity
-  0,100,59.21
-  200,102,58.93
-  400,108,57.88
-  600,121,55.32
-  800,143,50.89
-  1000,168,45.88
-  1200,180,43.51
-  1400,171,45.57
-  """
 
 // Adds `gradient` × distance to each reading. The distances have to be whole meters.
 pub fn tilted(line: Survey, gradient: Gradient) -> Survey {
