@@ -4,12 +4,22 @@ import ./reading
 import ./sample_files
 import ./samples { Readings }
 
-const usual = "-o plot.svg --start 2200 --step 100 --count 4"
-
 const unchecked = "Warning: a fit can't check this pick for a regional trend."
 
-fn with_tool(scene: fn()) {
-  scenarios.run(main, autostart: false, files: [("hill.csv", sample_files.hill)], scene)
+// Runs `scene` on a machine whose only file is line.csv, which holds `stations`.
+fn with_stations(stations: Str, scene: fn()) {
+  scenarios.run(main, autostart: false, files: [("line.csv", stations)], scene)
+}
+
+// The arguments that every run needs.
+fn arguments(
+  stations: Str = "line.csv",
+  out: Str = "plot.svg",
+  start: Int = 2200,
+  step: Int = 100,
+  count: Int = 4,
+) -> Text {
+  "{stations} -o {out} --start {start} --step {step} --count {count}"
 }
 
 fn rejected(message: Str) -> CommandResult {
@@ -29,14 +39,14 @@ test "the trials are listed, and the best is picked" with scenarios {
     {unchecked}
 
     """
-  with_tool(() => {
-    expect run_command("hill.csv {usual}") == CommandResult { stdout: expected }
+  with_stations(sample_files.hill, () => {
+    expect run_command(arguments()) == CommandResult { stdout: expected }
   })
 }
 
 test "the table's columns line up when densities have fractions" with scenarios {
-  with_tool(() => {
-    expect run_command("hill.csv -o plot.svg --start 2200 --step 200.125 --count 2").stdout
+  with_stations(sample_files.hill, () => {
+    expect run_command("line.csv -o plot.svg --start 2200 --step 200.125 --count 2").stdout
       .starts_with(
         " density  correlation\n    2200       0.9937\n2400.125       0.0392  <- picked\n"
       )
@@ -55,8 +65,8 @@ test "a shallow minimum is declined, with exit code 1" with scenarios {
     The flatness, 22.71 kg/m³, exceeds the tolerance of 20 kg/m³.
 
     """
-  with_tool(() => {
-    expect run_command("hill.csv {usual} --tolerance 20")
+  with_stations(sample_files.hill, () => {
+    expect run_command("{arguments()} --tolerance 20")
       == CommandResult { exit_code: 1, stdout: expected }
   })
 }
@@ -69,9 +79,8 @@ test "a survey that says nothing about density is declined" with scenarios {
     ("0,100,50.00\n100,100.1,49.98\n200,100.2,49.96", "there are too few stations"),
     ("0,5,1\n1,5,2\n2,5,4\n3,5,1\n4,5,2\n5,5,4", "the ground is level"),
   )
-  with_tool(() => {
-    write_file("poor.csv", "distance,elevation,gravity\n{rows}")
-    run = run_command("poor.csv {usual}")
+  with_stations("distance,elevation,gravity\n{rows}", () => {
+    run = run_command(arguments())
     expect run.exit_code == 1 and run.stdout.contains("No density picked: {reason}\n")
   })
 }
@@ -89,10 +98,8 @@ test "five stations are too few, however sharp their minimum looks" with scenari
     It takes at least six to tell how sharp the minimum is.
 
     """
-  with_tool(() => {
-    write_file("line.csv", sample_files.five_stations)
-    expect run_command("line.csv -o plot.svg --start 2200 --step 100 --count 5")
-      == CommandResult { exit_code: 1, stdout: expected }
+  with_stations(sample_files.five_stations, () => {
+    expect run_command(arguments(count: 5)) == CommandResult { exit_code: 1, stdout: expected }
   })
 }
 
@@ -123,10 +130,8 @@ test "six are enough, among quoted notes and empty rows" with scenarios {
     {unchecked}
 
     """
-  with_tool(() => {
-    write_file("line.csv", notes)
-    expect run_command("line.csv -o plot.svg --start 2200 --step 100 --count 5")
-      == CommandResult { stdout: expected }
+  with_stations(notes, () => {
+    expect run_command(arguments(count: 5)) == CommandResult { stdout: expected }
   })
 }
 
@@ -146,8 +151,7 @@ test "densities in g/cm³ by mistake are declined, and so is too coarse a step" 
     ),
     ("--start 1000 --step 2000 --count 2", "   1000       0.9999\n   3000      -0.9992\n"),
   )
-  with_tool(() => {
-    write_file("line.csv", sample_files.six_stations)
+  with_stations(sample_files.six_stations, () => {
     expect run_command("line.csv -o plot.svg {range}") == CommandResult {
       exit_code: 1,
       stdout: "density  correlation\n{rows}\n{no_trial_near("200")}",
@@ -156,7 +160,7 @@ test "densities in g/cm³ by mistake are declined, and so is too coarse a step" 
 }
 
 test "a minimum outside the trials gets a warning if it's within the tolerance" with scenarios {
-  command = "line.csv -o plot.svg --start 2100 --step 100 --count 3 --tolerance"
+  command = "{arguments(start: 2100, count: 3)} --tolerance"
   rows = "density  correlation\n   2100       0.9969\n   2200       0.9932\n   2300       0.9746"
   expected = """
     {rows}  <- picked
@@ -167,8 +171,7 @@ test "a minimum outside the trials gets a warning if it's within the tolerance" 
     {unchecked}
 
     """
-  with_tool(() => {
-    write_file("line.csv", sample_files.six_stations)
+  with_stations(sample_files.six_stations, () => {
     expect run_command("{command} 103.636") == CommandResult { stdout: expected }
     expect run_command("{command} 103.635")
       == CommandResult { exit_code: 1, stdout: "{rows}\n\n{no_trial_near("103.635")}" }
@@ -188,11 +191,11 @@ test "a bad file is rejected with the reason" with scenarios {
     ("gravity,{sample_files.hill}", "two columns are named \"gravity\""),
     ("", "there are no stations"),
   )
-  with_tool(() => {
-    write_file("bad.csv", contents)
+  with_stations(contents, () => {
     write_file("plot.svg", "the last plot")
-    expect run_command("bad.csv {usual}") == rejected("bad.csv: {reason}")
-    expect run_command("none.csv {usual}") == rejected("none.csv: no such file or folder")
+    expect run_command(arguments()) == rejected("line.csv: {reason}")
+    expect run_command(arguments(stations: "none.csv"))
+      == rejected("none.csv: no such file or folder")
     expect read_file("plot.svg") == "the last plot"
   })
 }
@@ -209,10 +212,8 @@ test "ditto marks get the file rejected, at the first of them" with scenarios {
     600,101,49.80,"
 
     """
-  with_tool(() => {
-    write_file("line.csv", notes)
-    expect run_command("line.csv -o plot.svg --start 2200 --step 100 --count 5")
-      == rejected("line.csv: a quote isn't closed, on line 3")
+  with_stations(notes, () => {
+    expect run_command(arguments(count: 5)) == rejected("line.csv: a quote isn't closed, on line 3")
   })
 }
 
@@ -227,8 +228,8 @@ test "a bad range is rejected with the reason" with scenarios {
     ("--start 2000 --step 100 --count 3 --tolerance -1", "--tolerance"),
     ("--start 2000 --step 1000 --count 10000", "the last trial density is above"),
   )
-  with_tool(() => {
-    run = run_command("hill.csv -o plot.svg {options}")
+  with_stations(sample_files.hill, () => {
+    run = run_command("line.csv -o plot.svg {options}")
     expect run.exit_code == 2 and run.stdout == ""
     expect run.stderr.lines()[0].contains(reason)
     expect read_file("plot.svg") is none
@@ -237,47 +238,44 @@ test "a bad range is rejected with the reason" with scenarios {
 
 test "a count above 10000 is rejected with the limit" with scenarios {
   count = each("10001", "9223372036854775807", "99999999999999999999")
-  with_tool(() => {
-    expect run_command("hill.csv -o plot.svg --start 2000 --step 0.1 --count {count}")
+  with_stations(sample_files.hill, () => {
+    expect run_command("line.csv -o plot.svg --start 2000 --step 0.1 --count {count}")
       == rejected("--count must be 1 to 10000 (see --help)")
   })
 }
 
 test "the plot is saved, whether or not a density is picked" with scenarios {
   (tolerance, headline) = each((200, "Picked 2400"), (20, "No density picked"))
-  with_tool(() => {
-    _ = run_command("hill.csv {usual} --tolerance {tolerance}")
+  with_stations(sample_files.hill, () => {
+    _ = run_command("{arguments()} --tolerance {tolerance}")
     picture = read_file("plot.svg") else panic("there's no plot")
     expect picture.starts_with("<svg") and picture.contains(headline)
   })
 }
 
 test "the plot never replaces the stations" with scenarios {
-  with_tool(() => {
-    expect run_command("hill.csv -o ./hill.csv --start 2200 --step 100 --count 4")
-      == rejected("./hill.csv holds stations, so --out can't replace it")
-    expect read_file("hill.csv") == sample_files.hill
+  with_stations(sample_files.hill, () => {
+    expect run_command(arguments(out: "./line.csv"))
+      == rejected("./line.csv holds stations, so --out can't replace it")
+    expect read_file("line.csv") == sample_files.hill
   })
 }
 
 test "a plot that can't be saved is reported, with exit code 3" with scenarios {
-  with_tool(() => {
-    expect run_command("hill.csv -o none/plot.svg --start 2200 --step 100 --count 4")
-      == CommandResult {
-        exit_code: 3,
-        stderr: "nettleton: the plot wasn't saved: none/plot.svg: no such file or folder\n",
-      }
+  with_stations(sample_files.hill, () => {
+    expect run_command(arguments(out: "none/plot.svg")) == CommandResult {
+      exit_code: 3,
+      stderr: "nettleton: the plot wasn't saved: none/plot.svg: no such file or folder\n",
+    }
   })
 }
 
 test "whatever fails, the plot is the old one or the new one" with scenarios {
-  with_tool(() => {
+  with_stations(sample_files.hill, () => {
     write_file("plot.svg", "the last plot")
-    check_all_or_nothing("hill.csv {usual}")
+    check_all_or_nothing(arguments())
   })
 }
-
-const three_trials = "line.csv -o plot.svg --start 2300 --step 100 --count 3"
 
 test "a given trend is removed, and six stations on an even slope are then enough" with scenarios {
   expected = """
@@ -291,13 +289,11 @@ test "a given trend is removed, and six stations on an even slope are then enoug
     Trend removed: -0.75 mGal/km, as given.
 
     """
-  with_tool(() => {
-    write_file("line.csv", sample_files.even_slope)
-    expect run_command("{three_trials} --trend -0.75") == CommandResult { stdout: expected }
+  with_stations(sample_files.even_slope, () => {
+    expect run_command("{arguments(start: 2300, count: 3)} --trend -0.75")
+      == CommandResult { stdout: expected }
   })
 }
-
-const four_trials = "line.csv -o plot.svg --start 2300 --step 100 --count 4"
 
 const fitted_report = """
   density  correlation
@@ -313,9 +309,9 @@ const fitted_report = """
   """
 
 test "a fitted trend is removed, and is reported at the picked density" with scenarios {
-  with_tool(() => {
-    write_file("line.csv", sample_files.flank)
-    expect run_command("{four_trials} --trend fit") == CommandResult { stdout: fitted_report }
+  with_stations(sample_files.flank, () => {
+    expect run_command("{arguments(start: 2300)} --trend fit")
+      == CommandResult { stdout: fitted_report }
   })
 }
 
@@ -351,9 +347,8 @@ test "a fit is declined on an even slope, a nearly even one, or six stations" wi
     Trend removed: fitted at each density.
 
     """
-  with_tool(() => {
-    write_file("line.csv", stations)
-    expect run_command("{three_trials} --trend fit")
+  with_stations(stations, () => {
+    expect run_command("{arguments(start: 2300, count: 3)} --trend fit")
       == CommandResult { exit_code: 1, stdout: expected }
   })
 }
@@ -370,11 +365,10 @@ test "a forgotten trend gets a warning after any other, but --trend 0 doesn't" w
     Its correlation is 0.6404. The flatness, 83.951 kg/m³, is within the tolerance of 200 kg/m³.
     """
   outside = "Warning: the correlation is least at 2669.999 kg/m³, which is outside the trials."
-  with_tool(() => {
-    write_file("line.csv", sample_files.flank)
-    expect run_command(four_trials)
+  with_stations(sample_files.flank, () => {
+    expect run_command(arguments(start: 2300))
       == CommandResult { stdout: "{answer}\n{outside}\n{fit_disagrees}\n" }
-    expect run_command("{four_trials} --trend 0")
+    expect run_command("{arguments(start: 2300)} --trend 0")
       == CommandResult { stdout: "{answer}\nTrend removed: 0 mGal/km, as given.\n{outside}\n" }
   })
 }
@@ -390,16 +384,17 @@ test "a shallow minimum gets the advice to fit, if a fit's would be sharp enough
     The flatness, 875.254 kg/m³, exceeds the tolerance of 200 kg/m³.
 
     """
-  with_tool(() => {
-    write_file("line.csv", sample_files.tilted_hill)
-    expect run_command(three_trials)
+  with_stations(sample_files.tilted_hill, () => {
+    expect run_command(arguments(start: 2300, count: 3))
       == CommandResult { exit_code: 1, stdout: "{answer}Try --trend fit.\n" }
-    expect run_command("{three_trials} --trend 0")
+    expect run_command("{arguments(start: 2300, count: 3)} --trend 0")
       == CommandResult { exit_code: 1, stdout: "{answer}Trend removed: 0 mGal/km, as given.\n" }
-    expect run_command("{three_trials} --tolerance 1").stdout.ends_with("of 1 kg/m³.\n")
+    expect run_command("{arguments(start: 2300, count: 3)} --tolerance 1").stdout
+      .ends_with("of 1 kg/m³.\n")
 
     write_file("line.csv", sample_files.short_tilted_hill)
-    expect run_command(three_trials).stdout.ends_with("exceeds the tolerance of 200 kg/m³.\n")
+    expect run_command(arguments(start: 2300, count: 3)).stdout
+      .ends_with("exceeds the tolerance of 200 kg/m³.\n")
   })
 }
 
@@ -420,24 +415,22 @@ test "a trend with the wrong sign gets a warning, after any other" with scenario
     {fit_disagrees}
 
     """
-  with_tool(() => {
-    write_file("line.csv", sample_files.flank)
-    expect run_command("line.csv -o plot.svg --start 2500 --step 100 --count 4 --trend -0.8")
+  with_stations(sample_files.flank, () => {
+    expect run_command("{arguments(start: 2500)} --trend -0.8")
       == CommandResult { stdout: expected }
   })
 }
 
 test "a given trend that leaves the minimum shallow gets the advice to fit" with scenarios {
-  with_tool(() => {
-    write_file("line.csv", sample_files.flank)
-    run = run_command("{four_trials} --trend -2")
+  with_stations(sample_files.flank, () => {
+    run = run_command("{arguments(start: 2300)} --trend -2")
     expect run.exit_code == 1 and run.stdout.contains("too shallow to trust")
     expect run.stdout.ends_with("Trend removed: -2 mGal/km, as given.\nTry --trend fit.\n")
   })
 }
 
 test "if a trend has moved the minimum away from the trials, the report says so" with scenarios {
-  command = "line.csv -o plot.svg --start 2200 --step 50 --count 6"
+  command = arguments(step: 50, count: 6)
   answer = """
     density  correlation
        2200       0.9844
@@ -450,8 +443,7 @@ test "if a trend has moved the minimum away from the trials, the report says so"
     No density picked: no trial is near the minimum
     The correlation is least at 2669.999 kg/m³, and no trial is within the tolerance of 200 kg/m³.
     """
-  with_tool(() => {
-    write_file("line.csv", sample_files.flank)
+  with_stations(sample_files.flank, () => {
     expect run_command(command)
       == CommandResult { exit_code: 1, stdout: "{answer}\n{fit_disagrees}\n" }
     expect run_command("{command} --trend 0")
@@ -463,7 +455,7 @@ test "if a trend has moved the minimum away from the trials, the report says so"
 }
 
 test "a pick that a fit can't check gets a warning, but not with any --trend" with scenarios {
-  command = "line.csv -o plot.svg --start 2700 --step 100 --count 4"
+  command = arguments(start: 2700)
   answer = """
     density  correlation
        2700       0.9983
@@ -474,8 +466,7 @@ test "a pick that a fit can't check gets a warning, but not with any --trend" wi
     Picked 2900 kg/m³
     Its correlation is -0.9169. The flatness, 10.353 kg/m³, is within the tolerance of 200 kg/m³.
     """
-  with_tool(() => {
-    write_file("line.csv", sample_files.tilted_even_slope)
+  with_stations(sample_files.tilted_even_slope, () => {
     expect run_command(command) == CommandResult { stdout: "{answer}\n{unchecked}\n" }
     expect run_command("{command} --trend 0")
       == CommandResult { stdout: "{answer}\nTrend removed: 0 mGal/km, as given.\n" }
@@ -493,16 +484,16 @@ test "a given trend is printed with no trailing zeros, and zero has no sign" wit
     ("-.001", "-0.001"),
     ("-0.0", "0"),
   )
-  with_tool(() => {
-    expect run_command("hill.csv {usual} --trend {typed}").stdout
+  with_stations(sample_files.hill, () => {
+    expect run_command("{arguments()} --trend {typed}").stdout
       .contains("\nTrend removed: {printed} mGal/km, as given.\n")
   })
 }
 
 test "any other trend is rejected" with scenarios {
   trend = each("linear", "Fit", "fitted", "100.001", "-100.001", "0.0005", "1e30", "nan", "0,8", "")
-  with_tool(() => {
-    expect run_command("hill.csv {usual} --trend={trend}") == rejected(
+  with_stations(sample_files.hill, () => {
+    expect run_command("{arguments()} --trend={trend}") == rejected(
       "--trend has to be \"fit\", or a number from -100 to 100 with at most 3 decimal places (see --help)"
     )
     expect read_file("plot.svg") is none
@@ -523,12 +514,11 @@ const fitted_anomalies = """
   """
 
 test "the picked profile is saved, and can't be taken for a file of stations" with scenarios {
-  with_tool(() => {
-    write_file("line.csv", sample_files.flank)
-    expect run_command("{four_trials} --trend fit --anomalies out.csv")
+  with_stations(sample_files.flank, () => {
+    expect run_command("{arguments(start: 2300)} --trend fit --anomalies out.csv")
       == CommandResult { stdout: fitted_report }
     expect read_file("out.csv") == fitted_anomalies
-    expect run_command("out.csv {usual}")
+    expect run_command(arguments(stations: "out.csv"))
       == rejected("out.csv: the first line must name a column \"gravity\"")
   })
 }
@@ -546,9 +536,8 @@ test "the anomalies have a given trend removed" with scenarios {
     Trend removed: 0.8 mGal/km, as given.
 
     """
-  with_tool(() => {
-    write_file("line.csv", sample_files.flank)
-    expect run_command("{four_trials} --trend 0.8 --anomalies out.csv")
+  with_stations(sample_files.flank, () => {
+    expect run_command("{arguments(start: 2300)} --trend 0.8 --anomalies out.csv")
       == CommandResult { stdout: expected }
     expect read_file("out.csv") == """
       distance,elevation,anomaly
@@ -566,10 +555,10 @@ test "the anomalies have a given trend removed" with scenarios {
 }
 
 test "anomalies that are already there are replaced" with scenarios {
-  with_tool(() => {
-    write_file("line.csv", sample_files.flank)
+  with_stations(sample_files.flank, () => {
     write_file("results/out.csv", "distance,elevation,anomaly\n0,100,0\n")
-    expect run_command("{four_trials} --anomalies results/out.csv") == run_command(four_trials)
+    expect run_command("{arguments(start: 2300)} --anomalies results/out.csv")
+      == run_command(arguments(start: 2300))
     expect read_file("results/out.csv") == """
       distance,elevation,anomaly
       0,100,0
@@ -586,9 +575,9 @@ test "anomalies that are already there are replaced" with scenarios {
 }
 
 test "--anomalies changes nothing in the report or the plot" with scenarios {
-  command = "{four_trials} --tolerance {each(1, 200)}{each("", " --trend 0.8", " --trend fit")}"
-  with_tool(() => {
-    write_file("line.csv", sample_files.flank)
+  command =
+    "{arguments(start: 2300)} --tolerance {each(1, 200)}{each("", " --trend 0.8", " --trend fit")}"
+  with_stations(sample_files.flank, () => {
     without = run_command(command)
     picture = read_file("plot.svg") else panic("there's no plot")
     expect without.stderr == ""
@@ -603,15 +592,14 @@ test "--anomalies changes nothing in the report or the plot" with scenarios {
 test "with no pick, the plot is saved, and the anomalies are neither made nor changed"
     with scenarios {
   file = each("out.csv", "last.csv", "missing/out.csv")
-  with_tool(() => {
-    write_file("line.csv", sample_files.tilted_hill)
+  with_stations(sample_files.tilted_hill, () => {
     write_file("last.csv", "the last anomalies")
-    run = run_command("{three_trials} --anomalies {file}")
+    run = run_command("{arguments(start: 2300, count: 3)} --anomalies {file}")
     expect read_file("plot.svg") is some(picture) and picture.contains("No density picked")
     expect read_file("out.csv") is none and read_file("last.csv") == "the last anomalies"
     expect run == CommandResult {
       exit_code: 1,
-      stdout: run_command(three_trials).stdout,
+      stdout: run_command(arguments(start: 2300, count: 3)).stdout,
       stderr: "nettleton: no anomalies saved, since no density was picked\n",
     }
   })
@@ -620,13 +608,12 @@ test "with no pick, the plot is saved, and the anomalies are neither made nor ch
 test "anomalies that can't be saved get exit code 3 and no report, after the plot" with scenarios {
   (file, reason) = each(
     ("missing/out.csv", "no such file or folder"),
-    ("hill.csv/out.csv", "it isn't a folder"),
+    ("line.csv/out.csv", "it isn't a folder"),
     ("results", "it's a folder"),
   )
-  with_tool(() => {
-    write_file("line.csv", sample_files.flank)
+  with_stations(sample_files.flank, () => {
     write_file("results/out.csv", "")
-    expect run_command("{four_trials} --trend fit --anomalies {file}") == CommandResult {
+    expect run_command("{arguments(start: 2300)} --trend fit --anomalies {file}") == CommandResult {
       exit_code: 3,
       stderr: "nettleton: the anomalies weren't saved: {file}: {reason}\n",
     }
@@ -636,10 +623,10 @@ test "anomalies that can't be saved get exit code 3 and no report, after the plo
 }
 
 test "if the plot can't be saved, the anomalies are left alone" with scenarios {
-  with_tool(() => {
+  with_stations(sample_files.hill, () => {
     write_file("out.csv", "the last anomalies")
     expect run_command(
-      "hill.csv -o none/plot.svg --start 2400 --step 1 --count 1 --anomalies out.csv"
+      "{arguments(out: "none/plot.svg", start: 2400, step: 1, count: 1)} --anomalies out.csv"
     )
       == CommandResult {
         exit_code: 3,
@@ -652,28 +639,28 @@ test "if the plot can't be saved, the anomalies are left alone" with scenarios {
 
 test "the anomalies never replace the stations or the plot, with a pick or without" with scenarios {
   (file, reason) = each(
-    ("hill.csv", "hill.csv holds stations, so --anomalies can't replace it"),
-    ("./hill.csv", "./hill.csv holds stations, so --anomalies can't replace it"),
+    ("line.csv", "line.csv holds stations, so --anomalies can't replace it"),
+    ("./line.csv", "./line.csv holds stations, so --anomalies can't replace it"),
     ("plot.svg", "--anomalies is the same file as --out"),
     ("./plot.svg", "--anomalies is the same file as --out"),
   )
   tolerance = each(200, 20)
   last_plot: Text? = each(none, "the last plot")
-  with_tool(() => {
+  with_stations(sample_files.hill, () => {
     if last_plot is some(picture) { write_file("plot.svg", picture) }
-    expect run_command("hill.csv {usual} --tolerance {tolerance} --anomalies {file}")
+    expect run_command("{arguments()} --tolerance {tolerance} --anomalies {file}")
       == rejected(reason)
-    expect read_file("hill.csv") == sample_files.hill and read_file("plot.svg") == last_plot
+    expect read_file("line.csv") == sample_files.hill and read_file("plot.svg") == last_plot
   })
 }
 
 test "a row that's commented out gets the file rejected" with scenarios {
-  with_tool(() => {
+  with_stations(sample_files.hill, () => {
     write_file(
       "line.csv",
       sample_files.named_stations.replace("S3,200,135,51.94", "#S3,200,135,52.24"),
     )
-    expect run_command(three_trials) == rejected(
+    expect run_command(arguments(start: 2300, count: 3)) == rejected(
       "line.csv: line 4: it begins with #, so delete the row, or quote the name if it's a station's"
     )
     expect read_file("plot.svg") is none
@@ -691,9 +678,8 @@ test "a # in the headings, or in a quoted name, is only text" with scenarios {
     Its correlation is 0.1095. The flatness, 14.397 kg/m³, is within the tolerance of 200 kg/m³.
 
     """
-  with_tool(() => {
-    write_file("line.csv", "#" + sample_files.named_stations.replace("S3", `"#3"`))
-    expect run_command(three_trials) == CommandResult { stdout: expected }
+  with_stations("#" + sample_files.named_stations.replace("S3", `"#3"`), () => {
+    expect run_command(arguments(start: 2300, count: 3)) == CommandResult { stdout: expected }
   })
 }
 
@@ -702,7 +688,7 @@ test "another line's stations aren't replaced, by the plot or the anomalies" wit
     ("-o line1.csv line2.csv", "--out"),
     ("line2.csv -o plot.svg --anomalies line1.csv", "--anomalies"),
   )
-  with_tool(() => {
+  with_stations(sample_files.hill, () => {
     write_file("line1.csv", sample_files.flank)
     write_file("line2.csv", sample_files.named_stations)
     run = run_command("{files} --start 2300 --step 100 --count 3")
@@ -754,9 +740,9 @@ test "an old file is kept exactly when it has a gravity column, with a pick or w
 ) with scenarios {
   (target, other) = if is_for_plot { ("plot.svg", "out.csv") } else { ("out.csv", "plot.svg") }
   tolerance = if is_picked { 200 } else { 20 }
-  with_tool(() => {
+  with_stations(sample_files.hill, () => {
     write_file(target, old_file.contents())
-    run = run_command("hill.csv {usual} --tolerance {tolerance} --anomalies out.csv")
+    run = run_command("{arguments()} --tolerance {tolerance} --anomalies out.csv")
     is_kept = scenarios.read_file_bytes(target) == old_file.contents()
     if old_file.headings.any(heading => heading.is_gravity) {
       expect is_kept and read_file(other) is none
@@ -776,9 +762,9 @@ test "stations are kept even if their headings would be rejected" with scenarios
     concat(["gravity,\"a note\nof two lines\"\n1,2\n"]),
     concat(["distance,gravity\r1,2\r"]),
   )
-  with_tool(() => {
+  with_stations(sample_files.hill, () => {
     write_file("plot.svg", contents)
-    expect run_command("hill.csv {usual}")
+    expect run_command(arguments())
       == rejected("plot.svg holds stations, so --out can't replace it")
     expect scenarios.read_file_bytes("plot.svg") == contents
   })
@@ -786,19 +772,19 @@ test "stations are kept even if their headings would be rejected" with scenarios
 
 test "a file that only mentions gravity is replaced" with scenarios {
   contents = each("", "\n,,\n", "notes\ngravity\n", "#gravity,a\n", "<svg id=\"gravity\"/>\n")
-  with_tool(() => {
+  with_stations(sample_files.hill, () => {
     write_file("plot.svg", contents)
-    expect run_command("hill.csv {usual}").exit_code == 0
+    expect run_command(arguments()).exit_code == 0
     expect read_file("plot.svg") is some(picture) and picture.contains("Picked 2400")
   })
 }
 
 test "a file that can't be read might hold stations, so it isn't replaced" with scenarios {
   (file, output) = each(("plot.svg", "plot wasn't"), ("out.csv", "anomalies weren't"))
-  with_tool(() => {
+  with_stations(sample_files.hill, () => {
     write_file(file, sample_files.named_stations)
     scenarios.main_host().edit_disk(disk => disk.denied = [file])
-    run = run_command("hill.csv {usual} --anomalies out.csv")
+    run = run_command("{arguments()} --anomalies out.csv")
     scenarios.main_host().edit_disk(disk => disk.denied = [])
     expect run.exit_code == 3 and run.stderr.contains("the {output} saved: {file}: ")
     expect read_file(file) == sample_files.named_stations
@@ -807,16 +793,19 @@ test "a file that can't be read might hold stations, so it isn't replaced" with 
 
 test "whatever fails, another line's stations are kept" with scenarios {
   file = each("plot.svg", "out.csv")
-  with_tool(() => {
+  with_stations(sample_files.hill, () => {
     write_file(file, sample_files.named_stations)
-    run = simulate(() => run_command("hill.csv {usual} --anomalies out.csv"))
+    run = simulate(() => run_command("{arguments()} --anomalies out.csv"))
     expect run.exit_code != 0 and read_file(file) == sample_files.named_stations
   })
 }
 
 test "a rejected run leaves the last anomalies alone" with scenarios {
-  command = each("none.csv {usual}", "hill.csv -o hill.csv --start 2400 --step 1 --count 1")
-  with_tool(() => {
+  command = each(
+    arguments(stations: "none.csv"),
+    arguments(out: "line.csv", start: 2400, step: 1, count: 1),
+  )
+  with_stations(sample_files.hill, () => {
     write_file("out.csv", "the last anomalies")
     expect run_command("{command} --anomalies out.csv").exit_code == 2
     expect read_file("out.csv") == "the last anomalies"
@@ -825,9 +814,8 @@ test "a rejected run leaves the last anomalies alone" with scenarios {
 
 test "whatever fails, each file is old or whole, and exit code 0 means both are new"
     with scenarios {
-  command = "{four_trials} --trend fit"
-  with_tool(() => {
-    write_file("line.csv", sample_files.flank)
+  command = "{arguments(start: 2300)} --trend fit"
+  with_stations(sample_files.flank, () => {
     _ = run_command(command)
     whole_plot = read_file("plot.svg") else panic("there's no plot")
     write_file("plot.svg", "the last plot")
@@ -866,11 +854,10 @@ fn expect_textbook_report(
   densities = List.filled_by(count, at => F64(start) + F64(at) * (F64(step) + 1.0))
   removed = trend else :given(0)
   correlations = densities.map(density => samples.model_correlation(line, density, removed))
-  with_tool(() => {
-    write_file("any.csv", "gravity,distance,elevation\n{rows.join("")}")
+  with_stations("gravity,distance,elevation\n{rows.join("")}", () => {
     range = "--start {start} --step {Int(step) + 1} --count {count}"
     option = if trend is none { "" } else { " --trend {removed}" }
-    run = run_command("any.csv -o plot.svg {range} --tolerance {tolerance}{option}")
+    run = run_command("line.csv -o plot.svg {range} --tolerance {tolerance}{option}")
     printed = run.stdout.lines()
     trial_rows = printed[1..count + 1]
     for at, row in trial_rows {
