@@ -28,7 +28,7 @@ test "if no trial is near the minimum, the heading says so, and nothing is highl
   expect_true_picture(samples.hill(), [1000, 3000], 200)
 }
 
-test "that heading fits, even with the longest figures" {
+test "the heading for no trial near the minimum fits, even with the longest figures" {
   // The rise is a millionth of a meter, so the minimum is about -4.8 × 10^17.
   line = samples.survey_of(List.filled_by(6, at => if at % 2 == 0 {
     (0, 10_000_000)
@@ -45,7 +45,7 @@ test "that heading fits, even with the longest figures" {
   expect number(text, "x") + 0.6 * font_size(class) * F64(words(text).char_count()) <= 1120.0
 }
 
-test "a fit's heading fits too, though its minimum has more digits" {
+test "the heading fits with a fitted trend, whose minimum can have the most digits" {
   // The ground is within 10^-18 m of an even slope.
   line = Survey.new(List.filled_by(7, at => survey.Station {
     distance: Quantity.units((at - 3) * 3_333_000_000_000 + at % 2),
@@ -98,7 +98,7 @@ test "the heading ends with the advice, and clears the panels with two warnings"
   ]
 }
 
-test "it clears them with a given trend as well, which makes the longest heading" {
+test "the longest heading, with a given trend and two warnings, clears the panels" {
   picture = svg(samples.flank(), verdict.assess(samples.flank(), [2700, 2800], 200, :given(-0.8)))
   expect_heading_clears_panels(picture, 6)
   expect reading.heading(picture)[3..].map(words) == [

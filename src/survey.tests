@@ -46,7 +46,7 @@ test "a line below the headings can't begin with #, whatever follows it" {
   expect parse("{header}{line}") fails Problem.commented_out(2)
 }
 
-test "any other # is only text" {
+test "a # is only text in the headings, in quotes or later in a line" {
   text = " \n#name,note,{header}\"#3\",#,0,0,0\na#,# b,1,0,0\n,#,2,0,0"
   expect parse(text).stations.map(station => station.distance) == [0, 1, 2]
 }
@@ -61,19 +61,19 @@ test "a byte-order mark is only dropped from the start of the file" {
   expect parse("{header}\u{feff}0,1,2") fails Problem.not_a_number(2, :distance)
 }
 
-test "a line that has only spaces is blank too" {
+test "a line that has only spaces is skipped" {
   text = each("{header}0,1,2\n \n", "{header}\t\r\n0,1,2", "  \n{header}0,1,2", "{header}0,1,2\n ")
   expect parse(text).stations == [Station { distance: 0, elevation: 1, gravity: 2 }]
 }
 
-test "so is a row of empty cells, however many it has" {
+test "a row of empty cells is skipped, however many it has" {
   row = each(`""`, " ,", ",,", " ,\t, ", ",,,,,", `""," ",`)
   expect parse("{row}\n{header}{row}\n0,1,2\n{row}").stations
     == [Station { distance: 0, elevation: 1, gravity: 2 }]
   expect parse("{header}{row}") fails Problem.no_stations
 }
 
-test "a line with anything else on it isn't skipped, and blank lines count toward its number" {
+test "a line with anything in a cell isn't skipped, and blank lines count toward its number" {
   expect parse("{header} \n,,\n{each("5", " ,5", ",,,x")}\n0,1,2") fails csv.ParseError {
     line: 4,
     kind: :wrong_cell_count,
