@@ -21,3 +21,11 @@ test "a fitted gradient's half goes away from zero, and zero has no sign" {
 test "a lone station has no gradient" {
   expect fitted_gradient(samples.survey_of([(100, 50)]), 2400) == "0"
 }
+
+test "a fitted anomaly's half goes away from zero" {
+  // The fitted line is level, and the middle station's anomaly is exactly ±0.0018725.
+  (gravity, rounded): (Measurement, Value) = each((57.94, -0.001873), (57.943745, 0.001873))
+  line = samples.survey_of([(100, 60), (110.1, gravity), (100, 60)])
+  fit = Tilt.new(Moments.new(line), :fitted)
+  expect fit.relative_anomaly(line.stations[1], line.stations[0], 2500) == rounded
+}

@@ -25,6 +25,14 @@ test "a bad file is rejected with the reason" with scenarios {
   })
 }
 
+test "a distance that's repeated in another spelling gets the file rejected" with scenarios {
+  with_stations("{sample_files.named_stations}S9,2e2,136,51.7\n", () => {
+    expect run_command(arguments(start: 2300, count: 3))
+      == rejected("line.csv: two stations are at distance 200 m")
+    expect read_file("plot.svg") is none
+  })
+}
+
 test "ditto marks get the file rejected, at the first of them" with scenarios {
   notes = """
     distance,elevation,gravity,note

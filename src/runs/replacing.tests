@@ -1,4 +1,5 @@
 // Which of the files that are already there a run may replace.
+import file_details
 import server/scenarios { read_file, run_command, write_file }
 import ../main { arguments, rejected, with_stations }
 import ../sample_files
@@ -60,6 +61,21 @@ test "the anomalies never replace the stations or the plot, with a pick or witho
   })
 }
 
+test "the anomalies can't be the plot, even one that can't be read" with scenarios {
+  with_stations(sample_files.hill, () => {
+    write_file("plot.svg", "the last plot")
+    scenarios.main_host().edit_disk(disk => {
+      with Fs, Disk, FileInfo, FileControl = edit disk {
+        file_details.chmod("plot.svg", 0o200) catch _ { panic("the plot is there") }
+      }
+    })
+
+    expect run_command(arguments()).stderr.ends_with("plot.svg: access is denied\n")
+    expect run_command("{arguments()} --anomalies plot.svg")
+      == rejected("--anomalies is the same file as --out")
+  })
+}
+
 test "another line's stations aren't replaced, by the plot or the anomalies" with scenarios {
   (files, option) = each(
     ("-o line1.csv line2.csv", "--out"),
@@ -78,6 +94,7 @@ test "stations are kept even if their headings would be rejected" with scenarios
   contents = each(
     concat(["gravity,dip ", [0xb0], "\n1,2\n"]),
     concat(["gravity,by the 6\" pipe\n1,2\n"]),
+    concat(["distance,elevation,gravity,by the 6\" pipe\n0,100,59.21,yes\n"]),
     concat(["distance, \"gravity\"\n1,2\n"]),
     concat(["gravity,\"a note\nof two lines\"\n1,2\n"]),
     concat(["distance,gravity\r1,2\r"]),
@@ -92,6 +109,19 @@ test "stations are kept even if their headings would be rejected" with scenarios
 
 test "a file that only mentions gravity is replaced" with scenarios {
   contents = each("", "\n,,\n", "notes\ngravity\n", "#gravity,a\n", "<svg id=\"gravity\"/>\n")
+  with_stations(sample_files.hill, () => {
+    write_file("plot.svg", contents)
+    expect run_command(arguments()).exit_code == 0
+    expect read_file("plot.svg") is some(picture) and picture.contains("Picked 2400")
+  })
+}
+
+test "stations with a title, with semicolons or in UTF-16 aren't recognized" with scenarios {
+  contents = each(
+    concat(["Line 2\n", sample_files.hill]),
+    concat([sample_files.hill.replace(",", ";")]),
+    concat([[0xff, 0xfe], sample_files.hill.bytes.flat_map(byte => [byte, 0])]),
+  )
   with_stations(sample_files.hill, () => {
     write_file("plot.svg", contents)
     expect run_command(arguments()).exit_code == 0

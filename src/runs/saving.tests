@@ -53,6 +53,47 @@ test "the anomalies have a given trend removed" with scenarios {
   })
 }
 
+test "the first of two lowest stations is the base, and a negative half is rounded up"
+    with scenarios {
+  stations = """
+    distance,elevation,gravity
+    0,100,60
+    100,110.1,57.94
+    200,130.3,53.84
+    300,150,49.8
+    400,120.5,55.83
+    500,104,59.17
+    600,100,60.02
+    """
+  expected = """
+    density  correlation
+       2400       0.9864
+       2500      -0.1955  <- picked
+       2600      -0.9880
+
+    Picked 2500 kg/m³
+    Its correlation is -0.1955. The flatness, 16.145 kg/m³, is within the tolerance of 200 kg/m³.
+
+    """
+  with_stations(stations, () => {
+    expect run_command("{arguments(start: 2400, count: 3)} --anomalies out.csv")
+      == CommandResult { stdout: expected }
+
+    // The second anomaly is exactly -0.0018725.
+    expect read_file("out.csv") == """
+      distance,elevation,anomaly
+      0,100,0
+      100,110.1,-0.001872
+      200,130.3,0.014383
+      300,150,-0.01125
+      400,120.5,0.007388
+      500,104,-0.0149
+      600,100,0.02
+
+      """
+  })
+}
+
 test "--anomalies changes nothing in the report or the plot" with scenarios {
   command =
     "{arguments(start: 2300)} --tolerance {each(1, 200)}{each("", " --trend 0.8", " --trend fit")}"

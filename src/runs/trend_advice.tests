@@ -104,6 +104,25 @@ test "a given trend that leaves the minimum shallow gets the advice to fit" with
   })
 }
 
+test "a report of a shallow minimum gives the trend, and then the advice" with scenarios {
+  expected = """
+    density  correlation
+       2300       0.9646
+       2400       0.9572
+       2500       0.9474
+
+    No density picked: the minimum is too shallow to trust
+    The flatness, 285.668 kg/m³, exceeds the tolerance of 200 kg/m³.
+    Trend removed: -2 mGal/km, as given.
+    Try --trend fit.
+
+    """
+  with_stations(sample_files.flank, () => {
+    expect run_command("{arguments(start: 2300, count: 3)} --trend -2")
+      == CommandResult { exit_code: 1, stdout: expected }
+  })
+}
+
 test "a pick that a fit can't check gets a warning, but not with any --trend" with scenarios {
   command = arguments(start: 2700)
   answer = """

@@ -30,6 +30,33 @@ test "the table's columns line up when densities have fractions" with scenarios 
   })
 }
 
+test "readings with no noise pick the lower of two trials that tie" with scenarios {
+  stations = """
+    distance,elevation,gravity
+    0,1000,979800
+    100,1100,979779.6225
+    200,1040,979791.849
+    300,1020,979795.9245
+    400,1080,979783.698
+    500,1060,979787.7735
+    600,1010,979797.96225
+    """
+  expected = """
+    density  correlation
+       2350       1.0000
+       2450       1.0000  <- picked
+       2550      -1.0000
+       2650      -1.0000
+
+    Picked 2450 kg/m³
+    Its correlation is 1.0000. The flatness, 0 kg/m³, is within the tolerance of 200 kg/m³.
+
+    """
+  with_stations(stations, () => {
+    expect run_command(arguments(start: 2350)) == CommandResult { stdout: expected }
+  })
+}
+
 test "a shallow minimum is declined, with exit code 1" with scenarios {
   expected = """
     density  correlation
@@ -59,6 +86,32 @@ test "a survey that says nothing about density is declined" with scenarios {
   with_stations("distance,elevation,gravity\n{rows}", () => {
     run = run_command(arguments())
     expect run.exit_code == 1 and run.stdout.contains("No density picked: {reason}\n")
+  })
+}
+
+test "level ground is declined, and every correlation is 0" with scenarios {
+  stations = """
+    distance,elevation,gravity
+    0,50,10.01
+    100,50,10.03
+    200,50,9.98
+    300,50,10
+    400,50,10.02
+    500,50,9.99
+    """
+  expected = """
+    density  correlation
+       2300       0.0000
+       2400       0.0000
+       2500       0.0000
+
+    No density picked: the ground is level
+    Every density gives the same profile.
+
+    """
+  with_stations(stations, () => {
+    expect run_command(arguments(start: 2300, count: 3))
+      == CommandResult { exit_code: 1, stdout: expected }
   })
 }
 
@@ -109,6 +162,36 @@ test "six stations are enough for a pick, among quoted notes and empty rows" wit
     """
   with_stations(notes, () => {
     expect run_command(arguments(count: 5)) == CommandResult { stdout: expected }
+  })
+}
+
+test "a spreadsheet's export gets a pick, whatever the order of its rows and columns"
+    with scenarios {
+  stations = """
+    \u{feff} Gravity ,Name,ELEVATION,Distance
+    46.71,S4,160,300
+    59.21,S1,100,0
+    58.98,S8,101,700
+    53.99,S6,125,500
+    57.11,S2,110,100
+    58.17,S7,105,600
+    51.94,S3,135,200
+    48.82,S5,150,400
+
+    """
+  expected = """
+    density  correlation
+       2300       0.9901
+     2387.5       0.6993  <- picked
+       2475      -0.9813
+
+    Picked 2387.5 kg/m³
+    Its correlation is 0.6993. The flatness, 14.397 kg/m³, is within the tolerance of 200 kg/m³.
+
+    """
+  with_stations(stations.replace("\n", "\r\n"), () => {
+    expect run_command("line.csv -o plot.svg --start 2300 --step 87.5 --count 3")
+      == CommandResult { stdout: expected }
   })
 }
 
