@@ -4,6 +4,7 @@ import csv
 import io
 import system
 import ./anomalies
+import ./old_file
 import ./plot
 import ./regional
 import ./report
@@ -17,7 +18,7 @@ claim never uses io.save except [save_plot, save_anomalies]
 
 // No file is replaced unless the latest look at it found no stations.
 claim before io.save(path, _, _) {
-  last holds_stations(checked) returned false and identical(checked, path)
+  last old_file.holds_stations(checked) returned false and identical(checked, path)
 }
 
 // Finds the terrain density for a gravity survey by Nettleton's method.
@@ -60,19 +61,6 @@ fn read_survey(options: Options) -> Survey {
   }
 }
 
-// Whether `path` is an ordinary file whose headings include a gravity column. It's read no further
-// than those, since an old plot may be huge, and a pipe or a device isn't read at all.
-fn holds_stations(path: Path) -> Bool {
-  if io.stat(path)?.kind is not some(:file) { return false }
-
-  var input = io.reader(path)
-  while input.read_line() is some(line) {
-    if survey.names_gravity(line.utf8_lossy()) is some(answer) { return answer }
-  }
-
-  false
-}
-
 fn would_lose_stations(option: Str, path: Path) -> Text {
   "{path.display()} holds stations, so {option} can't replace it"
 }
@@ -87,7 +75,7 @@ fn save_plot(options: Options, svg: Str) {
 
   out = options.out.path()
   {
-    if holds_stations(out) { fail Failure.bad_input(would_lose_stations("--out", out)) }
+    if old_file.holds_stations(out) { fail Failure.bad_input(would_lose_stations("--out", out)) }
     if io.is_same_file(options.stations.path(), out) {
       fail Failure.bad_input("--out is the file of stations")
     }
@@ -104,7 +92,7 @@ const clashes_with_plot = "--anomalies is the same file as --out"
 // Rejects the run if anomalies that were saved at `path` would replace stations or the plot. A path
 // that can't be looked up or read mustn't stop the plot, and save_anomalies looks again.
 fn reject_clash(options: Options, path: Path) {
-  is_survey = holds_stations(path) catch io.Error(_) { false }
+  is_survey = old_file.holds_stations(path) catch io.Error(_) { false }
   if is_survey {
     fail Failure.bad_input(would_lose_stations("--anomalies", path))
   }
@@ -143,7 +131,7 @@ fn save_anomalies(options: Options, path: Path, rows: Str) {
   }
 
   {
-    if holds_stations(path) {
+    if old_file.holds_stations(path) {
       fail anomalies_not_saved(would_lose_stations("--anomalies", path))
     }
 

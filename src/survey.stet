@@ -130,7 +130,7 @@ spec fn Layout.fits(self, headings: [List<u8>]) -> Bool {
     and is_only_heading(headings, @gravity, "gravity")
 }
 
-fn column_name(heading: Str) -> Text { heading.trim().lower_ascii() }
+pub fn column_name(heading: Str) -> Text { heading.trim().lower_ascii() }
 
 fn find_column(headings: [Text], column: Column) -> Int {
   // No other heading can get a file refused.
@@ -180,29 +180,24 @@ fn Layout.read_station(self, row: [Text], line: Size) -> Station {
 
 fn is_empty_cell(cell: Text) -> Bool { cell.bytes.all(byte => byte is ' ' | '\t') }
 
-// Returns a line's cells, or none if it's blank or they're all empty. Each line is read alone, so
-// that a quote that's left open can't take in the stations below it.
-fn read_row(text: Str, line: Size) -> List<Text>? {
-  claim if succeeds { (result is not none) == is_row(text) }
-  claim if succeeds and result is some(row) { bytes_of(row) == csv.cells_of(text, ',') }
+pub type Line =
+  | skipped  // it's blank, or its cells are all empty
+  | row(List<Text>)
+  | malformed(csv.ErrorKind)
+
+// Each line is read alone, so that a quote that's left open can't take in the stations below it.
+pub fn read_line(text: Str) -> Line {
+  claim match result {
+    :skipped => not is_row(text)
+    :row(cells) => is_row(text) and bytes_of(cells) == csv.cells_of(text, ',')
+    :malformed(_) => true
+  }
 
   // Unlike csv.reader, this doesn't drop a byte-order mark, which may only begin the file.
   var reader = csv.reader_with_blank_lines(text, ',')
-  has_cells = reader.next() catch error { fail csv.ParseError { ..error, line } }
-  if not has_cells or text.trim().is_empty() or reader.row.all(is_empty_cell) { return none }
-  reader.row
-}
-
-// Whether a file with `line` for its headings has a gravity column, or none if the line is skipped.
-pub fn names_gravity(line: Str) -> Bool? {
-  row = read_row(line, 1) catch _ {
-    // A stray quote or a lone CR gets a survey rejected, but it's still somebody's survey.
-    cells = line.split_in(ascii_set(",\r"))
-    return cells.any(cell => column_name(cell.trim().trim_chars("\"")) == Column.gravity.name)
-  }
-
-  headings = try row
-  headings.any(heading => column_name(heading) == Column.gravity.name)
+  has_cells = reader.next() catch error { return :malformed(error.kind) }
+  if not has_cells or text.trim().is_empty() or reader.row.all(is_empty_cell) { return :skipped }
+  :row(reader.row)
 }
 
 fn begins_with_hash(line: Str) -> Bool {
@@ -234,10 +229,13 @@ fn read_stations(text: Str) -> List<Station> {
     // It could be a comment or a station's name, and either guess might change the pick.
     if layout is not none and begins_with_hash(line) { fail Problem.commented_out(at + 1) }
 
-    row = read_row(line, at + 1) else continue
-    match layout {
-      none => layout = Layout.new(row)
-      some(columns) => stations.push(columns.read_station(row, at + 1))
+    match read_line(line) {
+      :skipped => {}
+      :malformed(kind) => fail csv.ParseError { line: at + 1, kind }
+      :row(row) => match layout {
+        none => layout = Layout.new(row)
+        some(columns) => stations.push(columns.read_station(row, at + 1))
+      }
     }
   }
 
