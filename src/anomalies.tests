@@ -55,7 +55,7 @@ fn expect_true_text(line: Survey, assessment: Assessment) {
   rows = saved.lines()[1..].map(row => row.split(',').filter_map(cell => cell.to_float()))
   expect rows.size == line.stations.size
 
-  model = samples.model_anomalies(line, trials.float(density), assessment.trend else :given(0))
+  model = samples.model_anomalies(line, F64(density), assessment.trend else :given(0))
   lowest = line.stations.find_min_by(station => station.elevation) else panic("there's a station")
   picture = plot.svg(line, assessment)
   scale = reading.scale_beside(picture, reading.elements(picture, "border")[0])

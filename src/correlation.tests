@@ -38,7 +38,7 @@ test "the correlation matches the textbook formula" (
 ) {
   line = samples.small_survey(readings)
   for removed in [:given(0), :fitted, trend] {
-    expected = samples.model_correlation(line, trials.float(density), removed)
+    expected = samples.model_correlation(line, F64(density), removed)
     actual = F64(curve_of(line, removed).correlation(density).units) / 1e4
     expect (actual - expected).abs() <= 0.00005 + 1e-9
   }

@@ -145,7 +145,7 @@ test "each trial has one profile, and only the pick is highlighted" {
 test "the profiles are the textbook anomalies, drawn to one scale" {
   densities: trials.Densities = [2000, 2400, 2900]
   expected = densities.map(density => {
-    anomalies = samples.model_anomalies(samples.hill(), trials.float(density))
+    anomalies = samples.model_anomalies(samples.hill(), F64(density))
     anomalies.map(anomaly => anomaly - anomalies[0])
   })
 
@@ -291,15 +291,15 @@ fn expect_true_picture(
   for density in densities {
     is_picked = assessment.verdict is :picked(trial, _) and trial.density == density
     shape = if is_picked { picked.remove(0) } else { plain.remove(0) }
-    expect words(shape) == "{trials.float(density)} kg/m³"
-    anomalies = samples.model_anomalies(line, trials.float(density), removed)
+    expect words(shape) == "{F64(density)} kg/m³"
+    anomalies = samples.model_anomalies(line, F64(density), removed)
     relative = anomalies.map(anomaly => anomaly - anomalies[lowest])
     expect_reads_as(shape, scales.distance, distances, scales.anomaly, relative)
 
     dot = if is_picked { picked_dots.remove(0) } else { dots.remove(0) }
-    size = samples.model_correlation(line, trials.float(density), removed).abs()
+    size = samples.model_correlation(line, F64(density), removed).abs()
     expect scales.size.reads(number(dot, "cx"), size)
-    expect scales.density.reads(number(dot, "cy"), trials.float(density))
+    expect scales.density.reads(number(dot, "cy"), F64(density))
     expect is_picked or attribute(dot, "fill") == attribute(shape, "stroke")
   }
 

@@ -30,8 +30,6 @@ pub fn densities(start: Density, step: Step, count: Count) -> Densities {
   List.filled_by(count, at => Density(start + step * at))
 }
 
-pub fn float(density: Density) -> F64 { F64(density.units) / 1000.0 }
-
 pub fn label(density: Density) -> Text { density.text().without_trailing_zeros() }
 
 expect densities(2000, 250, 3) == [2000, 2250, 2500]

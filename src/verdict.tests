@@ -159,15 +159,15 @@ test "the textbook formula finds no better trial" (
   picked = assess(line, densities, 10_000_000, trend).picked_density() else {
     expect match samples.model_minimum(line, removed) {
       none => true
-      some((minimum, _)) => densities.all(density => trials.float(density) - minimum > 1e7)
+      some((minimum, _)) => densities.all(density => F64(density) - minimum > 1e7)
     }
 
     return
   }
 
   expect densities.has(picked)
-  least = samples.model_correlation(line, trials.float(picked), removed).abs()
+  least = samples.model_correlation(line, F64(picked), removed).abs()
   for density in densities {
-    expect least <= samples.model_correlation(line, trials.float(density), removed).abs() + 1e-9
+    expect least <= samples.model_correlation(line, F64(density), removed).abs() + 1e-9
   }
 }

@@ -1,12 +1,12 @@
 // What a fitted trend guarantees. The other claims take the remainders from their definition, and
 // these show that it's the right one. None of this runs.
-import ./correlation
-import ./definitions {
+import ../correlation
+import ../definitions {
   Sample, Slopes, anomaly, anomaly_drift, anomaly_sum, as_surveyed, distance_anomaly_products,
   distance_height_products, distance_squares, distance_sum, distance_variance, fitted_slopes,
   height_drift, height_squares, height_sum, height_variance, less_slopes, remainders,
 }
-import ./survey { Survey }
+import ../survey { Survey }
 
 // At every density, neither remainder has any trend left. Since a straight line came off each, that
 // makes it the least-squares one.
