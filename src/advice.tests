@@ -13,6 +13,9 @@ fn picked(density: AnyDensity, flatness: AnyDensity) -> Verdict {
   :picked(Trial { density: 2400, correlation: 0 }, minimum(density, flatness))
 }
 
+// The advice for a run without --trend.
+fn compare(own: Verdict, fitted: Verdict) -> Advice? { advise(own, none, () => fitted) }
+
 test "the minima must differ by more than 50, and by more than the fit's flatness" {
   (flatness, most): (AnyDensity, AnyDensity) = each((0, 50), (50, 50), (72.5, 72.5))
   side = each(-1, 1)

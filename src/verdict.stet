@@ -131,7 +131,6 @@ pub fn assess(
 ) -> Assessment {
   spec left = remainders(line.stations, regional.or_zero(trend))
   spec is_fitted = trend is some(:fitted)
-  spec is_trend_in_doubt = trend is none or (trend is some(:given(gradient)) and gradient != 0)
   spec fitted = judge(Moments.new(line), :fitted, densities, tolerance)
   claim result.trials.map(trial => trial.density) == densities
   claim result.tolerance == tolerance and result.trend == trend
@@ -191,11 +190,7 @@ pub fn assess(
     is_gradient(slopes_of(line.stations, :fitted), best.density, gradient.units.value())
   }
 
-  // Advice never comes with a trend of 0 or a fit, and goes by the verdict that a fit would get.
-  claim if not is_trend_in_doubt { result.advice is none }
-  claim if is_trend_in_doubt {
-    result.advice == advice.compare(result.verdict, fitted, trend)
-  }
+  claim advice.is_due(result.advice, result.verdict, fitted, trend)
 
   // Without a trend, a pick that has no warning was checked by a usable fit, which agreed.
   claim if trend is none
@@ -203,21 +198,7 @@ pub fn assess(
       and result.advice is none | some(:try_fit) {
     fitted is :picked(_, fit) | :no_trial_near(fit)
       and is_usable_fit(fit, line.stations, tolerance)
-      and not advice.are_apart(minimum, fit)
-  }
-
-  // Unless the user has ruled a trend out with 0, or is fitting it, they hear of a usable fit that
-  // would change their answer. No minimum that it contradicts is reported without a warning.
-  claim if is_trend_in_doubt and fitted is :picked(_, fit) | :no_trial_near(fit) {
-    match result.verdict {
-      :picked(_, minimum) | :no_trial_near(minimum) => if advice.are_apart(minimum, fit) {
-        result.advice is some(:fit_disagrees(density)) and density == fit.density
-      } else {
-        result.advice is none
-      }
-      :too_flat(_) => result.advice is some(:try_fit)
-      :too_few_stations | :level_ground | :even_slope => result.advice is none
-    }
+      and not advice.is_moved_by_fit(minimum, fit)
   }
 
   // A survey that can't tell densities apart never gets one.
@@ -246,11 +227,7 @@ pub fn assess(
     verdict,
     is_bracketed: curve.is_bracketed_by(densities),
     fitted_gradient,
-    advice: if advice.is_wanted(trend) {
-      advice.compare(verdict, judge(moments, :fitted, densities, tolerance), trend)
-    } else {
-      none
-    },
+    advice: advice.advise(verdict, trend, () => judge(moments, :fitted, densities, tolerance)),
   }
 }
 
