@@ -1,8 +1,8 @@
 // The picked profile as CSV, for modeling software.
+import ./assessment { Assessment }
 import ./panel { Point }
 import ./plot
 import ./survey { Quantity, Station, Survey }
-import ./verdict { Assessment }
 
 fn number(value: Quantity) -> Text { value.text().without_trailing_zeros() }
 

@@ -1,8 +1,8 @@
+import ./assessment { assess }
 import ./reading
 import ./regional { Trend }
 import ./samples { Readings }
 import ./trials
-import ./verdict
 
 test "numbers are plain, with no trailing zeros or bare point, and zero has no sign" {
   (value, written): (Quantity, Str) = each(
@@ -28,7 +28,7 @@ test "stations are in order of distance, as read, and measured from the lowest" 
     47.96225,+10,1000
     43.88675,30,30
     """)
-  expect text(line, verdict.assess(line, [2500], 200)) == """
+  expect text(line, assess(line, [2500], 200)) == """
     distance,elevation,anomaly
     -100.5,20,0
     0,-10,0
@@ -41,7 +41,7 @@ test "stations are in order of distance, as read, and measured from the lowest" 
 }
 
 test "there's no text without a pick" {
-  expect text(samples.hill(), verdict.assess(samples.hill(), [2400], 20)) is none
+  expect text(samples.hill(), assess(samples.hill(), [2400], 20)) is none
 }
 
 // Compares the text with the textbook model, and with the line that's highlighted in the picture.
@@ -71,7 +71,7 @@ fn expect_true_text(line: Survey, assessment: Assessment) {
 
 test "wherever the pick is among the trials, the rows are its profile, with any trend" {
   densities: trials.Densities = each([2400, 2500, 2600], [2300, 2400, 2500], [2200, 2300, 2400])
-  assessment = verdict.assess(samples.flank(), densities, 300, each(none, :given(0.8), :fitted))
+  assessment = assess(samples.flank(), densities, 300, each(none, :given(0.8), :fitted))
   expect assessment.verdict is :picked(_, _)
   expect_true_text(samples.flank(), assessment)
 }
@@ -84,5 +84,5 @@ test "any survey's rows are the textbook anomalies, and read as the highlighted 
 ) {
   line = samples.small_survey(readings)
   densities = trials.densities(trials.Density(start), 100, 3)
-  expect_true_text(line, verdict.assess(line, densities, 10_000_000, trend))
+  expect_true_text(line, assess(line, densities, 10_000_000, trend))
 }

@@ -4,13 +4,13 @@ import csv
 import io
 import system
 import ./anomalies
+import ./assessment { assess }
 import ./old_file
 import ./plot
 import ./regional
 import ./report
 import ./survey { Survey }
 import ./trials
-import ./verdict
 
 // The plot and the anomalies are the only files that are written.
 claim never uses files except [files.read, io.save]
@@ -153,7 +153,7 @@ fn run(options: Options) -> Bool {
   claim if fails Failure.bad_input(_) { io.save never called }
 
   // What's assessed is the user's own file, range, tolerance and trend.
-  claim before verdict.assess(line, densities, tolerance, trend) {
+  claim before assess(line, densities, tolerance, trend) {
     tolerance == options.tolerance
       and trend == options.trend
       and densities == trials.densities(options.start, options.step, options.count)
@@ -163,9 +163,9 @@ fn run(options: Options) -> Bool {
   }
 
   // The plot, the report and the result are all of that one assessment.
-  claim verdict.assess.calls.size <= 1
+  claim assess.calls.size <= 1
   claim if succeeds {
-    any verdict.assess(line, _, _, _) returned assessment {
+    any assess(line, _, _, _) returned assessment {
       result == (assessment.verdict is :picked(_, _))
         and (any io.save(_, contents, _) returned _ { contents == plot.svg(line, assessment) })
         and io.printed() == report.text(assessment)
@@ -177,14 +177,14 @@ fn run(options: Options) -> Bool {
     options.anomalies is some(file)
       and identical(path, file.path())
       and save_plot returned _
-      and any verdict.assess(line, _, _, _) returned assessment {
+      and any assess(line, _, _, _) returned assessment {
         assessment.verdict is :picked(_, _) and anomalies.text(line, assessment) == rows
       }
   }
 
   // Exit code 0 means that both files were saved, under the names that were given.
   claim if succeeds and result and options.anomalies is some(file) {
-    any verdict.assess(line, _, _, _) returned assessment {
+    any assess(line, _, _, _) returned assessment {
       (any io.save(path, contents, _) returned _ {
         identical(path, options.out.path()) and contents == plot.svg(line, assessment)
       })
@@ -204,7 +204,7 @@ fn run(options: Options) -> Bool {
   }
 
   line = read_survey(options)
-  assessment = verdict.assess(line, densities, options.tolerance, options.trend)
+  assessment = assess(line, densities, options.tolerance, options.trend)
   svg = plot.svg(line, assessment) catch _ {
     fail Failure.bad_input(
       "with --trend fit, a profile is beyond ±10^12 mGal, which is too large to plot"

@@ -1,5 +1,6 @@
 // The SVG picture of a survey and its assessment.
 import markup
+import ./assessment { Assessment }
 import ./axis { Axis, Value }
 import ./bouguer
 import ./colors
@@ -11,7 +12,7 @@ import ./report
 import ./survey { Quantity, Station, Survey }
 import ./tilt { Tilt }
 import ./trials { Density }
-import ./verdict { Assessment, Trial }
+import ./verdict { Trial }
 
 const style: Html = embed "style.html"
 

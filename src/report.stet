@@ -1,6 +1,6 @@
 // An assessment in words, for the terminal and for the plot's heading.
+import ./assessment { Assessment }
 import ./trials
-import ./verdict { Assessment }
 
 pub fn headline(assessment: Assessment) -> Text {
   match assessment.verdict {
@@ -38,9 +38,9 @@ pub fn trend_removed(assessment: Assessment) -> Text? {
 }
 
 pub fn warning(assessment: Assessment) -> Text? {
-  claim (result is none) == (assessment.missed_minimum() is none)
+  claim (result is none) == (assessment.missed_minimum is none)
 
-  density = try assessment.missed_minimum()
+  density = try assessment.missed_minimum
   "Warning: the correlation is least at {density} kg/m³, which is outside the trials."
 }
 

@@ -10,9 +10,11 @@ fn assess_range(
   assess(line, trials.densities(start, step, count) catch _ { panic("it's in range") }, tolerance)
 }
 
-fn missed(assessment: Assessment) -> Text? {
-  assessment.missed_minimum().map(density => "{density}")
+pub fn without_advice(assessment: Assessment) -> Assessment {
+  Assessment { ..assessment, advice: none }
 }
+
+fn missed(assessment: Assessment) -> Text? { assessment.missed_minimum.map(density => "{density}") }
 
 test "the hill's density is picked, even if every trial is far down the curve's sides" {
   expect assess_range(samples.hill(), 2000, 100, 9).picked_density() == 2400
@@ -90,14 +92,13 @@ test "a minimum beyond the trials is pointed out" {
   high = assess_range(samples.perfect_hill(), 2600, 100, 3)
   expect high.picked_density() == 2600 and missed(high) == "2500"
 
-  expect assess_range(samples.perfect_hill(), each(2300, 2450, 2500), 100, 3).missed_minimum()
-    is none
+  expect assess_range(samples.perfect_hill(), each(2300, 2450, 2500), 100, 3).missed_minimum is none
 }
 
 test "a minimum just beyond the last trial is pointed out, though that trial's r rounds to 0" {
   assessment = assess(samples.hill(), [2300, 2401.015], 200)
-  expect assessment.trials[1].correlation == 0 and assessment.missed_minimum() is not none
-  expect assess(samples.hill(), [2300, 2401.016], 200).missed_minimum() is none
+  expect assessment.trials[1].correlation == 0 and assessment.missed_minimum is not none
+  expect assess(samples.hill(), [2300, 2401.016], 200).missed_minimum is none
 }
 
 test "a minimum below zero is pointed out" {
@@ -146,7 +147,7 @@ test "a given trend undoes that tilt in the readings" (
   plain = assess(line, densities, tolerance)
   undone = assess(samples.tilted(line, gradient), densities, tolerance, :given(gradient))
   expect undone.trials == plain.trials and undone.verdict == plain.verdict
-  expect undone.missed_minimum() == plain.missed_minimum()
+  expect undone.missed_minimum == plain.missed_minimum
 }
 
 test "the textbook formula finds no better trial" (
