@@ -1,7 +1,6 @@
 // The picked profile as CSV, for modeling software.
-import ./assessment { Assessment }
-import ./panel { Point }
-import ./plot
+import ./axis { Value }
+import ./profile { Profile }
 import ./survey { Quantity, Station, Survey }
 
 fn number(value: Quantity) -> Text { value.text().without_trailing_zeros() }
@@ -11,24 +10,19 @@ fn row(station: Station, anomaly: Quantity) -> Text {
 }
 
 // The headings, and then a row for each of the first `count` stations.
-spec fn table_of(stations: [Station], profile: [Point], count: Int) -> [u8] {
-  if count <= 0 or count > min(stations.size, profile.size) {
+spec fn table_of(stations: [Station], anomalies: [Value], count: Int) -> [u8] {
+  if count <= 0 or count > min(stations.size, anomalies.size) {
     return "distance,elevation,anomaly\n".bytes
   }
 
-  table_of(stations, profile, count - 1) + row(stations[count - 1], profile[count - 1].y).bytes
+  table_of(stations, anomalies, count - 1) + row(stations[count - 1], anomalies[count - 1]).bytes
 }
 
-// Returns none if no density was picked.
-pub fn text(line: Survey, assessment: Assessment) -> Text? {
-  claim if succeeds { (result is none) == (assessment.picked_density() is none) }
-  claim if succeeds and result is some(saved) {
-    plot.picked_profile(line, assessment) returns some(points)
-      and saved.bytes == table_of(line.stations, points, line.stations.size)
-  }
+pub fn text(line: Survey, picked: Profile) -> Text {
+  proved require picked.anomalies.size == line.stations.size
+  claim result.bytes == table_of(line.stations, picked.anomalies, line.stations.size)
 
-  profile = try plot.picked_profile(line, assessment)
   var output = "distance,elevation,anomaly\n"
-  for at, station in line.stations { output.add(row(station, profile[at].y)) }
+  for at, station in line.stations { output.add(row(station, picked.anomalies[at])) }
   output
 }

@@ -1,8 +1,15 @@
-import ./assessment { assess }
+import ./assessment { Assessment, assess }
+import ./plot
 import ./reading
 import ./regional { Trend }
 import ./samples { Readings }
 import ./trials
+
+// What a run would save, or none if no density was picked.
+fn saved_text(line: Survey, assessment: Assessment) -> Text? {
+  profiles = profile.for_trials(line, assessment)
+  text(line, try profile.picked(profiles, assessment))
+}
 
 test "numbers are plain, with no trailing zeros or bare point, and zero has no sign" {
   (value, written): (Quantity, Str) = each(
@@ -28,7 +35,7 @@ test "stations are in order of distance, as read, and measured from the lowest" 
     47.96225,+10,1000
     43.88675,30,30
     """)
-  expect text(line, assess(line, [2500], 200)) == """
+  expect saved_text(line, assess(line, [2500], 200)) == """
     distance,elevation,anomaly
     -100.5,20,0
     0,-10,0
@@ -41,23 +48,23 @@ test "stations are in order of distance, as read, and measured from the lowest" 
 }
 
 test "there's no text without a pick" {
-  expect text(samples.hill(), assess(samples.hill(), [2400], 20)) is none
+  expect saved_text(samples.hill(), assess(samples.hill(), [2400], 20)) is none
 }
 
 // Compares the text with the textbook model, and with the line that's highlighted in the picture.
 fn expect_true_text(line: Survey, assessment: Assessment) {
   density = assessment.picked_density() else {
-    expect text(line, assessment) is none
+    expect saved_text(line, assessment) is none
     return
   }
 
-  saved = text(line, assessment) else panic("there's a pick")
+  saved = saved_text(line, assessment) else panic("there's a pick")
   rows = saved.lines()[1..].map(row => row.split(',').filter_map(cell => cell.to_float()))
   expect rows.size == line.stations.size
 
   model = samples.model_anomalies(line, F64(density), assessment.trend else :given(0))
   lowest = line.stations.find_min_by(station => station.elevation) else panic("there's a station")
-  picture = plot.svg(line, assessment)
+  picture = plot.draw(line, assessment)
   scale = reading.scale_beside(picture, reading.elements(picture, "border")[0])
   [highlighted] = reading.shapes(picture, "picked") else panic("one line is highlighted")
   for at, station in line.stations {

@@ -33,7 +33,8 @@ pub fn anomaly(station: Station, density: Density) -> i128 {
 }
 
 // Returns the anomaly at `station` less the one at `base`, with `gradient` removed, to the nearest
-// millionth of a milligal.
+// millionth of a milligal. A half is rounded up, so a negative one goes toward zero. That differs
+// from Tilt.relative_anomaly, and shows in the saved anomalies.
 pub fn relative_anomaly(
   station: Station,
   base: Station,

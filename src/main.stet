@@ -7,6 +7,7 @@ import ./anomalies
 import ./assessment { assess }
 import ./old_file
 import ./plot
+import ./profile
 import ./regional
 import ./report
 import ./survey { Survey }
@@ -167,7 +168,9 @@ fn run(options: Options) -> Bool {
   claim if succeeds {
     any assess(line, _, _, _) returned assessment {
       result == (assessment.verdict is :picked(_, _))
-        and (any io.save(_, contents, _) returned _ { contents == plot.svg(line, assessment) })
+        and (any io.save(_, contents, _) returned _ {
+          contents == plot.svg(line, assessment, profile.for_trials(line, assessment))
+        })
         and io.printed() == report.text(assessment)
     }
   }
@@ -178,7 +181,9 @@ fn run(options: Options) -> Bool {
       and identical(path, file.path())
       and save_plot returned _
       and any assess(line, _, _, _) returned assessment {
-        assessment.verdict is :picked(_, _) and anomalies.text(line, assessment) == rows
+        assessment.verdict is :picked(_, _)
+          and profile.picked(profile.for_trials(line, assessment), assessment) is some(picked)
+          and rows == anomalies.text(line, picked)
       }
   }
 
@@ -186,12 +191,13 @@ fn run(options: Options) -> Bool {
   claim if succeeds and result and options.anomalies is some(file) {
     any assess(line, _, _, _) returned assessment {
       (any io.save(path, contents, _) returned _ {
-        identical(path, options.out.path()) and contents == plot.svg(line, assessment)
+        identical(path, options.out.path())
+          and contents == plot.svg(line, assessment, profile.for_trials(line, assessment))
       })
         and any io.save(path, contents, _) returned _ {
           identical(path, file.path())
-            and anomalies.text(line, assessment) is some(rows)
-            and contents == rows
+            and profile.picked(profile.for_trials(line, assessment), assessment) is some(picked)
+            and contents == anomalies.text(line, picked)
         }
     }
   }
@@ -205,18 +211,17 @@ fn run(options: Options) -> Bool {
 
   line = read_survey(options)
   assessment = assess(line, densities, options.tolerance, options.trend)
-  svg = plot.svg(line, assessment) catch _ {
+  profiles = profile.for_trials(line, assessment) catch _ {
     fail Failure.bad_input(
       "with --trend fit, a profile is beyond ±10^12 mGal, which is too large to plot"
     )
   }
 
   if options.anomalies is some(file) { reject_clash(options, file.path()) }
-  save_plot(options, svg)
+  save_plot(options, plot.svg(line, assessment, profiles))
   if options.anomalies is some(file) {
-    picked = anomalies.text(line, assessment) catch _ { panic("the same profile was just plotted") }
-    match picked {
-      some(rows) => save_anomalies(options, file.path(), rows)
+    match profile.picked(profiles, assessment) {
+      some(picked) => save_anomalies(options, file.path(), anomalies.text(line, picked))
       none => Log.line("nettleton: no anomalies saved, since no density was picked")
     }
   }

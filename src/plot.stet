@@ -2,15 +2,11 @@
 import markup
 import ./assessment { Assessment }
 import ./axis { Axis, Value }
-import ./bouguer
 import ./colors
-import ./definitions { is_relative_anomaly, slopes_of }
-import ./moments { Moments }
 import ./panel { Frame, Panel, Point }
-import ./regional { Gradient, Trend }
+import ./profile { Profile, are_profiles }
 import ./report
-import ./survey { Quantity, Station, Survey }
-import ./tilt { Tilt }
+import ./survey { Quantity, Survey }
 import ./trials { Density }
 import ./verdict { Trial }
 
@@ -57,86 +53,21 @@ fn distance_axis(line: Survey) -> Axis {
   Axis.covering(line.stations.map(station => Value(station.distance)), 0)
 }
 
-// Whether `points` has each station's anomaly at `density` with `trend` removed, in order, measured
-// from a lowest station.
-spec fn is_profile(points: [Point], line: Survey, density: Density, trend: Trend) -> Bool {
-  points.size == line.stations.size and any base in line.stations {
-    every at, station in line.stations {
-      base.elevation <= station.elevation
-        and points[at].x == station.distance
-        and is_relative_anomaly(
-          points[at].y,
-          station,
-          base,
-          density,
-          slopes_of(line.stations, trend),
-        )
-    }
+// Whether `points` are those of `curve`, each at its station's distance.
+spec fn draws(points: [Point], curve: Profile, line: Survey) -> Bool {
+  points.size == line.stations.size == curve.anomalies.size and every at, point in points {
+    point.x == line.stations[at].distance and point.y == curve.anomalies[at]
   }
 }
 
-// Every profile is zero at the lowest station, so they fan out over the high ground. Measured from
-// sea level, they'd be so far apart that they all looked straight.
-fn lowest(line: Survey) -> Station {
-  line.stations.min_by(station => station.elevation) else panic("a survey has a station")
-}
+fn points_of(line: Survey, curve: Profile) -> List<Point> {
+  proved require curve.anomalies.size == line.stations.size
+  claim draws(result, curve, line)
 
-fn given_profile(line: Survey, density: Density, gradient: Gradient) -> List<Point> {
-  claim is_profile(result, line, density, :given(gradient))
-
-  base = lowest(line)
-  line.stations.map(station => Point {
-    x: station.distance,
-    y: bouguer.relative_anomaly(station, base, density, gradient),
+  List.filled_by(line.stations.size, at => Point {
+    x: line.stations[at].distance,
+    y: curve.anomalies[at],
   })
-}
-
-fn fitted_profile(line: Survey, density: Density, fit: Tilt) -> List<Point> {
-  proved require fit.slopes() == slopes_of(line.stations, :fitted)
-  claim if succeeds { is_profile(result, line, density, :fitted) }
-
-  base = lowest(line)
-  line.stations.map(station => Point {
-    x: station.distance,
-    y: fit.relative_anomaly(station, base, density),
-  })
-}
-
-// A Tilt could remove a given gradient too, but its big integers are much slower.
-fn each_profile(line: Survey, tried: [Trial], trend: Trend) -> List<List<Point>> {
-  claim if succeeds {
-    result.size == tried.size
-      and every at, trial in tried { is_profile(result[at], line, trial.density, trend) }
-  }
-
-  // No trial's profile depends on the others, so it's the same if it's worked out alone.
-  claim if succeeds {
-    every at, trial in tried {
-      match trend {
-        :given(gradient) => given_profile(line, trial.density, gradient) == result[at]
-        :fitted =>
-          fitted_profile(line, trial.density, Tilt.new(Moments.new(line), trend)) == result[at]
-      }
-    }
-  }
-
-  if trend is :given(gradient) {
-    return tried.map(trial => given_profile(line, trial.density, gradient))
-  }
-
-  fit = Tilt.new(Moments.new(line), trend)
-  tried.map(trial => fitted_profile(line, trial.density, fit))
-}
-
-// Returns the points of the highlighted line, or none if no density was picked.
-pub fn picked_profile(line: Survey, assessment: Assessment) -> List<Point>? {
-  claim if succeeds { (result is none) == (assessment.picked_density() is none) }
-  claim if succeeds and result is some(points) and assessment.picked_density() is some(density) {
-    is_profile(points, line, density, regional.or_zero(assessment.trend))
-  }
-
-  :picked(trial, _) = assessment.verdict else return none
-  each_profile(line, [trial], regional.or_zero(assessment.trend))[0]
 }
 
 fn profile_title(density: Density) -> Html { "<title>{trials.label(density)} kg/m³</title>" }
@@ -164,21 +95,20 @@ fn anomaly_title(assessment: Assessment) -> Text {
   "Bouguer anomaly, trend removed, from the lowest station (mGal)"
 }
 
-fn profiles(line: Survey, assessment: Assessment) -> Html {
-  // Only the pick is highlighted, and every line is the profile of the density in its title.
+fn profiles_panel(line: Survey, assessment: Assessment, profiles: [Profile]) -> Html {
+  proved require are_profiles(profiles, line, assessment)
+
+  // Only the pick is highlighted, and that's the profile whose anomalies are saved.
   claim before highlighted_line(_, points, density) {
     assessment.picked_density() == density
-      and is_profile(points, line, density, regional.or_zero(assessment.trend))
+      and profile.picked(profiles, assessment) is some(saved)
+      and draws(points, saved, line)
   }
 
+  // Every other line is the profile of the density in its title.
   claim before plain_line(_, points, density, _) {
     assessment.picked_density() != density
-      and is_profile(points, line, density, regional.or_zero(assessment.trend))
-  }
-
-  // The anomalies that are saved are those of the highlighted line.
-  claim before highlighted_line(_, points, _) {
-    if picked_profile(line, assessment) returns saved { saved == some(points) }
+      and any own in profiles { own.density == density and draws(points, own, line) }
   }
 
   // No trial is left out.
@@ -188,20 +118,20 @@ fn profiles(line: Survey, assessment: Assessment) -> Html {
     }
   }
 
-  curves = each_profile(line, assessment.trials, regional.or_zero(assessment.trend))
   panel = Panel {
     frame: profiles_frame,
     x: distance_axis(line),
-    y: Axis.covering(curves.flat_map(points => points.map(point => point.y)), margin),
+    y: Axis.covering(profiles.flat_map(curve => curve.anomalies), margin),
   }
 
   // The pick is drawn last, so that nothing hides it.
   var others = List<Html>(), picked = List<Html>()
-  for at, trial in assessment.trials {
-    if assessment.picked_density() == trial.density {
-      picked.push(highlighted_line(panel, curves[at], trial.density))
+  for at, curve in profiles {
+    (points, density) = (points_of(line, curve), curve.density)
+    if assessment.picked_density() == density {
+      picked.push(highlighted_line(panel, points, density))
     } else {
-      others.push(plain_line(panel, curves[at], trial.density, colors.trial(at, curves.size)))
+      others.push(plain_line(panel, points, density, colors.trial(at, profiles.size)))
     }
   }
 
@@ -221,7 +151,7 @@ fn ground_gradient() -> Html {
   "<linearGradient id='ground' x1='0' y1='1' x2='0' y2='0'>{stops}</linearGradient>"
 }
 
-fn topography(line: Survey) -> Html {
+fn topography_panel(line: Survey) -> Html {
   // The surface goes through every station, in order.
   claim any Panel.polyline(_, points) returned _ {
     points.size == line.stations.size and every at, station in line.stations {
@@ -260,7 +190,7 @@ fn correlation_point(trial: Trial) -> Point {
 
 // Each trial's |r|, in its profile's color, so this is also the key. Density runs down the page,
 // as the profiles do.
-fn correlations(assessment: Assessment) -> Html {
+fn correlations_panel(assessment: Assessment) -> Html {
   points = assessment.trials.map(correlation_point)
   panel = Panel {
     frame: correlations_frame,
@@ -291,16 +221,18 @@ fn correlations(assessment: Assessment) -> Html {
     """
 }
 
-pub fn svg(line: Survey, assessment: Assessment) -> Text {
+pub fn svg(line: Survey, assessment: Assessment, profiles: [Profile]) -> Text {
+  proved require are_profiles(profiles, line, assessment)
+
   picture: Html = """
     <svg xmlns='http://www.w3.org/2000/svg' width='1120' height='720' viewBox='0 0 1120 720'>
     <title>Nettleton density profiles. {report.headline(assessment)}</title>
     {style}
     <rect width='1120' height='720' fill='white'/>
     {heading(assessment)}
-    {profiles(line, assessment)}
-    {topography(line)}
-    {correlations(assessment)}
+    {profiles_panel(line, assessment, profiles)}
+    {topography_panel(line)}
+    {correlations_panel(assessment)}
     </svg>
 
     """

@@ -1,10 +1,15 @@
 import ./assessment { assess, without_advice }
 import ./reading { Scale, attribute, elements, number, shapes, words }
+import ./regional { Gradient, Trend }
 import ./samples { Readings }
 import ./survey { Measurement }
 
+pub fn draw(line: Survey, assessment: Assessment) -> Text {
+  svg(line, assessment, profile.for_trials(line, assessment))
+}
+
 fn hill_picture(densities: trials.Densities, tolerance: trials.Density) -> Text {
-  svg(samples.hill(), assess(samples.hill(), densities, tolerance))
+  draw(samples.hill(), assess(samples.hill(), densities, tolerance))
 }
 
 test "the heading gives the verdict" {
@@ -42,7 +47,7 @@ test "the heading for no trial near the minimum fits, even with the longest figu
 
   // These words average less than 0.6 em a character, even in a wide font.
   class = each("headline", "reason")
-  [text] = elements(svg(line, assessment), class) else panic("there's one {class}")
+  [text] = elements(draw(line, assessment), class) else panic("there's one {class}")
   expect number(text, "x") + 0.6 * font_size(class) * F64(words(text).char_count()) <= 1120.0
 }
 
@@ -54,7 +59,7 @@ test "the heading fits with a fitted trend, whose minimum can have the most digi
     gravity: if at % 2 == 0 { -10_000_000 } else { 10_000_000 },
   }))
 
-  picture = svg(line, assess(line, [2400], 9_999_999.999, :fitted))
+  picture = draw(line, assess(line, [2400], 9_999_999.999, :fitted))
   reason = elements(picture, "reason")[0]
   expect words(reason).contains(" at -1589792511328404483663248")
 
@@ -87,11 +92,11 @@ fn expect_heading_clears_panels(picture: Str, line_count: Int) {
 test "the heading's lines clear each other and the panels, with a trend and a warning" {
   (densities, line_count): (trials.Densities, Int) = each(([2400, 2500], 4), ([2200, 2300], 5))
   assessment = assess(samples.hill(), densities, 200, :given(0))
-  expect_heading_clears_panels(svg(samples.hill(), assessment), line_count)
+  expect_heading_clears_panels(draw(samples.hill(), assessment), line_count)
 }
 
 test "the heading ends with the advice, and clears the panels with two warnings" {
-  picture = svg(samples.flank(), assess(samples.flank(), [2500, 2600], 200))
+  picture = draw(samples.flank(), assess(samples.flank(), [2500, 2600], 200))
   expect_heading_clears_panels(picture, 5)
   expect reading.heading(picture)[3..].map(words) == [
     "Warning: the correlation is least at 2669.999 kg/m³, which is outside the trials.",
@@ -100,7 +105,7 @@ test "the heading ends with the advice, and clears the panels with two warnings"
 }
 
 test "the longest heading, with a given trend and two warnings, clears the panels" {
-  picture = svg(samples.flank(), assess(samples.flank(), [2700, 2800], 200, :given(-0.8)))
+  picture = draw(samples.flank(), assess(samples.flank(), [2700, 2800], 200, :given(-0.8)))
   expect_heading_clears_panels(picture, 6)
   expect reading.heading(picture)[3..].map(words) == [
     "Trend removed: -0.8 mGal/km, as given.",
@@ -112,10 +117,10 @@ test "the longest heading, with a given trend and two warnings, clears the panel
 test "advice changes nothing in the picture but its heading" (added: Gradient, trend: Trend?) {
   line = samples.tilted(samples.flank(), added)
   assessment = assess(line, [2700, 2800], 200, trend)
-  picture = svg(line, assessment)
+  picture = draw(line, assessment)
   expect_heading_clears_panels(picture, report.text(assessment).lines().size - 3)
 
-  without = svg(line, without_advice(assessment))
+  without = draw(line, without_advice(assessment))
   expect picture.cut_text("<line ").1 == without.cut_text("<line ").1
 }
 
@@ -181,7 +186,7 @@ fn is_inside(point: (F64, F64), frame: Frame) -> Bool {
 }
 
 fn expect_all_drawn_inside(line: Survey, densities: trials.Densities, trend: Trend?) {
-  picture = svg(line, assess(line, densities, 200, trend))
+  picture = draw(line, assess(line, densities, 200, trend))
   curves = shapes(picture, "profile") + shapes(picture, "picked")
   expect curves.size == densities.size
   for points in curves {
@@ -223,7 +228,7 @@ test "a fitted profile is drawn inside its frame, though it's wider than any ano
   }))
 
   assessment = assess(line, [10_000_000], 200, :fitted)
-  expect each_profile(line, assessment.trials, :fitted)[0].any(point => point.y > 20_000_000_000)
+  expect profile.for_trials(line, assessment)[0].anomalies.any(anomaly => anomaly > 20_000_000_000)
   expect_all_drawn_inside(line, [0, 10_000_000], :fitted)
 }
 
@@ -274,7 +279,7 @@ fn expect_true_picture(
 ) {
   assessment = assess(line, densities, tolerance, trend)
   removed = trend else :given(0)
-  picture = svg(line, assessment)
+  picture = draw(line, assessment)
   scales = scales_of(picture)
   expect_even_labels(picture, scales)
 
@@ -373,14 +378,14 @@ test "a straight gradient in the readings changes nothing in a fitted picture bu
     plain = assess(line, densities, tolerance, :fitted)
     moved = assess(tilted, densities, tolerance, :fitted)
     expect moved.trials == plain.trials and moved.verdict == plain.verdict
-    expect each_profile(tilted, moved.trials, :fitted) == each_profile(line, plain.trials, :fitted)
-    expect without_trend_line(svg(tilted, moved)) == without_trend_line(svg(line, plain))
+    expect profile.for_trials(tilted, moved) == profile.for_trials(line, plain)
+    expect without_trend_line(draw(tilted, moved)) == without_trend_line(draw(line, plain))
   }
 }
 
 test "with a trend, even of 0, the anomaly's title says that it's removed" {
   assessment = assess(samples.hill(), [2400], 200, each(:given(0), :given(1.5), :fitted))
-  expect words(elements(svg(samples.hill(), assessment), "axis-title")[0])
+  expect words(elements(draw(samples.hill(), assessment), "axis-title")[0])
     == "Bouguer anomaly, trend removed, from the lowest station (mGal)"
 }
 
