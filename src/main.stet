@@ -4,8 +4,10 @@ import csv
 import io
 import system
 import ./anomalies
-import ./assessment { assess }
+import ./assessment { Assessment, assess }
+import ./failure { Failure }
 import ./old_file
+import ./outputs { Files }
 import ./plot
 import ./profile
 import ./regional
@@ -15,7 +17,9 @@ import ./trials
 
 // The plot and the anomalies are the only files that are written.
 claim never uses files except [files.read, io.save]
-claim never uses io.save except [save_plot, save_anomalies]
+claim never uses io.save except [Files.save_plot, Files.save_anomalies]
+claim never uses Files.save_plot except [save_results]
+claim never uses Files.save_anomalies except [save_results]
 
 // No file is replaced unless the latest look at it found no stations.
 claim before io.save(path, _, _) {
@@ -49,8 +53,18 @@ Options is cli.Cli {
   anomalies as "--anomalies FILE"
 }
 
-// The ways that a run can fail. Each one holds the message for the user.
-type Failure = bad_input(Text) | write_failed(Text)
+fn Options.files(self) -> Files {
+  claim identical(result.stations, @stations.path()) and identical(result.plot, @out.path())
+  claim identical(result.anomalies, @anomalies?.path())
+
+  Files { stations: @stations.path(), plot: @out.path(), anomalies: @anomalies?.path() }
+}
+
+fn read_densities(options: Options) -> trials.Densities {
+  trials.densities(options.start, options.step, options.count) catch _ {
+    fail Failure.bad_input("the last trial density is above 10,000,000 kg/m³")
+  }
+}
 
 fn read_survey(options: Options) -> Survey {
   survey.parse(io.read_text(options.stations.path())) catch e {
@@ -62,89 +76,48 @@ fn read_survey(options: Options) -> Survey {
   }
 }
 
-fn would_lose_stations(option: Str, path: Path) -> Text {
-  "{path.display()} holds stations, so {option} can't replace it"
-}
+// Saves the plot, and then the picked profile if that was asked for.
+fn save_results(files: Files, line: Survey, assessment: Assessment) {
+  spec curves = profile.for_trials(line, assessment)
 
-fn save_plot(options: Options, svg: Str) {
-  // The plot never replaces the stations.
-  claim before io.save(path, contents, _) {
-    contents == svg and any io.is_same_file(first, second) returned false {
-      identical(first, options.stations.path()) and identical(second, path)
+  // The plot is of this assessment, and is always saved.
+  claim before Files.save_plot(checked, _) { identical(checked, files) }
+  claim if succeeds {
+    any io.save(path, contents, _) returned _ {
+      identical(path, files.plot) and contents == plot.svg(line, assessment, curves)
     }
   }
 
-  out = options.out.path()
-  {
-    if old_file.holds_stations(out) { fail Failure.bad_input(would_lose_stations("--out", out)) }
-    if io.is_same_file(options.stations.path(), out) {
-      fail Failure.bad_input("--out is the file of stations")
-    }
-
-    io.save(out, svg)
-  } catch io.Error(error) {
-    fail Failure.write_failed("the plot wasn't saved: {error.unquoted()}")
-  }
-}
-
-const clashes_with_stations = "--anomalies is the file of stations"
-const clashes_with_plot = "--anomalies is the same file as --out"
-
-// Rejects the run if anomalies that were saved at `path` would replace stations or the plot. A path
-// that can't be looked up or read mustn't stop the plot, and save_anomalies looks again.
-fn reject_clash(options: Options, path: Path) {
-  is_survey = old_file.holds_stations(path) catch io.Error(_) { false }
-  if is_survey {
-    fail Failure.bad_input(would_lose_stations("--anomalies", path))
+  // Anomalies are saved only for a pick, and after its plot.
+  claim before Files.save_anomalies(checked, rows) {
+    identical(checked, files)
+      and assessment.verdict is :picked(_, _)
+      and Files.save_plot returned _
+      and profile.picked(curves, assessment) is some(picked)
+      and rows == anomalies.text(line, picked)
   }
 
-  out = options.out.path()
-  {
-    if io.is_same_file(options.stations.path(), path) {
-      fail Failure.bad_input(clashes_with_stations)
+  // Exit code 0 means that they were saved too, if they were asked for.
+  claim if succeeds and assessment.verdict is :picked(_, _) and files.anomalies is some(named) {
+    any io.save(path, contents, _) returned _ {
+      identical(path, named)
+        and profile.picked(curves, assessment) is some(picked)
+        and contents == anomalies.text(line, picked)
     }
-
-    // The plot may not be there yet. Two paths are one place if each is within the other.
-    if io.is_same_file(out, path) or (io.is_within(out, path) and io.is_within(path, out)) {
-      fail Failure.bad_input(clashes_with_plot)
-    }
-  } catch io.Error(_) {}
-}
-
-fn anomalies_not_saved(reason: Str) -> Failure {
-  :write_failed("the anomalies weren't saved: {reason}")
-}
-
-// Whether a check has found that these are two files.
-spec fn are_apart(one: Path, other: Path) -> Bool {
-  any io.is_same_file(first, second) returned false {
-    identical(first, one) and identical(second, other)
-  }
-}
-
-fn save_anomalies(options: Options, path: Path, rows: Str) {
-  // The anomalies never replace the stations or the plot.
-  claim before io.save(target, contents, _) {
-    identical(target, path)
-      and contents == rows
-      and are_apart(options.stations.path(), target)
-      and are_apart(options.out.path(), target)
   }
 
-  {
-    if old_file.holds_stations(path) {
-      fail anomalies_not_saved(would_lose_stations("--anomalies", path))
-    }
+  profiles = profile.for_trials(line, assessment) catch _ {
+    fail Failure.bad_input(
+      "with --trend fit, a profile is beyond ±10^12 mGal, which is too large to plot"
+    )
+  }
 
-    if io.is_same_file(options.stations.path(), path) {
-      fail anomalies_not_saved(clashes_with_stations)
-    }
+  files.save_plot(plot.svg(line, assessment, profiles))
+  if files.anomalies is none { return }
 
-    // Some names for the plot only show once it's there, as on a disk that ignores case.
-    if io.is_same_file(options.out.path(), path) { fail anomalies_not_saved(clashes_with_plot) }
-    io.save(path, rows)
-  } catch io.Error(error) {
-    fail anomalies_not_saved(error.unquoted())
+  match profile.picked(profiles, assessment) {
+    some(picked) => files.save_anomalies(anomalies.text(line, picked))
+    none => Log.line("nettleton: no anomalies saved, since no density was picked")
   }
 }
 
@@ -163,69 +136,29 @@ fn run(options: Options) -> Bool {
       }
   }
 
-  // The plot, the report and the result are all of that one assessment.
+  // The files, the report and the result are all of that one assessment.
   claim assess.calls.size <= 1
-  claim if succeeds {
-    any assess(line, _, _, _) returned assessment {
-      result == (assessment.verdict is :picked(_, _))
-        and (any io.save(_, contents, _) returned _ {
-          contents == plot.svg(line, assessment, profile.for_trials(line, assessment))
-        })
-        and io.printed() == report.text(assessment)
+  claim before save_results(files, line, saved) {
+    identical(files, options.files()) and any assess(assessed, _, _, _) returned assessment {
+      assessed == line and assessment == saved
     }
   }
 
-  // Anomalies are saved only where they were asked for, for a pick, and after its plot.
-  claim before save_anomalies(_, path, rows) {
-    options.anomalies is some(file)
-      and identical(path, file.path())
-      and save_plot returned _
-      and any assess(line, _, _, _) returned assessment {
-        assessment.verdict is :picked(_, _)
-          and profile.picked(profile.for_trials(line, assessment), assessment) is some(picked)
-          and rows == anomalies.text(line, picked)
-      }
-  }
-
-  // Exit code 0 means that both files were saved, under the names that were given.
-  claim if succeeds and result and options.anomalies is some(file) {
-    any assess(line, _, _, _) returned assessment {
-      (any io.save(path, contents, _) returned _ {
-        identical(path, options.out.path())
-          and contents == plot.svg(line, assessment, profile.for_trials(line, assessment))
-      })
-        and any io.save(path, contents, _) returned _ {
-          identical(path, file.path())
-            and profile.picked(profile.for_trials(line, assessment), assessment) is some(picked)
-            and contents == anomalies.text(line, picked)
-        }
+  claim if succeeds {
+    any assess(_, _, _, _) returned assessment {
+      result == (assessment.verdict is :picked(_, _))
+        and io.printed() == report.text(assessment)
+        and save_results returned _
     }
   }
 
   // Nothing is printed if a save failed.
   claim before io.write_stdout(_) { io.save never failed }
 
-  densities = trials.densities(options.start, options.step, options.count) catch _ {
-    fail Failure.bad_input("the last trial density is above 10,000,000 kg/m³")
-  }
-
+  densities = read_densities(options)
   line = read_survey(options)
   assessment = assess(line, densities, options.tolerance, options.trend)
-  profiles = profile.for_trials(line, assessment) catch _ {
-    fail Failure.bad_input(
-      "with --trend fit, a profile is beyond ±10^12 mGal, which is too large to plot"
-    )
-  }
-
-  if options.anomalies is some(file) { reject_clash(options, file.path()) }
-  save_plot(options, plot.svg(line, assessment, profiles))
-  if options.anomalies is some(file) {
-    match profile.picked(profiles, assessment) {
-      some(picked) => save_anomalies(options, file.path(), anomalies.text(line, picked))
-      none => Log.line("nettleton: no anomalies saved, since no density was picked")
-    }
-  }
-
+  save_results(options.files(), line, assessment)
   io.write_stdout(report.text(assessment)) catch e {
     fail Failure.write_failed("the report is incomplete: {e.text()}")
   }
