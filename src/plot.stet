@@ -19,29 +19,40 @@ const correlations_frame = Frame { left: 906, top: 126, right: 1086, bottom: 660
 // The percentage of a vertical axis's values that's left clear above and below them.
 const margin = 6
 
-// The baselines of a heading of `line_count` lines. A long one is set closer, so that it clears the
-// panels and they never move.
-table baselines(line_count: Int) -> List<F64> {
-  6    => [14.0, 41.5, 61.5, 79.0, 96.5, 114.0]
-  5    => [21.0, 49.0, 70.0, 89.0, 108.0]
-  else => [32.0, 62.0, 87.0, 108.0]
+// In pixels: the title's baseline, and how far each later one is below the one above it.
+data Spacing { title: F64, headline: F64, reason: F64, further: F64 }
+
+// The more closing lines there are, the closer they're set, so that the panels never move. A line
+// reaches up to 1 em above its baseline and 0.25 em below, and the last must clear the panels' top
+// labels by ending above 118. With the sizes in style.html, five lines only just do.
+table spacing(line_count: Int) -> Spacing {
+  5    => Spacing { title: 14.0, headline: 27.5, reason: 20.0, further: 17.5 }
+  4    => Spacing { title: 21.0, headline: 28.0, reason: 21.0, further: 19.0 }
+  else => Spacing { title: 32.0, headline: 30.0, reason: 25.0, further: 21.0 }
 }
 
-// A title, and then each line that the report has below its table.
-fn heading(assessment: Assessment) -> Html {
-  var lines: List<(Text, Text)> = [
-    ("heading", "Nettleton density profiles"),
-    ("headline", report.headline(assessment)),
-    ("reason", report.reason(assessment)),
-  ]
-  if report.trend_removed(assessment) is some(words) { lines.push(("reason", words)) }
-  if report.warning(assessment) is some(words) { lines.push(("warning", words)) }
-  if report.advice(assessment) is some(words) { lines.push(("warning", words)) }
+// The gap above the closing line at position `at`.
+fn Spacing.above(self, at: Int) -> F64 {
+  match at {
+    0 => @headline
+    1 => @reason
+    else => @further
+  }
+}
 
-  var parts = List<Html>()
-  for at, (class, words) in lines {
-    y = baselines(lines.size)[at]
-    parts.push("<text class='{class}' x='96' y='{y}'>{words}</text>\n")
+fn heading_line(class: Str, baseline: F64, words: Str) -> Html {
+  "<text class='{class}' x='96' y='{baseline}'>{words}</text>\n"
+}
+
+// A title, and then the report's closing lines.
+fn heading(assessment: Assessment) -> Html {
+  lines = report.closing_lines(assessment)
+  gaps = spacing(lines.size)
+  var baseline = gaps.title
+  var parts: List<Html> = [heading_line("heading", baseline, "Nettleton density profiles")]
+  for at, line in lines {
+    baseline += gaps.above(at)
+    parts.push(heading_line(line.style.name, baseline, line.words))
   }
 
   Html.join(parts)

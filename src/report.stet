@@ -13,7 +13,7 @@ pub fn headline(assessment: Assessment) -> Text {
   }
 }
 
-pub fn reason(assessment: Assessment) -> Text {
+fn reason(assessment: Assessment) -> Text {
   tolerance = "the tolerance of {trials.label(assessment.tolerance)} kg/m³"
   fewest = if assessment.trend is some(:fitted) { "seven" } else { "six" }
   match assessment.verdict {
@@ -27,7 +27,7 @@ pub fn reason(assessment: Assessment) -> Text {
   }
 }
 
-pub fn trend_removed(assessment: Assessment) -> Text? {
+fn trend_removed(assessment: Assessment) -> Text? {
   claim (result is none) == (assessment.trend is none)
 
   trend = try assessment.trend
@@ -37,14 +37,14 @@ pub fn trend_removed(assessment: Assessment) -> Text? {
   "Trend removed: {gradient} mGal/km, fitted at the picked density."
 }
 
-pub fn warning(assessment: Assessment) -> Text? {
+fn missed_minimum_warning(assessment: Assessment) -> Text? {
   claim (result is none) == (assessment.missed_minimum is none)
 
   density = try assessment.missed_minimum
   "Warning: the correlation is least at {density} kg/m³, which is outside the trials."
 }
 
-pub fn advice(assessment: Assessment) -> Text? {
+fn trend_advice(assessment: Assessment) -> Text? {
   claim (result is none) == (assessment.advice is none)
 
   match try assessment.advice {
@@ -53,6 +53,23 @@ pub fn advice(assessment: Assessment) -> Text? {
     :fit_cannot_check => "Warning: a fit can't check this pick for a regional trend."
     :try_fit => "Try --trend fit."
   }
+}
+
+// The plot gives each line the class of this name, which style.html has to have.
+pub type Style = headline | reason | warning
+
+pub data Line { style: Style, words: Text }
+
+// The verdict and all that goes with it. These end the report, and head the plot.
+pub fn closing_lines(assessment: Assessment) -> List<Line> {
+  lines: List<(Style, Text?)> = [
+    (:headline, headline(assessment)),
+    (:reason, reason(assessment)),
+    (:reason, trend_removed(assessment)),
+    (:warning, missed_minimum_warning(assessment)),
+    (:warning, trend_advice(assessment)),
+  ]
+  lines.filter_map(((style, words)) => Line { style, words: try words })
 }
 
 // A table of the trials, and then the verdict.
@@ -68,9 +85,7 @@ pub fn text(assessment: Assessment) -> Text {
     output.add("{density}  {correlation}{mark}\n")
   }
 
-  output.add("\n{headline(assessment)}\n{reason(assessment)}\n")
-  if trend_removed(assessment) is some(line) { output.add("{line}\n") }
-  if warning(assessment) is some(line) { output.add("{line}\n") }
-  if advice(assessment) is some(line) { output.add("{line}\n") }
+  output.add("\n")
+  for line in closing_lines(assessment) { output.add("{line.words}\n") }
   output
 }
