@@ -5,6 +5,8 @@ import ./survey { Quantity }
 // trend can widen that, so this has about as much room as an axis's span can have in an Int.
 pub type Value = Quantity where -1_000_000_000_000 <= it <= 1_000_000_000_000
 
+pub data Point { x: Value, y: Value }
+
 // An end of an axis, which may be a margin beyond any value.
 pub type Bound = Quantity where -3_000_000_000_000 <= it <= 3_000_000_000_000
 

@@ -89,12 +89,12 @@ fn save_results(files: Files, line: Survey, assessment: Assessment) {
   }
 
   // Anomalies are saved only for a pick, and after its plot.
-  claim before Files.save_anomalies(checked, rows) {
+  claim before Files.save_anomalies(checked, contents) {
     identical(checked, files)
       and assessment.verdict is :picked(_, _)
       and Files.save_plot returned _
       and profile.picked(curves, assessment) is some(picked)
-      and rows == anomalies.text(line, picked)
+      and contents == anomalies.text(line, picked)
   }
 
   // Exit code 0 means that they were saved too, if they were asked for.
@@ -112,11 +112,19 @@ fn save_results(files: Files, line: Survey, assessment: Assessment) {
     )
   }
 
-  files.save_plot(plot.svg(line, assessment, profiles))
-  if files.anomalies is none { return }
+  // The plot takes the profiles, so the rows are made first.
+  is_asked = files.anomalies is not none
+  rows = if is_asked {
+    profile.picked(profiles, assessment).map(picked => anomalies.text(line, picked))
+  } else {
+    none
+  }
 
-  match profile.picked(profiles, assessment) {
-    some(picked) => files.save_anomalies(anomalies.text(line, picked))
+  files.save_plot(plot.svg(line, assessment, profiles))
+  if not is_asked { return }
+
+  match rows {
+    some(text) => files.save_anomalies(text)
     none => Log.line("nettleton: no anomalies saved, since no density was picked")
   }
 }

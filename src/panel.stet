@@ -1,12 +1,10 @@
 // A rectangle of the picture with two axes. Data only gets coordinates through here.
 import markup
-import ./axis { Axis, Coordinate, Intervals, Value }
+import ./axis { Axis, Coordinate, Intervals, Point, Value }
 import ./survey { Quantity }
 
 pub data Frame { left: Coordinate, top: Coordinate, right: Coordinate, bottom: Coordinate }
   where left < right and top < bottom
-
-pub data Point { x: Value, y: Value }
 
 pub data Panel { frame: Frame, x: Axis, y: Axis, is_y_downward: Bool = false }
 

@@ -1,9 +1,9 @@
 // The SVG picture of a survey and its assessment.
 import markup
 import ./assessment { Assessment }
-import ./axis { Axis, Value }
+import ./axis { Axis, Point, Value }
 import ./colors
-import ./panel { Frame, Panel, Point }
+import ./panel { Frame, Panel }
 import ./profile { Profile, are_profiles }
 import ./report
 import ./survey { Quantity, Survey }
@@ -64,23 +64,6 @@ fn distance_axis(line: Survey) -> Axis {
   Axis.covering(line.stations.map(station => Value(station.distance)), 0)
 }
 
-// Whether `points` are those of `curve`, each at its station's distance.
-spec fn draws(points: [Point], curve: Profile, line: Survey) -> Bool {
-  points.size == line.stations.size == curve.anomalies.size and every at, point in points {
-    point.x == line.stations[at].distance and point.y == curve.anomalies[at]
-  }
-}
-
-fn points_of(line: Survey, curve: Profile) -> List<Point> {
-  proved require curve.anomalies.size == line.stations.size
-  claim draws(result, curve, line)
-
-  List.filled_by(line.stations.size, at => Point {
-    x: line.stations[at].distance,
-    y: curve.anomalies[at],
-  })
-}
-
 fn profile_title(density: Density) -> Html { "<title>{trials.label(density)} kg/m³</title>" }
 
 fn plain_line(panel: Panel, points: [Point], density: Density, color: Str) -> Html {
@@ -106,20 +89,20 @@ fn anomaly_title(assessment: Assessment) -> Text {
   "Bouguer anomaly, trend removed, from the lowest station (mGal)"
 }
 
-fn profiles_panel(line: Survey, assessment: Assessment, profiles: [Profile]) -> Html {
+fn profiles_panel(line: Survey, assessment: Assessment, take profiles: List<Profile>) -> Html {
   proved require are_profiles(profiles, line, assessment)
 
   // Only the pick is highlighted, and that's the profile whose anomalies are saved.
   claim before highlighted_line(_, points, density) {
     assessment.picked_density() == density
       and profile.picked(profiles, assessment) is some(saved)
-      and draws(points, saved, line)
+      and points == saved.points
   }
 
   // Every other line is the profile of the density in its title.
   claim before plain_line(_, points, density, _) {
     assessment.picked_density() != density
-      and any own in profiles { own.density == density and draws(points, own, line) }
+      and any own in profiles { own.density == density and own.points == points }
   }
 
   // No trial is left out.
@@ -132,13 +115,12 @@ fn profiles_panel(line: Survey, assessment: Assessment, profiles: [Profile]) -> 
   panel = Panel {
     frame: profiles_frame,
     x: distance_axis(line),
-    y: Axis.covering(profiles.flat_map(curve => curve.anomalies), margin),
+    y: Axis.covering(profiles.flat_map(curve => curve.points.map(point => point.y)), margin),
   }
 
   // The pick is drawn last, so that nothing hides it.
   var others = List<Html>(), picked = List<Html>()
-  for at, curve in profiles {
-    (points, density) = (points_of(line, curve), curve.density)
+  for at, Profile { density, points } in profiles {
     if assessment.picked_density() == density {
       picked.push(highlighted_line(panel, points, density))
     } else {
@@ -146,6 +128,8 @@ fn profiles_panel(line: Survey, assessment: Assessment, profiles: [Profile]) -> 
     }
   }
 
+  // On a long line, the profiles take as much memory as their text, so they go before it's joined.
+  _ = take profiles
   """
     {panel.x_grid(10, has_labels: false)}{panel.y_grid(10)}{panel.border()}
     {others}{picked}
@@ -232,7 +216,8 @@ fn correlations_panel(assessment: Assessment) -> Html {
     """
 }
 
-pub fn svg(line: Survey, assessment: Assessment, profiles: [Profile]) -> Text {
+// Takes the profiles, so that they can be freed as soon as they're drawn.
+pub fn svg(line: Survey, assessment: Assessment, take profiles: List<Profile>) -> Text {
   proved require are_profiles(profiles, line, assessment)
 
   picture: Html = """

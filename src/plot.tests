@@ -228,7 +228,7 @@ test "a fitted profile is drawn inside its frame, though it's wider than any ano
   }))
 
   assessment = assess(line, [10_000_000], 200, :fitted)
-  expect profile.for_trials(line, assessment)[0].anomalies.any(anomaly => anomaly > 20_000_000_000)
+  expect profile.for_trials(line, assessment)[0].points.any(point => point.y > 20_000_000_000)
   expect_all_drawn_inside(line, [0, 10_000_000], :fitted)
 }
 

@@ -1,6 +1,6 @@
 // Each trial's Bouguer anomaly along the line: the numbers that are plotted and saved.
 import ./assessment { Assessment }
-import ./axis { Value }
+import ./axis { Point, Value }
 import ./bouguer
 import ./definitions { Slopes, given_slopes, is_relative_anomaly, slopes_of }
 import ./moments { Moments }
@@ -9,17 +9,18 @@ import ./survey { Station, Survey }
 import ./tilt { Tilt }
 import ./trials { Density }
 
-// There's an anomaly for each station, in mGal.
-pub data Profile { density: Density, anomalies: List<Value> }
+// Each station has a point, whose x is its distance and whose y is its anomaly, in mGal.
+pub data Profile { density: Density, points: List<Point> }
 
 // Whether `profile` has each station's anomaly at its density with `trend` removed, in order,
 // measured from a lowest station.
 pub spec fn is_profile(profile: Profile, line: Survey, trend: Trend) -> Bool {
-  profile.anomalies.size == line.stations.size and any base in line.stations {
+  profile.points.size == line.stations.size and any base in line.stations {
     every at, station in line.stations {
       base.elevation <= station.elevation
+        and profile.points[at].x == station.distance
         and is_relative_anomaly(
-          profile.anomalies[at],
+          profile.points[at].y,
           station,
           base,
           profile.density,
@@ -29,7 +30,8 @@ pub spec fn is_profile(profile: Profile, line: Survey, trend: Trend) -> Bool {
   }
 }
 
-// Whether each trial has its profile, with the same trend removed as its correlation has.
+// Whether each trial has its profile, with the same trend removed as its correlation has. A
+// density that's tried twice has the same profile each time.
 pub spec fn are_profiles(profiles: [Profile], line: Survey, assessment: Assessment) -> Bool {
   profiles.size == assessment.trials.size
     and (every at, profile in profiles {
@@ -80,7 +82,8 @@ fn lowest(line: Survey) -> Station {
   line.stations.min_by(station => station.elevation) else panic("a survey has a station")
 }
 
-fn Profile.new(line: Survey, density: Density, removal: Removal) -> Profile {
+fn Profile.new(line: Survey, base: Station, density: Density, removal: Removal) -> Profile {
+  proved require base == lowest(line)
   claim if succeeds { result.density == density }
   claim every trend: Trend {
     if succeeds and removal.slopes() == slopes_of(line.stations, trend) {
@@ -88,10 +91,12 @@ fn Profile.new(line: Survey, density: Density, removal: Removal) -> Profile {
     }
   }
 
-  base = lowest(line)
   Profile {
     density,
-    anomalies: line.stations.map(station => removal.relative_anomaly(station, base, density)),
+    points: line.stations.map(station => Point {
+      x: station.distance,
+      y: removal.relative_anomaly(station, base, density),
+    }),
   }
 }
 
@@ -99,7 +104,8 @@ pub fn for_trials(line: Survey, assessment: Assessment) -> List<Profile> {
   claim if succeeds { are_profiles(result, line, assessment) }
 
   removal = Removal.new(line, regional.or_zero(assessment.trend))
-  assessment.trials.map(trial => Profile.new(line, trial.density, removal))
+  base = lowest(line)
+  assessment.trials.map(trial => Profile.new(line, base, trial.density, removal))
 }
 
 // Returns the profile that's highlighted and saved, or none if no density was picked.

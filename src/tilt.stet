@@ -63,8 +63,7 @@ pub data TooLargeToPlot {}
 
 // Returns the anomaly at `station` less the one at `base`, with this tilt removed, to the nearest
 // millionth of a milligal. It's rounded only once, so the line that came off leaves no trace.
-// A half goes away from zero, so a negative one goes down, where bouguer.relative_anomaly's goes
-// up.
+// A half goes away from zero, so a negative one goes down, unlike bouguer.relative_anomaly's.
 pub fn Tilt.relative_anomaly(self, station: Station, base: Station, density: Density) -> Value {
   claim if succeeds {
     is_relative_anomaly(result, station, base, density, @slopes())
